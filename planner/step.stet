@@ -1,0 +1,10 @@
+// A step as its author wrote it.
+
+pub data Step {
+  name: Text,          // Only for people to read. A plan refers to a step by its index.
+  duration: Duration,  // An estimate.
+
+  // The things that the step touches. Two are the same thing only if they're spelled the same.
+  reads: List<Text> = [],
+  writes: List<Text> = [],
+}

@@ -1,0 +1,38 @@
+fn lasting(duration: Duration) -> Step { Step { name: "a", duration, writes: ["x"] } }
+
+test "no steps make an empty plan" {
+  planned = plan([], barriers: [0])
+  expect planned.root == :in_order([]) and planned.duration == 0s
+}
+
+test "one step needs no block around it" {
+  planned = plan([lasting(3s)])
+  expect planned.root == :step(0) and planned.duration == 3s
+}
+
+test "steps that write the same thing stay in one flat sequence" {
+  planned = plan([lasting(1s), lasting(0s), lasting(2s)])
+  expect planned.root == :in_order([:step(0), :step(1), :step(2)]) and planned.duration == 3s
+}
+
+test "a negative estimate is refused" {
+  expect plan([lasting(1s), lasting(-1us)]) fails :negative_duration(1)
+}
+
+test "estimates may add up to the longest Duration, and no more" {
+  longest = (1 << 60) * 1us
+  expect plan([lasting(longest - 1us), lasting(1us)]).duration == longest
+  expect plan([lasting(longest), lasting(1us)]) fails :too_long
+}
+
+test "a barrier outside the steps is refused" {
+  expect plan([lasting(1s)], barriers: [0, 1]) succeeds
+  expect plan([lasting(1s)], barriers: [1, 2]) fails :misplaced_barrier(2)
+  expect plan([lasting(1s)], barriers: [-1]) fails :misplaced_barrier(-1)
+}
+
+test "each refusal says what's wrong" {
+  expect "{PlanError.negative_duration(4)}" == "step 4 has a negative duration"
+  expect "{PlanError.too_long}" == "the steps' durations add up to more than 36,000 years"
+  expect "{PlanError.misplaced_barrier(9)}" == "the barrier at 9 is outside the steps"
+}
