@@ -3,7 +3,9 @@
 
 pub module
 
+import ./planner/arrange { arrange_all }
 import ./planner/block
+import ./planner/dependencies { Dependencies }
 import ./planner/step
 
 pub type Step = step.Step
@@ -34,9 +36,7 @@ PlanError is Shown {
 pub fn plan(steps: [Step], barriers: [Int] = []) -> Plan fails PlanError {
   check_input(steps, barriers)
 
-  var root = block.empty()
-  for index in 0..steps.size { root = block.in_order(root, :step(index)) }
-
+  root = arrange_all(Dependencies.of(steps), barriers.sorted())
   Plan { duration: block.duration_of(root, steps), root }
 }
 

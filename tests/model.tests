@@ -1,0 +1,61 @@
+// Slow and plain answers, written from the specification. They call nothing of the package's.
+
+import regroup { Block, Step }
+import ./samples { Sample }
+
+// Whether step a has to finish before step b starts, apart from any steps between them.
+pub fn must_precede(sample: Sample, a: Int, b: Int) -> Bool {
+  has_barrier = sample.barriers.any(at => a < at <= b)
+  a < b and (has_barrier or clash(sample.steps[a], sample.steps[b]))
+}
+
+fn clash(a: Step, b: Step) -> Bool {
+  a.writes.any(thing => b.reads.has(thing) or b.writes.has(thing))
+    or b.writes.any(thing => a.reads.has(thing))
+}
+
+pub fn steps_in(block: Block) -> List<Int> {
+  match block {
+    :step(index) => [index]
+    :in_order(parts) | :together(parts) => parts.flat_map(part => steps_in(part))
+  }
+}
+
+// Each pair of steps of which a runner finishes the first before it starts the second.
+pub fn ordered_pairs(block: Block) -> Set<(Int, Int)> {
+  var pairs = Set<(Int, Int)>()
+  parts = match block {
+    :step(_) => return pairs
+    :in_order(inner) | :together(inner) => inner
+  }
+
+  for at, part in parts {
+    pairs.add_all(ordered_pairs(part))
+    if block is :together(_) { continue }
+    for a in parts[..at].flat_map(earlier => steps_in(earlier)) {
+      for b in steps_in(part) { pairs.add((a, b)) }
+    }
+  }
+
+  pairs
+}
+
+// When each step finishes, if it starts as soon as all that are ordered before it have finished.
+pub fn finishes(steps: [Step], is_ordered: fn(Int, Int) -> Bool) -> List<Duration> {
+  var times = steps.map(step => step.duration), has_changed = true
+  while has_changed {
+    has_changed = false
+    for b, step in steps {
+      for a in 0..steps.size {
+        if times[a] + step.duration > times[b] and is_ordered(a, b) {
+          times[b] = times[a] + step.duration
+          has_changed = true
+        }
+      }
+    }
+  }
+
+  times
+}
+
+pub fn latest(times: [Duration]) -> Duration { times.max() else 0s }

@@ -1,0 +1,41 @@
+// The rules in NOTES.md, tried on many inputs.
+
+import regroup { Block }
+import ./model
+import ./samples { Sample, random_sample, small_world }
+
+fn expect_rules_hold(sample: Sample) {
+  steps = sample.steps
+  plan = regroup.plan(steps, sample.barriers)
+  expect model.steps_in(plan.root).sorted() == List.filled_by(steps.size, index => index)
+  expect is_tidy(plan.root)
+
+  pairs = model.ordered_pairs(plan.root)
+  for b in 0..steps.size {
+    for a in 0..b {
+      if model.must_precede(sample, a, b) { expect pairs.has((a, b)) }
+    }
+  }
+
+  expect plan.duration == model.latest(model.finishes(steps, (a, b) => pairs.has((a, b))))
+  expect plan.duration.micros() <= steps.sum(step => step.duration.micros())
+}
+
+// Whether each block has at least two parts, and none of its own kind.
+fn is_tidy(block: Block) -> Bool {
+  match block {
+    :step(_) => true
+    :in_order(parts) =>
+      parts.size > 1 and parts.all(part => part is not :in_order(_) and is_tidy(part))
+    :together(parts) =>
+      parts.size > 1 and parts.all(part => part is not :together(_) and is_tidy(part))
+  }
+}
+
+test "the rules hold however five steps depend on each other" {
+  for sample in small_world() { expect_rules_hold(sample) }
+}
+
+test "the rules hold for random steps and barriers" (seed: u64) {
+  expect_rules_hold(random_sample(seed, 40))
+}

@@ -1,0 +1,47 @@
+// Inputs for the other tests.
+
+import random
+import regroup { Step }
+
+pub data Sample { steps: List<Step>, barriers: List<Int> = [] }
+
+// A step whose reads and writes are given as words.
+pub fn step(seconds: Int, reads: Str = "", writes: Str = "") -> Step {
+  Step { name: writes, duration: seconds * 1s, reads: things(reads), writes: things(writes) }
+}
+
+fn things(words: Str) -> List<Text> { words.words().map(word => "{word}") }
+
+// Steps that often share things, repeat them, and read what they write. Estimates tie and may be
+// zero. Barriers may repeat, be out of order, or be at either end.
+pub fn random_sample(seed: u64, max_steps: Int) -> Sample {
+  var rng = random.new(seed), steps = List<Step>()
+  count = 1 + rng.below(max_steps)
+  thing_count = 1 + rng.below(2 * count)
+  for index in 0..count {
+    reads = List.filled_by(rng.below(4), _ => "t{rng.below(thing_count)}")
+    writes = List.filled_by(rng.below(3), _ => "t{rng.below(thing_count)}")
+    steps.push(Step { name: "s{index}", duration: rng.below(10) * 1s, reads, writes })
+  }
+
+  barrier_count = if rng.below(3) == 0 { 1 + rng.below(3) } else { 0 }
+  Sample { steps, barriers: List.filled_by(barrier_count, _ => rng.below(count + 1)) }
+}
+
+// Every way in which five steps can depend on each other, with uneven estimates.
+pub fn small_world() -> List<Sample> {
+  List.filled_by(1 << 10, pattern => {
+    var steps = List<Step>(), bits = pattern
+    for index in 0..5 {
+      var reads = ""
+      for earlier in 0..index {
+        if bits % 2 == 1 { reads.add("{earlier} ") }
+        bits /= 2
+      }
+
+      steps.push(step(1 + (index * index + pattern * (index + 1)) % 7, reads, "{index}"))
+    }
+
+    Sample { steps }
+  })
+}

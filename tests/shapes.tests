@@ -1,0 +1,41 @@
+// The exact blocks that small inputs get.
+
+import regroup { Block, Step }
+import ./samples { step }
+
+// Writes a plan with ";" between parts that run in order, and "|" between those that run together.
+fn shape(steps: [Step], barriers: [Int] = []) -> Text {
+  text_of(regroup.plan(steps, barriers).root)
+}
+
+fn text_of(block: Block) -> Text {
+  match block {
+    :step(index) => "{index}"
+    :in_order(parts) => "({parts.map(part => text_of(part)).join(" ; ")})"
+    :together(parts) => "({parts.map(part => text_of(part)).join(" | ")})"
+  }
+}
+
+test "two steps keep their order only if one writes what the other touches" {
+  expect shape([step(1, writes: "x"), step(1, reads: "x")]) == "(0 ; 1)"
+  expect shape([step(1, reads: "x"), step(1, writes: "x")]) == "(0 ; 1)"
+  expect shape([step(1, writes: "x"), step(1, writes: "x")]) == "(0 ; 1)"
+  expect shape([step(1, reads: "x"), step(1, reads: "x")]) == "(0 | 1)"
+  expect shape([step(1, writes: "x"), step(1, writes: "y")]) == "(0 | 1)"
+  expect shape([step(1), step(1)]) == "(0 | 1)"
+}
+
+test "things are compared by their exact spelling" {
+  expect shape([step(1, writes: "x"), step(1, writes: "X ./x x/y")]) == "(0 | 1)"
+}
+
+test "groups are split apart even if their steps were written alternately" {
+  steps = [step(1, writes: "a"), step(1, writes: "b"), step(1, reads: "a"), step(1, reads: "b")]
+  expect shape(steps) == "((0 ; 2) | (1 ; 3))"
+}
+
+test "a barrier orders steps that share nothing" {
+  steps = [step(1), step(1), step(1), step(1), step(1)]
+  expect shape(steps, [2]) == "((0 | 1) ; (2 | 3 | 4))"
+  expect shape(steps, [3, 5, 2, 0, 3]) == "((0 | 1) ; 2 ; (3 | 4))"
+}
