@@ -5,6 +5,7 @@
 
 import ./block { Block }
 import ./dependencies { Dependencies }
+import ./free_cuts { free_cuts }
 import ./groups { independent_groups }
 
 // Arranges all the steps. The barriers have to be sorted.
@@ -17,12 +18,15 @@ fn arrange(dependencies: Dependencies, run: [Int]) -> Block {
   if run.is_empty() { return block.empty() }
   if run.size == 1 { return :step(run[0]) }
 
-  apart = independent_groups(run, dependencies.links_within(run))
+  links = dependencies.links_within(run)
+  apart = independent_groups(run, links)
   if apart.size > 1 {
     return :together(apart.map(group => arrange(dependencies, group)))
   }
 
-  arrange_in_order(dependencies, cut_at(run, [1]))
+  var cuts = free_cuts(run.size, links)
+  if cuts.is_empty() { cuts.push(1) }
+  arrange_in_order(dependencies, cut_at(run, cuts))
 }
 
 fn arrange_in_order(dependencies: Dependencies, pieces: [List<Int>]) -> Block {

@@ -14,6 +14,35 @@ fn clash(a: Step, b: Step) -> Bool {
     or b.writes.any(thing => a.reads.has(thing))
 }
 
+// Each pair of steps that has to be ordered, whether directly or by way of others.
+pub fn required_pairs(sample: Sample) -> Set<(Int, Int)> {
+  var pairs = Set<(Int, Int)>()
+  for b in 0..sample.steps.size {
+    for between in 0..b {
+      if not must_precede(sample, between, b) { continue }
+      pairs.add((between, b))
+      for a in 0..between {
+        if pairs.has((a, between)) { pairs.add((a, b)) }
+      }
+    }
+  }
+
+  pairs
+}
+
+// Blocks can give exactly the required order unless four steps form an N: c needs a, d needs both a
+// and b, and there's no other order among them.
+pub fn fits_in_blocks(sample: Sample) -> Bool {
+  pairs = required_pairs(sample)
+  not pairs.any(((a, c)) => pairs.any(((b, d)) => {
+    pairs.has((a, d)) and are_free(pairs, a, b) and are_free(pairs, b, c) and are_free(pairs, c, d)
+  }))
+}
+
+fn are_free(pairs: Set<(Int, Int)>, a: Int, b: Int) -> Bool {
+  a != b and not pairs.has((a, b)) and not pairs.has((b, a))
+}
+
 pub fn steps_in(block: Block) -> List<Int> {
   match block {
     :step(index) => [index]

@@ -39,3 +39,24 @@ test "a barrier orders steps that share nothing" {
   expect shape(steps, [2]) == "((0 | 1) ; (2 | 3 | 4))"
   expect shape(steps, [3, 5, 2, 0, 3]) == "((0 | 1) ; 2 ; (3 | 4))"
 }
+
+test "steps fan out from what they all read, and in to what reads them all" {
+  steps = [
+    step(1, writes: "config"),
+    step(5, reads: "config", writes: "a"),
+    step(3, reads: "config", writes: "b"),
+    step(1, reads: "a b"),
+  ]
+
+  expect shape(steps) == "(0 ; (1 | 2) ; 3)"
+}
+
+test "a writer waits for all the readers before it" {
+  steps = [
+    step(1, reads: "x"),
+    step(1, reads: "x"),
+    step(1, reads: "x", writes: "x"),
+    step(1, reads: "x x"),
+  ]
+  expect shape(steps) == "((0 | 1) ; 2 ; 3)"
+}
