@@ -36,7 +36,7 @@ PlanError is Shown {
 pub fn plan(steps: [Step], barriers: [Int] = []) -> Plan fails PlanError {
   check_input(steps, barriers)
 
-  root = arrange_all(Dependencies.of(steps), barriers.sorted())
+  root = arrange_all(steps, Dependencies.of(steps), barriers.sorted())
   Plan { duration: block.duration_of(root, steps), root }
 }
 

@@ -7,31 +7,46 @@ import ./block { Block }
 import ./dependencies { Dependencies }
 import ./free_cuts { free_cuts }
 import ./groups { independent_groups }
+import ./search { Search }
+import ./step { Step }
 
 // Arranges all the steps. The barriers have to be sorted.
-pub fn arrange_all(dependencies: Dependencies, barriers: [Int]) -> Block {
-  run = List.filled_by(dependencies.needs.size, index => index)
-  arrange_in_order(dependencies, cut_at(run, barriers))
+pub fn arrange_all(steps: [Step], dependencies: Dependencies, barriers: [Int]) -> Block {
+  run = List.filled_by(steps.size, index => index)
+  arrange_in_order(steps, dependencies, cut_at(run, barriers), none)
 }
 
-fn arrange(dependencies: Dependencies, run: [Int]) -> Block {
+// If the run is part of a tangle, `search` is that tangle's.
+fn arrange(steps: [Step], dependencies: Dependencies, run: [Int], search: Search?) -> Block {
   if run.is_empty() { return block.empty() }
   if run.size == 1 { return :step(run[0]) }
 
   links = dependencies.links_within(run)
   apart = independent_groups(run, links)
   if apart.size > 1 {
-    return :together(apart.map(group => arrange(dependencies, group)))
+    return :together(apart.map(group => arrange(steps, dependencies, group, search)))
   }
 
+  // A free cut is never worse than the search's, and stays right if the estimates are wrong.
   var cuts = free_cuts(run.size, links)
-  if cuts.is_empty() { cuts.push(1) }
-  arrange_in_order(dependencies, cut_at(run, cuts))
+  if cuts.is_empty() {
+    found = search else return arrange(steps, dependencies, run, Search(steps, run, links))
+    cuts.push(found.cut_of(run))
+  }
+
+  arrange_in_order(steps, dependencies, cut_at(run, cuts), search)
 }
 
-fn arrange_in_order(dependencies: Dependencies, pieces: [List<Int>]) -> Block {
+fn arrange_in_order(
+  steps: [Step],
+  dependencies: Dependencies,
+  pieces: [List<Int>],
+  search: Search?,
+) -> Block {
   var whole = block.empty()
-  for piece in pieces { whole = block.in_order(whole, arrange(dependencies, piece)) }
+  for piece in pieces {
+    whole = block.in_order(whole, arrange(steps, dependencies, piece, search))
+  }
 
   whole
 }

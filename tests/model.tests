@@ -88,3 +88,39 @@ pub fn finishes(steps: [Step], is_ordered: fn(Int, Int) -> Bool) -> List<Duratio
 }
 
 pub fn latest(times: [Duration]) -> Duration { times.max() else 0s }
+
+// The shortest duration that cutting the written order and splitting off groups can give.
+pub fn best_by_cutting(sample: Sample) -> Duration {
+  var known = Map<List<Int>, Duration>()
+  best_of_run(sample, List.filled_by(sample.steps.size, index => index), edit known)
+}
+
+fn best_of_run(sample: Sample, run: List<Int>, edit known: Map<List<Int>, Duration>) -> Duration {
+  if run.size == 1 { return sample.steps[run[0]].duration }
+  if known.get(run) is some(duration) { return duration }
+
+  var choices = List<Duration>()
+  for cut in 1..run.size {
+    before = best_of_run(sample, copy run[..cut], edit known)
+    choices.push(before + best_of_run(sample, copy run[cut..], edit known))
+  }
+
+  group = group_of_first(sample, run)
+  if group.size < run.size {
+    rest = best_of_run(sample, run.filter(index => not group.has(index)), edit known)
+    choices.push(max(rest, best_of_run(sample, group, edit known)))
+  }
+
+  best = choices.min() else panic("two steps have a cut")
+  known[run] = best
+  best
+}
+
+fn group_of_first(sample: Sample, run: [Int]) -> List<Int> {
+  var group: List<Int> = [run[0]]
+  loop {
+    grown = run.filter(a => group.any(b => a == b or must_precede(sample, min(a, b), max(a, b))))
+    if grown == group { return group }
+    group = grown
+  }
+}

@@ -16,3 +16,15 @@ test "five steps get exactly their required order, if blocks can give that" {
 test "random steps get exactly their required order, if blocks can give that" (seed: u64) {
   expect_no_needless_order(random_sample(seed, 14))
 }
+
+fn expect_best_cuts(sample: Sample) {
+  expect regroup.plan(sample.steps, sample.barriers).duration == model.best_by_cutting(sample)
+}
+
+test "no way of cutting five steps beats the plan" {
+  for sample in small_world() { expect_best_cuts(sample) }
+}
+
+test "no way of cutting random steps beats the plan" (seed: u64) {
+  expect_best_cuts(random_sample(seed, 14))
+}

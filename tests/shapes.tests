@@ -60,3 +60,19 @@ test "a writer waits for all the readers before it" {
   ]
   expect shape(steps) == "((0 | 1) ; 2 ; 3)"
 }
+
+// Step 2 needs step 0, and step 3 needs both 0 and 1. No blocks can say just that.
+fn tangle(seconds: [Int]) -> List<Step> {
+  [
+    step(seconds[0], writes: "a"),
+    step(seconds[1], writes: "b"),
+    step(seconds[2], reads: "a"),
+    step(seconds[3], reads: "a b"),
+  ]
+}
+
+test "the estimates decide where a tangle is cut" {
+  expect shape(tangle([5, 5, 5, 5])) == "((0 | 1) ; (2 | 3))"
+  expect shape(tangle([1, 5, 9, 5])) == "(0 ; ((1 ; 3) | 2))"
+  expect shape(tangle([5, 9, 4, 1])) == "(((0 ; 2) | 1) ; 3)"
+}

@@ -1,0 +1,111 @@
+// Chooses where to cut a tangle, which is a run that has no independent groups and no free cut.
+//
+// However the tangle is cut and its pieces are split into groups, each piece is a span: the steps
+// between two positions that are connected to both ends by links between those positions. A span's
+// best duration is the least, over its cuts, of the slowest group before the cut plus the slowest
+// group after it. Those groups are shorter spans, so dynamic programming finds them all, in cubic
+// time and quadratic space.
+
+import ./dependencies { Link }
+import ./step { Step }
+
+pub type Search {
+  positions: Map<Int, Int>,  // Where each step is in the tangle.
+  cuts: List<List<u32>>,     // The best cut of each span, at [first][last - first].
+}
+
+// Durations here are in microseconds. Both tables are about steps at first..=last alone.
+type Durations {
+  // At [first][last - first], the best duration of the group that has the last step.
+  ending: List<List<Int>>,
+
+  // At [first], the best duration of the group that has the first step. It's only kept for the
+  // latest value of last.
+  starting: List<Int>,
+}
+
+pub fn Search.new(steps: [Step], tangle: [Int], links: [Link]) -> Search {
+  size = tangle.size
+  neighbors = neighbors_of(size, links)
+  var cuts = List.filled_by(size, first => List.filled(size - first, u32(0)))
+  var starting = tangle.map(index => steps[index].duration.micros())
+  var durations = Durations {
+    ending: List.filled_by(size, first => List.filled(size - first, starting[first])),
+    starting,
+  }
+
+  for last in 1..size {
+    var span = Span.new(last)
+    for first in reverse 0..last {
+      if span.extend_to(first, neighbors) {
+        (duration, cut) = best_cut(span.members, durations.ending[first], durations.starting)
+        cuts[first][last - first] = u32(cut)
+        durations.ending[first][last - first] = duration
+        durations.starting[first] = duration
+      } else {
+        // The two ends are in different groups, and neither changes the other's.
+        durations.ending[first][last - first] = durations.ending[first + 1][last - first - 1]
+      }
+    }
+  }
+
+  Search { positions: Map.of_pairs(List.filled_by(size, at => (tangle[at], at))), cuts }
+}
+
+// Returns how many of a span's steps go before its best cut.
+pub fn Search.cut_of(self, span: [Int]) -> Int {
+  first = @positions[span[0]]
+  last = @positions[span[span.size - 1]]
+  @cuts[first][last - first]
+}
+
+// Returns a span's best duration, and the earliest cut that gives it.
+//
+// A group never gets quicker as it grows. So the slowest group before a cut is the slowest of those
+// that ended at any member so far, even if it has since joined another, and likewise after the cut.
+fn best_cut(members: [Int], ending: [Int], starting: [Int]) -> (Int, Int) {
+  var after = List.filled(members.size + 1, 0)
+  for cut in reverse 1..members.size { after[cut] = max(after[cut + 1], starting[members[cut]]) }
+
+  var before = 0, best = (Int.max_value(), 1)
+  for cut in 1..members.size {
+    before = max(before, ending[members[cut - 1] - members[0]])
+    if before + after[cut] < best.0 { best = (before + after[cut], cut) }
+  }
+
+  best
+}
+
+fn neighbors_of(size: Size, links: [Link]) -> List<List<Int>> {
+  var neighbors = List.filled(size, List<Int>())
+  for link in links {
+    neighbors[link.from].push(link.to)
+    neighbors[link.to].push(link.from)
+  }
+
+  neighbors
+}
+
+// The positions that are connected to a last one, as earlier and earlier ones are let in.
+type Span { members: List<Int>, is_member: List<Bool> }
+
+fn Span.new(last: Size) -> Span {
+  Span { members: [last], is_member: List.filled_by(last + 1, at => at == last) }
+}
+
+// Lets in the next earlier position, and returns whether it's connected to the span. If so, it's
+// added along with all that it connects, and the members stay sorted.
+fn Span.extend_to(edit self, first: Int, neighbors: [List<Int>]) -> Bool {
+  end = @is_member.size
+  if not neighbors[first].any(at => at < end and @is_member[at]) { return false }
+
+  var found: List<Int> = [first]
+  while found.pop() is some(at) {
+    if not first <= at < end or @is_member[at] { continue }
+    @is_member[at] = true
+    @members.insert(@members.partition_point(member => member < at), at)
+    found.extend(neighbors[at])
+  }
+
+  true
+}
