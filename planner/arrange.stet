@@ -4,11 +4,12 @@
 // it needs. So wherever a run is cut, it's safe to finish the first piece and then do the second.
 
 import ./block { Block }
-import ./dependencies { Dependencies }
+import ./dependencies { Dependencies, Link }
 import ./free_cuts { free_cuts }
 import ./groups { independent_groups }
 import ./search { Search }
 import ./step { Step }
+import ./time_order { in_time_order }
 
 // Arranges all the steps. The barriers have to be sorted.
 pub fn arrange_all(steps: [Step], dependencies: Dependencies, barriers: [Int]) -> Block {
@@ -30,11 +31,23 @@ fn arrange(steps: [Step], dependencies: Dependencies, run: [Int], search: Search
   // A free cut is never worse than the search's, and stays right if the estimates are wrong.
   var cuts = free_cuts(run.size, links)
   if cuts.is_empty() {
-    found = search else return arrange(steps, dependencies, run, Search(steps, run, links))
+    found = search else return untangle(steps, dependencies, run, links)
     cuts.push(found.cut_of(run))
   }
 
   arrange_in_order(steps, dependencies, cut_at(run, cuts), search)
+}
+
+// Searches a tangle in two orders, and arranges it in the better one.
+fn untangle(steps: [Step], dependencies: Dependencies, run: [Int], links: [Link]) -> Block {
+  timed = in_time_order(steps, run, links)
+  by_time = Search(steps, timed, dependencies.links_within(timed))
+  as_written = Search(steps, run, links)
+  if by_time.duration < as_written.duration {
+    arrange(steps, dependencies, timed, by_time)
+  } else {
+    arrange(steps, dependencies, run, as_written)
+  }
 }
 
 fn arrange_in_order(

@@ -10,8 +10,9 @@ import ./dependencies { Link }
 import ./step { Step }
 
 pub type Search {
-  positions: Map<Int, Int>,  // Where each step is in the tangle.
-  cuts: List<List<u32>>,     // The best cut of each span, at [first][last - first].
+  pub readonly duration: Duration,  // The best that the whole tangle can do.
+  positions: Map<Int, Int>,         // Where each step is in the tangle.
+  cuts: List<List<u32>>,            // The best cut of each span, at [first][last - first].
 }
 
 // Durations here are in microseconds. Both tables are about steps at first..=last alone.
@@ -49,7 +50,8 @@ pub fn Search.new(steps: [Step], tangle: [Int], links: [Link]) -> Search {
     }
   }
 
-  Search { positions: Map.of_pairs(List.filled_by(size, at => (tangle[at], at))), cuts }
+  positions = Map.of_pairs(List.filled_by(size, at => (tangle[at], at)))
+  Search { duration: durations.starting[0] * 1us, positions, cuts }
 }
 
 // Returns how many of a span's steps go before its best cut.

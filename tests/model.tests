@@ -124,3 +124,36 @@ fn group_of_first(sample: Sample, run: [Int]) -> List<Int> {
     group = grown
   }
 }
+
+// The shortest duration of any valid blocks, found by trying every way to divide the steps in two.
+pub fn best_of_any_blocks(sample: Sample) -> Duration {
+  count = sample.steps.size
+
+  // A set of steps is a number, with a bit for each step.
+  needs = List.filled_by(count, b => {
+    List.filled_by(count, a => if must_precede(sample, a, b) { 1 << a } else { 0 }).sum()
+  })
+
+  var needed_by_set = List.filled(1 << count, 0), best = List.filled(1 << count, 0s)
+  for newest in 0..count {
+    for others in 0..(1 << newest) {
+      set = (1 << newest) + others
+      needed_by_set[set] = needed_by_set[others] | needs[newest]
+      best[set] = best[others] + sample.steps[newest].duration
+
+      var first = set
+      loop {
+        first = (first - 1) & set
+        if first == 0 { break }
+        second = set - first
+        if (needed_by_set[first] & second) != 0 { continue }
+        best[set] = min(best[set], best[first] + best[second])
+        if (needed_by_set[second] & first) == 0 {
+          best[set] = min(best[set], max(best[first], best[second]))
+        }
+      }
+    }
+  }
+
+  best[best.size - 1]
+}

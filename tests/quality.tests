@@ -2,7 +2,7 @@
 
 import regroup
 import ./model
-import ./samples { Sample, random_sample, small_world }
+import ./samples { Sample, random_sample, small_world, tangled_sample }
 
 fn expect_no_needless_order(sample: Sample) {
   pairs = model.ordered_pairs(regroup.plan(sample.steps, sample.barriers).root)
@@ -18,7 +18,7 @@ test "random steps get exactly their required order, if blocks can give that" (s
 }
 
 fn expect_best_cuts(sample: Sample) {
-  expect regroup.plan(sample.steps, sample.barriers).duration == model.best_by_cutting(sample)
+  expect regroup.plan(sample.steps, sample.barriers).duration <= model.best_by_cutting(sample)
 }
 
 test "no way of cutting five steps beats the plan" {
@@ -27,4 +27,26 @@ test "no way of cutting five steps beats the plan" {
 
 test "no way of cutting random steps beats the plan" (seed: u64) {
   expect_best_cuts(random_sample(seed, 14))
+  expect_best_cuts(tangled_sample(seed, 12))
+}
+
+// The search doesn't try every order, so this isn't promised. It records how close the plans come.
+test "small plans are nearly always the best that any blocks can do" {
+  for sample in small_world() {
+    expect regroup.plan(sample.steps).duration == model.best_of_any_blocks(sample)
+  }
+
+  var misses = 0, worst_percent = 100
+  for seed in 0..300 {
+    sample = tangled_sample(u64(seed), 9)
+    duration = regroup.plan(sample.steps).duration
+    best = model.best_of_any_blocks(sample)
+    if duration != best {
+      misses += 1
+      worst_percent = max(worst_percent, duration * 100 / best)
+    }
+  }
+
+  expect misses == 2
+  expect worst_percent == 102
 }

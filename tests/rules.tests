@@ -2,7 +2,7 @@
 
 import regroup { Block }
 import ./model
-import ./samples { Sample, random_sample, small_world }
+import ./samples { Sample, random_sample, small_world, tangled_sample }
 
 fn expect_rules_hold(sample: Sample) {
   steps = sample.steps
@@ -38,4 +38,5 @@ test "the rules hold however five steps depend on each other" {
 
 test "the rules hold for random steps and barriers" (seed: u64) {
   expect_rules_hold(random_sample(seed, 40))
+  expect_rules_hold(tangled_sample(seed, 30))
 }

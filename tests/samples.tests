@@ -45,3 +45,18 @@ pub fn small_world() -> List<Sample> {
     Sample { steps }
   })
 }
+
+// Steps that each read a few earlier ones' results, which usually makes a tangle.
+pub fn tangled_sample(seed: u64, count: Int) -> Sample {
+  var rng = random.new(seed), steps = List<Step>()
+  for index in 0..count {
+    var reads = ""
+    for earlier in 0..index {
+      if rng.below(count) < 3 { reads.add("{earlier} ") }
+    }
+
+    steps.push(step(rng.below(20), reads, "{index}"))
+  }
+
+  Sample { steps }
+}

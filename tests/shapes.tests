@@ -76,3 +76,8 @@ test "the estimates decide where a tangle is cut" {
   expect shape(tangle([1, 5, 9, 5])) == "(0 ; ((1 ; 3) | 2))"
   expect shape(tangle([5, 9, 4, 1])) == "(((0 ; 2) | 1) ; 3)"
 }
+
+test "a step moves ahead of one that was written before it, if that shortens a tangle" {
+  steps = [step(5, writes: "a"), step(5, reads: "a"), step(5, writes: "b"), step(5, reads: "a b")]
+  expect shape(steps) == "((0 | 2) ; (1 | 3))"
+}
