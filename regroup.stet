@@ -7,14 +7,24 @@ import ./planner/arrange { arrange_all }
 import ./planner/block
 import ./planner/dependencies { Dependencies }
 import ./planner/step
+import ./planner/waiting
 
 pub type Step = step.Step
 pub type Block = block.Block
+pub type Wait = waiting.Wait
 
 pub data Plan {
   root: Block,
   duration: Duration,  // How long the root takes, if the estimates are right.
+
+  // How long the steps would take if they only waited for dependencies and barriers.
+  critical_path: Duration,
+
+  waits: List<Wait>,  // Each step that the nesting holds up, in written order.
 }
+
+// How much later the plan finishes because its runner only understands nested blocks.
+pub fn Plan.delay(self) -> Duration { @duration - @critical_path }
 
 pub type PlanError =
   | negative_duration(Int)  // The step with this index has an estimate below zero.
@@ -36,8 +46,14 @@ PlanError is Shown {
 pub fn plan(steps: [Step], barriers: [Int] = []) -> Plan fails PlanError {
   check_input(steps, barriers)
 
-  root = arrange_all(steps, Dependencies.of(steps), barriers.sorted())
-  Plan { duration: block.duration_of(root, steps), root }
+  dependencies = Dependencies.of(steps)
+  root = arrange_all(steps, dependencies, barriers.sorted())
+  Plan {
+    duration: block.duration_of(root, steps),
+    critical_path: waiting.critical_path(steps, dependencies, barriers),
+    waits: waiting.waits_in(root, steps, dependencies, barriers),
+    root,
+  }
 }
 
 fn check_input(steps: [Step], barriers: [Int]) fails PlanError {
