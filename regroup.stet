@@ -69,3 +69,23 @@ fn check_input(steps: [Step], barriers: [Int]) fails PlanError {
     if not 0 <= at <= steps.size { fail :misplaced_barrier(at) }
   }
 }
+
+// Writes a block for people to read, as an indented line for each step and each inner block.
+pub fn outline(root: Block, steps: [Step]) -> Text {
+  var text = ""
+  add_outline(edit text, root, steps, 0)
+  text
+}
+
+fn add_outline(edit text: Text, node: Block, steps: [Step], depth: Size) {
+  title = match node {
+    :step(index) => "{steps[index].name} ({steps[index].duration})"
+    :in_order(_) => "in order"
+    :together(_) => "together"
+  }
+
+  text.add("{"  ".repeat(depth)}{title}\n")
+  if node is :in_order(parts) | :together(parts) {
+    for part in parts { add_outline(edit text, part, steps, depth + 1) }
+  }
+}

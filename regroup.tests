@@ -36,3 +36,10 @@ test "each refusal says what's wrong" {
   expect "{PlanError.too_long}" == "the steps' durations add up to more than 36,000 years"
   expect "{PlanError.misplaced_barrier(9)}" == "the barrier at 9 is outside the steps"
 }
+
+test "an outline indents each block's parts" {
+  steps = [lasting(1s), lasting(1.5s), Step { name: "b", duration: 20ms }]
+  expect outline(plan(steps).root, steps)
+    == "together\n  in order\n    a (1s)\n    a (1.5s)\n  b (20ms)\n"
+  expect outline(plan([]).root, []) == "in order\n"
+}
