@@ -4,7 +4,7 @@
 // it needs. So wherever a run is cut, it's safe to finish the first piece and then do the second.
 
 import ./block { Block }
-import ./dependencies { Dependencies, Link }
+import ./dependencies { Dependencies }
 import ./free_cuts { free_cuts }
 import ./groups { independent_groups }
 import ./search { Search }
@@ -18,28 +18,48 @@ pub fn arrange_all(steps: [Step], dependencies: Dependencies, barriers: [Int]) -
 }
 
 // If the run is part of a tangle, `search` is that tangle's.
-fn arrange(steps: [Step], dependencies: Dependencies, run: [Int], search: Search?) -> Block {
+//
+// Each run is taken, and freed as soon as it's split. Otherwise every level of a deep nest would
+// keep its own list, and memory would grow with the square of the depth.
+fn arrange(
+  steps: [Step],
+  dependencies: Dependencies,
+  take run: List<Int>,
+  search: Search?,
+) -> Block {
   if run.is_empty() { return block.empty() }
   if run.size == 1 { return :step(run[0]) }
 
-  links = dependencies.links_within(run)
-  apart = independent_groups(run, links)
-  if apart.size > 1 {
-    return :together(apart.map(group => arrange(steps, dependencies, group, search)))
+  match split(dependencies, run, search) {
+    :groups(groups) => arrange_together(steps, dependencies, groups, search)
+    :pieces(pieces) => arrange_in_order(steps, dependencies, pieces, search)
+    :tangle(tangle) => untangle(steps, dependencies, tangle)
   }
+}
+
+type Split =
+  | groups(List<List<Int>>)  // These can run together.
+  | pieces(List<List<Int>>)  // These run in order.
+  | tangle(List<Int>)        // The run can't be split until it has been searched.
+
+fn split(dependencies: Dependencies, take run: List<Int>, search: Search?) -> Split {
+  links = dependencies.links_within(run)
+  groups = independent_groups(run, links)
+  if groups.size > 1 { return :groups(groups) }
 
   // A free cut is never worse than the search's, and stays right if the estimates are wrong.
   var cuts = free_cuts(run.size, links)
   if cuts.is_empty() {
-    found = search else return untangle(steps, dependencies, run, links)
+    found = search else return :tangle(run)
     cuts.push(found.cut_of(run))
   }
 
-  arrange_in_order(steps, dependencies, cut_at(run, cuts), search)
+  :pieces(cut_at(run, cuts))
 }
 
 // Searches a tangle in two orders, and arranges it in the better one.
-fn untangle(steps: [Step], dependencies: Dependencies, run: [Int], links: [Link]) -> Block {
+fn untangle(steps: [Step], dependencies: Dependencies, run: [Int]) -> Block {
+  links = dependencies.links_within(run)
   timed = in_time_order(steps, run, links)
   by_time = Search(steps, timed, dependencies.links_within(timed))
   as_written = Search(steps, run, links)
@@ -50,14 +70,26 @@ fn untangle(steps: [Step], dependencies: Dependencies, run: [Int], links: [Link]
   }
 }
 
+fn arrange_together(
+  steps: [Step],
+  dependencies: Dependencies,
+  take groups: List<List<Int>>,
+  search: Search?,
+) -> Block {
+  var parts = List<Block>()
+  for group in take groups { parts.push(arrange(steps, dependencies, group, search)) }
+
+  :together(parts)
+}
+
 fn arrange_in_order(
   steps: [Step],
   dependencies: Dependencies,
-  pieces: [List<Int>],
+  take pieces: List<List<Int>>,
   search: Search?,
 ) -> Block {
   var whole = block.empty()
-  for piece in pieces {
+  for piece in take pieces {
     whole = block.in_order(whole, arrange(steps, dependencies, piece, search))
   }
 
