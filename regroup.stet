@@ -4,7 +4,7 @@
 pub module
 
 import ./planner/arrange { arrange_all }
-import ./planner/block
+import ./planner/block { steps_in }
 import ./planner/dependencies { Dependencies }
 import ./planner/step
 import ./planner/waiting
@@ -44,6 +44,11 @@ PlanError is Shown {
 // Plans the steps. A barrier is an index: everything in steps[..at] finishes before anything in
 // steps[at..] starts.
 pub fn plan(steps: [Step], barriers: [Int] = []) -> Plan fails PlanError {
+  // Every step is in the plan exactly once, and nothing else is.
+  claim if succeeds {
+    is_permutation(steps_in(result.root), range_list(0, steps.size))
+  }
+
   check_input(steps, barriers)
 
   dependencies = Dependencies.of(steps)

@@ -1,18 +1,18 @@
-// Turns steps into blocks.
-//
-// This works on runs. A run is a list of steps' indexes, in which each step comes after those that
-// it needs. So wherever a run is cut, it's safe to finish the first piece and then do the second.
+// Turns steps into blocks, by splitting runs until each is a single step.
 
-import ./block { Block }
+import ./block { Block, steps_in }
 import ./dependencies { Dependencies }
 import ./free_cuts { free_cuts }
 import ./groups { independent_groups }
+import ./runs { cut_at, joined }
 import ./search { Search }
 import ./step { Step }
 import ./time_order { in_time_order }
 
 // Arranges all the steps. The barriers have to be sorted.
 pub fn arrange_all(steps: [Step], dependencies: Dependencies, barriers: [Int]) -> Block {
+  claim is_permutation(steps_in(result), range_list(0, steps.size))
+
   run = List.filled_by(steps.size, index => index)
   arrange_in_order(steps, dependencies, cut_at(run, barriers), none)
 }
@@ -27,6 +27,8 @@ fn arrange(
   take run: List<Int>,
   search: Search?,
 ) -> Block {
+  claim is_permutation(steps_in(result), old run)
+
   if run.is_empty() { return block.empty() }
   if run.size == 1 { return :step(run[0]) }
 
@@ -43,6 +45,12 @@ type Split =
   | tangle(List<Int>)        // The run can't be split until it has been searched.
 
 fn split(dependencies: Dependencies, take run: List<Int>, search: Search?) -> Split {
+  claim match result {
+    :groups(groups) => is_permutation(joined(groups), old run)
+    :pieces(pieces) => joined(pieces) == old run
+    :tangle(tangle) => tangle == old run
+  }
+
   links = dependencies.links_within(run)
   groups = independent_groups(run, links)
   if groups.size > 1 { return :groups(groups) }
@@ -59,6 +67,8 @@ fn split(dependencies: Dependencies, take run: List<Int>, search: Search?) -> Sp
 
 // Searches a tangle in two orders, and arranges it in the better one.
 fn untangle(steps: [Step], dependencies: Dependencies, run: [Int]) -> Block {
+  claim is_permutation(steps_in(result), run)
+
   links = dependencies.links_within(run)
   timed = in_time_order(steps, run, links)
   by_time = Search(steps, timed, dependencies.links_within(timed))
@@ -76,8 +86,14 @@ fn arrange_together(
   take groups: List<List<Int>>,
   search: Search?,
 ) -> Block {
+  claim is_permutation(steps_in(result), joined(old groups))
+
   var parts = List<Block>()
-  for group in take groups { parts.push(arrange(steps, dependencies, group, search)) }
+  for at, group in take groups {
+    invariant is_permutation(parts.flat_map(part => steps_in(part)), joined((old groups)[..at]))
+
+    parts.push(arrange(steps, dependencies, group, search))
+  }
 
   :together(parts)
 }
@@ -88,22 +104,14 @@ fn arrange_in_order(
   take pieces: List<List<Int>>,
   search: Search?,
 ) -> Block {
+  claim is_permutation(steps_in(result), joined(old pieces))
+
   var whole = block.empty()
-  for piece in take pieces {
+  for at, piece in take pieces {
+    invariant is_permutation(steps_in(whole), joined((old pieces)[..at]))
+
     whole = block.in_order(whole, arrange(steps, dependencies, piece, search))
   }
 
   whole
-}
-
-// Cuts a run just before each of the positions, which have to be sorted.
-fn cut_at(run: [Int], cuts: [Int]) -> List<List<Int>> {
-  var pieces = List<List<Int>>(), start = 0
-  for cut in cuts {
-    pieces.push(copy run[start..cut])
-    start = cut
-  }
-
-  pieces.push(copy run[start..])
-  pieces
 }

@@ -9,6 +9,8 @@ import ./step { Step }
 // Sorts the steps by the middle of the time in which each could run without delaying the end. On
 // random tangles, that gave shorter plans than sorting by the earliest start or finish.
 pub fn in_time_order(steps: [Step], run: [Int], links: [Link]) -> List<Int> {
+  claim is_permutation(result, run)
+
   durations = run.map(index => steps[index].duration.micros())
 
   // The longest chain of steps before each one, and the longest after it.

@@ -1,0 +1,27 @@
+// A run is a list of steps' indexes, in which each step comes after those that it needs. So
+// wherever a run is cut, it's safe to finish the first piece and then do the second.
+
+// The steps of several runs, one run after another.
+pub spec fn joined(runs: [List<Int>]) -> [Int] { runs.flat_map(run => run) }
+
+pub proof fn count_in_joined(runs: [List<Int>], step: Int) {
+  claim joined(runs).count_of(step) == runs.sum(run => run.count_of(step))
+
+  if runs.size > 0 { count_in_joined(runs[..runs.size - 1], step) }
+}
+
+// Cuts a run just before each of the positions, which have to be sorted.
+pub fn cut_at(run: [Int], cuts: [Int]) -> List<List<Int>> {
+  claim joined(result) == run
+
+  var pieces = List<List<Int>>(), start = 0
+  for cut in cuts {
+    invariant 0 <= start <= run.size and joined(pieces) == run[..start]
+
+    pieces.push(copy run[start..cut])
+    start = cut
+  }
+
+  pieces.push(copy run[start..])
+  pieces
+}
