@@ -4,7 +4,7 @@
 pub module
 
 import ./planner/arrange { arrange_all }
-import ./planner/block { steps_in }
+import ./planner/block { steps_in, time_taken }
 import ./planner/dependencies { Dependencies }
 import ./planner/step
 import ./planner/waiting
@@ -44,15 +44,32 @@ PlanError is Shown {
 // Plans the steps. A barrier is an index: everything in steps[..at] finishes before anything in
 // steps[at..] starts.
 pub fn plan(steps: [Step], barriers: [Int] = []) -> Plan fails PlanError {
+  // Nothing is refused without one of these reasons.
+  claim succeeds == is_valid_input(steps, barriers)
+
   // Every step is in the plan exactly once, and nothing else is.
   claim if succeeds {
     is_permutation(steps_in(result.root), range_list(0, steps.size))
+  }
+
+  // The duration is what the blocks take, and is never more than the steps take in sequence.
+  claim if succeeds { result.duration.micros() == time_taken(result.root, steps) }
+  claim if succeeds {
+    result.duration.micros() <= steps.sum(each_step => each_step.duration.micros())
   }
 
   check_input(steps, barriers)
 
   dependencies = Dependencies.of(steps)
   root = arrange_all(steps, dependencies, barriers.sorted())
+  proof block.takes_at_most_its_work(root, steps)
+  proof permutation_sum(
+    steps_in(root),
+    range_list(0, steps.size),
+    index => block.estimate(steps, index),
+  )
+  prove range_list(0, steps.size).sum(index => block.estimate(steps, index))
+    == steps.sum(each_step => each_step.duration.micros())
   Plan {
     duration: block.duration_of(root, steps),
     critical_path: waiting.critical_path(steps, dependencies, barriers),
@@ -61,7 +78,15 @@ pub fn plan(steps: [Step], barriers: [Int] = []) -> Plan fails PlanError {
   }
 }
 
+pub spec fn is_valid_input(steps: [Step], barriers: [Int]) -> Bool {
+  (every each_step in steps { each_step.duration >= 0s })
+    and steps.sum(each_step => each_step.duration.micros()) <= 1 << 60
+    and every at in barriers { 0 <= at <= steps.size }
+}
+
 fn check_input(steps: [Step], barriers: [Int]) fails PlanError {
+  claim succeeds == is_valid_input(steps, barriers)
+
   // Sums of Durations are clamped, so a total that didn't fit would be reported as too short.
   var total = 0s
   for index, each_step in steps {

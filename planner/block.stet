@@ -15,6 +15,29 @@ pub spec fn steps_in(block: Block) -> [Int] {
   }
 }
 
+// The microseconds that a block takes, if the estimates are right.
+pub spec fn time_taken(block: Block, steps: [Step]) -> Int {
+  match block {
+    :step(index) => estimate(steps, index)
+    :in_order(parts) => parts.sum(part => time_taken(part, steps))
+    :together(parts) => longest(parts.map(part => time_taken(part, steps)))
+  }
+}
+
+pub spec fn longest(times: [Int]) -> Int {
+  last = times.last() else return 0
+  max(longest(times[..times.size - 1]), last)
+}
+
+// The microseconds that a block's steps take one after another.
+pub spec fn work_in(block: Block, steps: [Step]) -> Int {
+  steps_in(block).sum(index => estimate(steps, index))
+}
+
+pub spec fn estimate(steps: [Step], index: Int) -> Int {
+  if 0 <= index < steps.size { steps[index].duration.micros() } else { 0 }
+}
+
 // The block that does nothing.
 pub fn empty() -> Block { :in_order([]) }
 
@@ -38,12 +61,52 @@ fn stages(take block: Block) -> List<Block> {
 
 // How long a block takes, if the estimates are right.
 pub fn duration_of(block: Block, steps: [Step]) -> Duration {
+  proved require every step in steps { step.duration >= 0s }
+  claim result.micros() == min(time_taken(block, steps), 1 << 60)
+  claim result >= 0s
+
   var total = 0s
   match block {
     :step(index) => total = steps[index].duration
-    :in_order(parts) => for part in parts { total += duration_of(part, steps) }
-    :together(parts) => for part in parts { total = max(total, duration_of(part, steps)) }
+    :in_order(parts) => for at, part in parts {
+      invariant total >= 0s
+        and total.micros() == min(parts[..at].sum(done => time_taken(done, steps)), 1 << 60)
+
+      total += duration_of(part, steps)
+    }
+    :together(parts) => for at, part in parts {
+      invariant total >= 0s
+        and total.micros()
+          == min(longest(parts[..at].map(done => time_taken(done, steps))), 1 << 60)
+
+      total = max(total, duration_of(part, steps))
+    }
   }
 
   total
+}
+
+pub proof fn takes_at_most_its_work(block: Block, steps: [Step]) {
+  require every step in steps { step.duration >= 0s }
+  claim 0 <= time_taken(block, steps) <= work_in(block, steps)
+
+  if block is :in_order(parts) | :together(parts) {
+    prove every part in parts { 0 <= time_taken(part, steps) <= work_in(part, steps) } by {
+      takes_at_most_its_work(part, steps)
+    }
+
+    parts_take_at_most_their_work(parts, steps)
+  }
+}
+
+proof fn parts_take_at_most_their_work(parts: [Block], steps: [Step]) {
+  require every part in parts { 0 <= time_taken(part, steps) <= work_in(part, steps) }
+
+  spec total = parts.sum(part => time_taken(part, steps))
+  claim 0 <= longest(parts.map(part => time_taken(part, steps))) <= total
+  claim total <= parts.flat_map(part => steps_in(part)).sum(index => estimate(steps, index))
+
+  if parts.size > 0 {
+    parts_take_at_most_their_work(parts[..parts.size - 1], steps)
+  }
 }
