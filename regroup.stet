@@ -4,7 +4,7 @@
 pub module
 
 import ./planner/arrange { arrange_all }
-import ./planner/block { steps_in, time_taken }
+import ./planner/block { runs_before, steps_in, time_taken }
 import ./planner/dependencies { Dependencies }
 import ./planner/step
 import ./planner/waiting
@@ -50,6 +50,15 @@ pub fn plan(steps: [Step], barriers: [Int] = []) -> Plan fails PlanError {
   // Every step is in the plan exactly once, and nothing else is.
   claim if succeeds {
     is_permutation(steps_in(result.root), range_list(0, steps.size))
+  }
+
+  // Nothing crosses a barrier.
+  claim if succeeds {
+    every at in barriers {
+      every a in 0..at {
+        every b in at..steps.size { runs_before(result.root, a, b) }
+      }
+    }
   }
 
   // The duration is what the blocks take, and is never more than the steps take in sequence.

@@ -1,6 +1,6 @@
 // Turns steps into blocks, by splitting runs until each is a single step.
 
-import ./block { Block, steps_in }
+import ./block { Block, runs_before, steps_in }
 import ./dependencies { Dependencies }
 import ./free_cuts { free_cuts }
 import ./groups { independent_groups }
@@ -12,6 +12,11 @@ import ./time_order { in_time_order }
 // Arranges all the steps. The barriers have to be sorted.
 pub fn arrange_all(steps: [Step], dependencies: Dependencies, barriers: [Int]) -> Block {
   claim is_permutation(steps_in(result), range_list(0, steps.size))
+  claim every barrier in barriers {
+    every a in 0..barrier {
+      every b in barrier..steps.size { runs_before(result, a, b) }
+    }
+  }
 
   run = List.filled_by(steps.size, index => index)
   arrange_in_order(steps, dependencies, cut_at(run, barriers), none)
@@ -105,13 +110,28 @@ fn arrange_in_order(
   search: Search?,
 ) -> Block {
   claim is_permutation(steps_in(result), joined(old pieces))
+  claim every count in 0..=(old pieces).size {
+    holds_cut(result, joined(old pieces), joined((old pieces)[..count]).size)
+  }
 
   var whole = block.empty()
   for at, piece in take pieces {
     invariant is_permutation(steps_in(whole), joined((old pieces)[..at]))
+    invariant every count in 0..=at {
+      holds_cut(whole, joined((old pieces)[..at]), joined((old pieces)[..count]).size)
+    }
 
     whole = block.in_order(whole, arrange(steps, dependencies, piece, search))
   }
 
   whole
+}
+
+// Whether a block finishes all of run[..cut] before it starts any of run[cut..].
+spec fn holds_cut(root: Block, run: [Int], cut: Int) -> Bool {
+  every i in 0..run.size {
+    every j in 0..run.size {
+      if i < cut <= j { runs_before(root, run[i], run[j]) }
+    }
+  }
 }

@@ -15,6 +15,22 @@ pub spec fn steps_in(block: Block) -> [Int] {
   }
 }
 
+// Whether a runner has to finish step a before it starts step b, however long any step takes.
+pub spec fn runs_before(block: Block, a: Int, b: Int) -> Bool {
+  match block {
+    :step(_) => false
+    :together(parts) => any part in parts { runs_before(part, a, b) }
+    :in_order(parts) =>
+      (any part in parts { runs_before(part, a, b) }) or in_earlier_part(parts, a, b)
+  }
+}
+
+pub spec fn in_earlier_part(parts: [Block], a: Int, b: Int) -> Bool {
+  any i in 0..parts.size {
+    any j in i + 1..parts.size { steps_in(parts[i]).has(a) and steps_in(parts[j]).has(b) }
+  }
+}
+
 // The microseconds that a block takes, if the estimates are right.
 pub spec fn time_taken(block: Block, steps: [Step]) -> Int {
   match block {
@@ -44,14 +60,28 @@ pub fn empty() -> Block { :in_order([]) }
 // Runs one block and then the other. It never puts one in_order directly inside another.
 pub fn in_order(take first: Block, take second: Block) -> Block {
   claim steps_in(result) == steps_in(old first) + steps_in(old second)
+  claim every a: Int {
+    every b: Int {
+      if runs_before(old first, a, b) or runs_before(old second, a, b) { runs_before(result, a, b) }
+    }
+  }
+
+  claim every a in steps_in(old first) {
+    every b in steps_in(old second) { runs_before(result, a, b) }
+  }
 
   var parts = stages(first)
-  parts.append(stages(second))
+  later = stages(second)
+  proof join_stages(parts, later)
+  parts.append(later)
   if parts.size == 1 { parts.remove(0) } else { :in_order(parts) }
 }
 
 fn stages(take block: Block) -> List<Block> {
   claim result.flat_map(part => steps_in(part)) == steps_in(old block)
+  claim every a: Int {
+    every b: Int { runs_before(old block, a, b) == stages_order(result, a, b) }
+  }
 
   match take block {
     :in_order(parts) => parts
@@ -109,4 +139,25 @@ proof fn parts_take_at_most_their_work(parts: [Block], steps: [Step]) {
   if parts.size > 0 {
     parts_take_at_most_their_work(parts[..parts.size - 1], steps)
   }
+}
+
+spec fn stages_order(parts: [Block], a: Int, b: Int) -> Bool {
+  (any part in parts { runs_before(part, a, b) }) or in_earlier_part(parts, a, b)
+}
+
+proof fn join_stages(first: [Block], second: [Block]) {
+  claim every a: Int {
+    every b: Int {
+      if stages_order(first, a, b) or stages_order(second, a, b) {
+        stages_order(first + second, a, b)
+      }
+    }
+  }
+
+  claim every a in first.flat_map(part => steps_in(part)) {
+    every b in second.flat_map(part => steps_in(part)) { stages_order(first + second, a, b) }
+  }
+
+  prove every i in 0..first.size { identical((first + second)[i], first[i]) }
+  prove every j in 0..second.size { identical((first + second)[first.size + j], second[j]) }
 }

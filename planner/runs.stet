@@ -13,9 +13,13 @@ pub proof fn count_in_joined(runs: [List<Int>], step: Int) {
 // Cuts a run just before each of the positions, which have to be sorted.
 pub fn cut_at(run: [Int], cuts: [Int]) -> List<List<Int>> {
   claim joined(result) == run
+  claim result.size == cuts.size + 1
+  claim every at, cut in cuts { joined(result[..at + 1]).size == cut }
 
   var pieces = List<List<Int>>(), start = 0
-  for cut in cuts {
+  for at, cut in cuts {
+    invariant pieces.size == at
+      and every done in 0..at { joined(pieces[..done + 1]).size == cuts[done] }
     invariant 0 <= start <= run.size and joined(pieces) == run[..start]
 
     pieces.push(copy run[start..cut])
