@@ -1,47 +1,112 @@
 // Which steps really have to wait for which.
 
-import ./step { Step }
+import ./step { Step, conflict }
 
 // For each step, the earlier ones that it has to wait for. Most that it only waits for by way of
 // another are left out, so that all the lists together have at most two entries per read or write.
 pub type Dependencies { pub readonly needs: List<List<Int>> }
 
+pub spec fn Dependencies.is_needed(self, earlier: Int, later: Int) -> Bool {
+  0 <= later < @needs.size and @needs[later].has(earlier)
+}
+
+// Whether each step needs only earlier ones, and its needs account for all its conflicts with them.
+pub spec fn covers(needs: [List<Int>], steps: [Step]) -> Bool {
+  needs.size <= steps.size
+    and every index in 0..needs.size { covers_step(needs[index], steps, index) }
+}
+
+pub spec fn covers_step(needs: [Int], steps: [Step], index: Int) -> Bool {
+  0 <= index < steps.size
+    and (every needed in needs { 0 <= needed < index })
+    and every earlier in 0..index {
+      if conflict(steps[earlier], steps[index]) { leads_to(needs, steps, earlier) }
+    }
+}
+
+// Whether these needs have a step, or else a later one that conflicts with it.
+pub spec fn leads_to(needs: [Int], steps: [Step], earlier: Int) -> Bool {
+  any needed in needs {
+    needed == earlier
+      or (0 <= earlier < needed < steps.size and conflict(steps[earlier], steps[needed]))
+  }
+}
+
 // Who has touched one thing most recently.
 type Uses { writer: Int? = none, readers_since: List<Int> = [] }
 
 pub fn Dependencies.of(steps: [Step]) -> Dependencies {
+  claim result.needs.size == steps.size and covers(result.needs, steps)
+
   var needs = List<List<Int>>(), history = Map<Text, Uses>()
-  for index, step in steps {
-    needs.push(needs_of(step, history))
-    record(edit history, step, index)
+  for index in 0..steps.size {
+    invariant needs.size == index and covers(needs, steps)
+    invariant is_history(history, steps, index)
+
+    needs.push(needs_of(steps, index, history))
+    record(edit history, steps, index)
   }
 
   Dependencies { needs }
 }
 
-fn needs_of(step: Step, history: Map<Text, Uses>) -> List<Int> {
+fn needs_of(steps: [Step], index: Int, history: Map<Text, Uses>) -> List<Int> {
+  proved require 0 <= index < steps.size and is_history(history, steps, index)
+  claim covers_step(result, steps, index)
+
+  step = steps[index]
   var needs = List<Int>()
-  for thing in step.reads {
+  for at, thing in step.reads {
+    invariant every needed in needs { 0 <= needed < index }
+    invariant every done in step.reads[..at] { has_writer(needs, uses_of(history, done)) }
+
     if history.get(thing)?.writer is some(writer) { needs.push(writer) }
   }
 
-  for thing in step.writes {
+  for at, thing in step.writes {
+    invariant every needed in needs { 0 <= needed < index }
+    invariant every done in step.reads { has_writer(needs, uses_of(history, done)) }
+    invariant every done in step.writes[..at] {
+      has_writer(needs, uses_of(history, done))
+        and every reader in uses_of(history, done).readers_since { needs.has(reader) }
+    }
+
     recent = history.get(thing) else continue
     if recent.writer is some(writer) { needs.push(writer) }
     needs.extend(recent.readers_since)
   }
 
+  proof follows_history(needs, history, steps, index)
   needs.sort()
   needs.dedup()
   needs
 }
 
-fn record(edit history: Map<Text, Uses>, step: Step, index: Int) {
-  for thing in step.reads {
+fn record(edit history: Map<Text, Uses>, steps: [Step], index: Int) {
+  proved require 0 <= index < steps.size and is_history(history, steps, index)
+  claim is_history(history, steps, index + 1)
+
+  step = steps[index]
+  for at, thing in step.reads {
+    invariant every other: Text { is_sound(uses_of(history, other), other, steps, index + 1) }
+    invariant every earlier in 0..index { remembers(history, steps[earlier], earlier) }
+    invariant every done in step.reads[..at] { uses_of(history, done).readers_since.has(index) }
+
     history.get_or_insert(thing, Uses {}).readers_since.push(index)
   }
 
-  for thing in step.writes { history[thing] = Uses { writer: index } }
+  for at, thing in step.writes {
+    invariant every other: Text { is_sound(uses_of(history, other), other, steps, index + 1) }
+    invariant every earlier in 0..index { remembers(history, steps[earlier], earlier) }
+    invariant every done in step.reads {
+      uses_of(history, done).readers_since.has(index)
+        or is_written_since(uses_of(history, done), index)
+    }
+
+    invariant every done in step.writes[..at] { is_written_since(uses_of(history, done), index) }
+
+    history[thing] = Uses { writer: index }
+  }
 }
 
 // A dependency between two steps of a run, given by their positions in that run.
@@ -59,4 +124,68 @@ pub fn Dependencies.links_within(self, run: [Int]) -> List<Link> {
   }
 
   links
+}
+
+spec fn uses_of(history: Map<Text, Uses>, thing: Text) -> Uses { history.get(thing) else Uses {} }
+
+// Whether this is a true record of steps[..count].
+spec fn is_history(history: Map<Text, Uses>, steps: [Step], count: Int) -> Bool {
+  count <= steps.size
+    and (every thing: Text { is_sound(uses_of(history, thing), thing, steps, count) })
+    and every index in 0..count { remembers(history, steps[index], index) }
+}
+
+spec fn is_sound(recent: Uses, thing: Text, steps: [Step], count: Int) -> Bool {
+  count <= steps.size
+    and (every reader in recent.readers_since { 0 <= reader < count })
+    and if recent.writer is some(writer) { 0 <= writer < count and steps[writer].writes.has(thing) }
+}
+
+spec fn remembers(history: Map<Text, Uses>, step: Step, index: Int) -> Bool {
+  (every thing in step.writes { is_written_since(uses_of(history, thing), index) })
+    and every thing in step.reads {
+      uses_of(history, thing).readers_since.has(index)
+        or is_written_since(uses_of(history, thing), index)
+    }
+}
+
+spec fn is_written_since(recent: Uses, index: Int) -> Bool {
+  recent.writer is some(writer) and index <= writer
+}
+
+spec fn has_writer(needs: [Int], recent: Uses) -> Bool {
+  if recent.writer is some(writer) { needs.has(writer) }
+}
+
+proof fn follows_history(needs: [Int], history: Map<Text, Uses>, steps: [Step], index: Int) {
+  require 0 <= index < steps.size and is_history(history, steps, index)
+  require every needed in needs { 0 <= needed < index }
+  require every thing in steps[index].reads { has_writer(needs, uses_of(history, thing)) }
+  require every thing in steps[index].writes {
+    has_writer(needs, uses_of(history, thing))
+      and every reader in uses_of(history, thing).readers_since { needs.has(reader) }
+  }
+
+  claim covers_step(needs, steps, index)
+
+  prove every earlier in 0..index {
+    if conflict(steps[earlier], steps[index]) { leads_to(needs, steps, earlier) }
+  } by {
+    prove remembers(history, steps[earlier], earlier)
+    prove every thing in steps[earlier].writes {
+      if steps[index].reads.has(thing) or steps[index].writes.has(thing) {
+        leads_to(needs, steps, earlier)
+      }
+    } by {
+      prove is_sound(uses_of(history, thing), thing, steps, index)
+      prove has_writer(needs, uses_of(history, thing))
+    }
+
+    prove every thing in steps[index].writes {
+      if steps[earlier].reads.has(thing) { leads_to(needs, steps, earlier) }
+    } by {
+      prove is_sound(uses_of(history, thing), thing, steps, index)
+      prove has_writer(needs, uses_of(history, thing))
+    }
+  }
 }

@@ -8,3 +8,9 @@ pub data Step {
   reads: List<Text> = [],
   writes: List<Text> = [],
 }
+
+// Whether two steps touch the same thing, and at least one of them writes it.
+pub spec fn conflict(a: Step, b: Step) -> Bool {
+  (any thing in a.writes { b.reads.has(thing) or b.writes.has(thing) })
+    or any thing in b.writes { a.reads.has(thing) }
+}
