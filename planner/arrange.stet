@@ -3,7 +3,7 @@
 import ./block { Block, runs_before, steps_in }
 import ./dependencies { Dependencies }
 import ./free_cuts { free_cuts }
-import ./groups { independent_groups }
+import ./groups { independent_groups, keeps_order }
 import ./runs { cut_at, joined }
 import ./search { Search }
 import ./step { Step }
@@ -11,7 +11,9 @@ import ./time_order { in_time_order }
 
 // Arranges all the steps. The barriers have to be sorted.
 pub fn arrange_all(steps: [Step], dependencies: Dependencies, barriers: [Int]) -> Block {
+  proved require can_arrange(steps, dependencies, range_list(0, steps.size))
   claim is_permutation(steps_in(result), range_list(0, steps.size))
+  claim meets_needs(result, dependencies, range_list(0, steps.size))
   claim every barrier in barriers {
     every a in 0..barrier {
       every b in barrier..steps.size { runs_before(result, a, b) }
@@ -32,7 +34,8 @@ fn arrange(
   take run: List<Int>,
   search: Search?,
 ) -> Block {
-  claim is_permutation(steps_in(result), old run)
+  proved require can_arrange(steps, dependencies, run)
+  claim is_permutation(steps_in(result), old run) and meets_needs(result, dependencies, old run)
 
   if run.is_empty() { return block.empty() }
   if run.size == 1 { return :step(run[0]) }
@@ -50,8 +53,10 @@ type Split =
   | tangle(List<Int>)        // The run can't be split until it has been searched.
 
 fn split(dependencies: Dependencies, take run: List<Int>, search: Search?) -> Split {
+  proved require dependencies.is_run(run)
   claim match result {
-    :groups(groups) => is_permutation(joined(groups), old run)
+    :groups(groups) =>
+      is_permutation(joined(groups), old run) and are_apart(dependencies, groups, old run)
     :pieces(pieces) => joined(pieces) == old run
     :tangle(tangle) => tangle == old run
   }
@@ -72,12 +77,12 @@ fn split(dependencies: Dependencies, take run: List<Int>, search: Search?) -> Sp
 
 // Searches a tangle in two orders, and arranges it in the better one.
 fn untangle(steps: [Step], dependencies: Dependencies, run: [Int]) -> Block {
-  claim is_permutation(steps_in(result), run)
+  proved require can_arrange(steps, dependencies, run)
+  claim is_permutation(steps_in(result), run) and meets_needs(result, dependencies, run)
 
-  links = dependencies.links_within(run)
-  timed = in_time_order(steps, run, links)
+  timed = in_time_order(steps, dependencies, run)
   by_time = Search(steps, timed, dependencies.links_within(timed))
-  as_written = Search(steps, run, links)
+  as_written = Search(steps, run, dependencies.links_within(run))
   if by_time.duration < as_written.duration {
     arrange(steps, dependencies, timed, by_time)
   } else {
@@ -91,11 +96,16 @@ fn arrange_together(
   take groups: List<List<Int>>,
   search: Search?,
 ) -> Block {
+  proved require every group in groups { can_arrange(steps, dependencies, group) }
   claim is_permutation(steps_in(result), joined(old groups))
+  claim every group in old groups { meets_needs(result, dependencies, group) }
 
   var parts = List<Block>()
   for at, group in take groups {
     invariant is_permutation(parts.flat_map(part => steps_in(part)), joined((old groups)[..at]))
+
+    invariant parts.size == at
+      and every done in 0..at { meets_needs(parts[done], dependencies, (old groups)[done]) }
 
     parts.push(arrange(steps, dependencies, group, search))
   }
@@ -109,7 +119,9 @@ fn arrange_in_order(
   take pieces: List<List<Int>>,
   search: Search?,
 ) -> Block {
+  proved require can_arrange(steps, dependencies, joined(pieces))
   claim is_permutation(steps_in(result), joined(old pieces))
+  claim meets_needs(result, dependencies, joined(old pieces))
   claim every count in 0..=(old pieces).size {
     holds_cut(result, joined(old pieces), joined((old pieces)[..count]).size)
   }
@@ -117,10 +129,12 @@ fn arrange_in_order(
   var whole = block.empty()
   for at, piece in take pieces {
     invariant is_permutation(steps_in(whole), joined((old pieces)[..at]))
+    invariant meets_needs(whole, dependencies, joined((old pieces)[..at]))
     invariant every count in 0..=at {
       holds_cut(whole, joined((old pieces)[..at]), joined((old pieces)[..count]).size)
     }
 
+    proof next_piece(dependencies, old pieces, at)
     whole = block.in_order(whole, arrange(steps, dependencies, piece, search))
   }
 
@@ -134,4 +148,41 @@ spec fn holds_cut(root: Block, run: [Int], cut: Int) -> Bool {
       if i < cut <= j { runs_before(root, run[i], run[j]) }
     }
   }
+}
+
+pub spec fn can_arrange(steps: [Step], dependencies: Dependencies, run: [Int]) -> Bool {
+  dependencies.is_run(run) and every step in steps { step.duration >= 0s }
+}
+
+// Whether a block runs each step of a run after the others in that run that it needs.
+pub spec fn meets_needs(root: Block, dependencies: Dependencies, run: [Int]) -> Bool {
+  every a in run {
+    every b in run {
+      if a != b and dependencies.is_needed(a, b) { runs_before(root, a, b) }
+    }
+  }
+}
+
+// Whether each group is a run, and each dependency within the whole run is within one group.
+spec fn are_apart(dependencies: Dependencies, groups: [List<Int>], run: [Int]) -> Bool {
+  (every group in groups { dependencies.is_run(group) }) and every a in run {
+    every b in run {
+      if a != b and dependencies.is_needed(a, b) {
+        any group in groups { group.has(a) and group.has(b) }
+      }
+    }
+  }
+}
+
+proof fn next_piece(dependencies: Dependencies, pieces: [List<Int>], at: Int) {
+  require 0 <= at < pieces.size and dependencies.is_run(joined(pieces))
+  claim dependencies.is_run(pieces[at])
+  claim every a in joined(pieces[..at]) {
+    every b in pieces[at] { not dependencies.is_needed(b, a) }
+  }
+
+  spec done = joined(pieces[..at])
+  prove joined(pieces) == done + pieces[at] + joined(pieces[at + 1..])
+  prove every i in 0..done.size { joined(pieces)[i] == done[i] }
+  prove every i in 0..pieces[at].size { joined(pieces)[done.size + i] == pieces[at][i] }
 }

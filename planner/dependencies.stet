@@ -10,6 +10,13 @@ pub spec fn Dependencies.is_needed(self, earlier: Int, later: Int) -> Bool {
   0 <= later < @needs.size and @needs[later].has(earlier)
 }
 
+// Whether these are different steps, each of which comes after those of them that it needs.
+pub spec fn Dependencies.is_run(self, run: [Int]) -> Bool {
+  every j in 0..run.size {
+    every i in 0..j { run[i] != run[j] and not @is_needed(run[j], run[i]) }
+  }
+}
+
 // Whether each step needs only earlier ones, and its needs account for all its conflicts with them.
 pub spec fn covers(needs: [List<Int>], steps: [Step]) -> Bool {
   needs.size <= steps.size
@@ -112,11 +119,50 @@ fn record(edit history: Map<Text, Uses>, steps: [Step], index: Int) {
 // A dependency between two steps of a run, given by their positions in that run.
 pub data Link { from: Int, to: Int }
 
+pub spec fn has_link(links: [Link], from: Int, to: Int) -> Bool {
+  any link in links { link.from == from and link.to == to }
+}
+
+// Whether each link goes forward within a run of this size, and they're in order of `to`.
+pub spec fn are_forward(links: [Link], size: Int) -> Bool {
+  (every link in links { 0 <= link.from < link.to < size }) and every j in 0..links.size {
+    every i in 0..j { links[i].to <= links[j].to }
+  }
+}
+
 // Returns the dependencies that have both ends in a run, in order of `to`.
 pub fn Dependencies.links_within(self, run: [Int]) -> List<Link> {
+  proved require @is_run(run)
+  claim are_forward(result, run.size)
+  claim every to in 0..run.size {
+    every from in 0..to {
+      if @is_needed(run[from], run[to]) { has_link(result, from, to) }
+    }
+  }
+
   var links = List<Link>(), positions = Map<Int, Int>()
   for to, step in run {
-    for needed in @needs[step] {
+    invariant are_forward(links, to)
+    invariant every from in 0..to { positions.get(run[from]) == from }
+    invariant every _, from in positions { 0 <= from < to }
+    invariant every done in 0..to {
+      every from in 0..done {
+        if @is_needed(run[from], run[done]) { has_link(links, from, done) }
+      }
+    }
+
+    for at, needed in @needs[step] {
+      invariant are_forward(links, to + 1)
+      invariant every done in 0..to {
+        every from in 0..done {
+          if @is_needed(run[from], run[done]) { has_link(links, from, done) }
+        }
+      }
+
+      invariant every from in 0..to {
+        if @needs[step][..at].has(run[from]) { has_link(links, from, to) }
+      }
+
       if positions.get(needed) is some(from) { links.push(Link { from, to }) }
     }
 

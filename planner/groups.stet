@@ -1,19 +1,36 @@
 // Splits a run into groups that have nothing to do with each other.
 
 import graph
-import ./dependencies { Link }
+import ./dependencies { Link, are_forward }
 import ./runs { count_in_joined, joined }
 
 // Returns as many groups as there can be with no link between any two. Each keeps the run's order,
 // and they come in the order of their first steps.
 pub fn independent_groups(run: [Int], links: [Link]) -> List<List<Int>> {
+  proved require are_forward(links, run.size)
   claim is_permutation(joined(result), run)
+  claim every group in result { keeps_order(group, run) }
+  claim every link in links {
+    any group in result { group.has(run[link.from]) and group.has(run[link.to]) }
+  }
 
   var sets = graph.UnionFind.new()
-  for link in links { _ = sets.union(link.from, link.to) }
+  for at, link in links {
+    invariant every done in links[..at] {
+      sets.smallest_in_set(done.from) == sets.smallest_in_set(done.to)
+    }
+
+    _ = sets.union(link.from, link.to)
+  }
 
   var groups = Map<Int, List<Int>>()
-  for at, label in sets.labels(run.size) {
+  labels = sets.labels(run.size)
+  for at, label in labels {
+    invariant every done in 0..at {
+      groups.get(labels[done]) is some(group) and group.has(run[done])
+    }
+
+    invariant every _, group in groups { keeps_order(group, run[..at]) }
     invariant every step: Int {
       groups.values().sum(group => group.count_of(step)) == run[..at].count_of(step)
     }
@@ -26,4 +43,17 @@ pub fn independent_groups(run: [Int], links: [Link]) -> List<List<Int>> {
   }
 
   groups.values()
+}
+
+// Whether a group's steps are in the run, and any two of them are in the same order there.
+pub spec fn keeps_order(group: [Int], run: [Int]) -> Bool {
+  (every step in group { run.has(step) }) and every j in 0..group.size {
+    every i in 0..j { comes_before(run, group[i], group[j]) }
+  }
+}
+
+pub spec fn comes_before(run: [Int], a: Int, b: Int) -> Bool {
+  any j in 0..run.size {
+    run[j] == b and any i in 0..j { run[i] == a }
+  }
 }

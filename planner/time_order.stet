@@ -3,28 +3,66 @@
 // A cut can only separate earlier steps from later ones. In "fetch a, use a, fetch b, use a and b",
 // no cut leaves both fetches before both uses, but in this order one does.
 
-import ./dependencies { Link }
+import ./dependencies { Dependencies }
 import ./step { Step }
 
 // Sorts the steps by the middle of the time in which each could run without delaying the end. On
 // random tangles, that gave shorter plans than sorting by the earliest start or finish.
-pub fn in_time_order(steps: [Step], run: [Int], links: [Link]) -> List<Int> {
-  claim is_permutation(result, run)
+pub fn in_time_order(steps: [Step], dependencies: Dependencies, run: [Int]) -> List<Int> {
+  proved require dependencies.is_run(run) and every step in steps { step.duration >= 0s }
+  claim is_permutation(result, run) and dependencies.is_run(result)
 
+  links = dependencies.links_within(run)
   durations = run.map(index => steps[index].duration.micros())
 
   // The longest chain of steps before each one, and the longest after it.
   var before = List.filled(run.size, 0), after = List.filled(run.size, 0)
-  for link in links {
+  prove every duration in durations { duration >= 0 }
+  for at, link in links {
+    invariant before.size == run.size
+      and every done in links[..at] { before[done.from] <= before[done.to] }
+
     before[link.to] = max(before[link.to], before[link.from] + durations[link.from])
   }
 
-  for link in reverse links {
+  for at, link in reverse links {
+    invariant after.size == run.size
+      and every done in links[at..] { after[done.from] >= after[done.to] }
+
     after[link.from] = max(after[link.from], after[link.to] + durations[link.to])
   }
 
-  // The sort is stable, so steps that take no time also stay after what they need.
+  // Ties keep their order, so that steps which take no time also stay after what they need.
   var positions = List.filled_by(run.size, at => at)
-  positions.sort_by_int(at => before[at] - after[at])
+  positions.sort_by(at => (before[at] - after[at], at))
+  proof permutation_distinct(positions, range_list(0, run.size), at => at)
+  prove every to in 0..run.size {
+    every from in 0..to {
+      if dependencies.is_needed(run[from], run[to]) {
+        before[from] - after[from] <= before[to] - after[to]
+      }
+    }
+  }
+
+  prove every at in positions { 0 <= at < run.size }
+  prove every j in 0..run.size {
+    every i in 0..j {
+      positions[i] < positions[j]
+        or before[positions[i]] - after[positions[i]] < before[positions[j]] - after[positions[j]]
+    }
+  }
+
+  picked(run, positions)
+}
+
+fn picked(run: [Int], positions: [Int]) -> List<Int> {
+  proved require is_permutation(positions, range_list(0, run.size))
+  claim is_permutation(result, run)
+  claim result.size == positions.size
+    and every i, at in positions { 0 <= at < run.size and result[i] == run[at] }
+
+  proof permutation_map(positions, range_list(0, run.size), at => run.get(at) else 0)
+  prove range_list(0, run.size).map(at => run.get(at) else 0) == run
+  prove positions.map(at => run.get(at) else 0) == positions.map(at => run[at])
   positions.map(at => run[at])
 }
