@@ -6,7 +6,8 @@ pub module
 import ./planner/arrange { arrange_all }
 import ./planner/block { runs_before, steps_in, time_taken }
 import ./planner/dependencies { Dependencies }
-import ./planner/step
+import ./planner/ordering
+import ./planner/step { conflict }
 import ./planner/waiting
 
 pub type Step = step.Step
@@ -52,6 +53,15 @@ pub fn plan(steps: [Step], barriers: [Int] = []) -> Plan fails PlanError {
     is_permutation(steps_in(result.root), range_list(0, steps.size))
   }
 
+  // Two steps that touch the same thing, with at least one writing, keep their written order.
+  claim if succeeds {
+    every b in 0..steps.size {
+      every a in 0..b {
+        if conflict(steps[a], steps[b]) { runs_before(result.root, a, b) }
+      }
+    }
+  }
+
   // Nothing crosses a barrier.
   claim if succeeds {
     every at in barriers {
@@ -71,6 +81,7 @@ pub fn plan(steps: [Step], barriers: [Int] = []) -> Plan fails PlanError {
 
   dependencies = Dependencies.of(steps)
   root = arrange_all(steps, dependencies, barriers.sorted())
+  proof ordering.needs_order_conflicts(root, steps, dependencies)
   proof block.takes_at_most_its_work(root, steps)
   proof permutation_sum(
     steps_in(root),
