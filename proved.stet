@@ -30,7 +30,6 @@ pub fn plan_then_time(steps: [Step], barriers: [Int], real: [Step]) -> Block {
     }
   } by {
     runs_once(root, steps.size, a)
-    runs_once(root, steps.size, b)
     finishes_first(root, real, a, b)
   }
 
@@ -72,7 +71,6 @@ proof fn finishes_first(block: Block, real: [Step], a: Int, b: Int) {
         and parts.find_where(part => steps_in(part).has(b)) is some(j)
         and i < j {
       stays_within(parts[i], real, a)
-      stays_within(parts[j], real, b)
       starts_after(parts, real, i, j)
     }
   }

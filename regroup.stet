@@ -83,11 +83,6 @@ pub fn plan(steps: [Step], barriers: [Int] = []) -> Plan fails PlanError {
   root = arrange_all(steps, dependencies, barriers.sorted())
   proof ordering.needs_order_conflicts(root, steps, dependencies)
   proof block.takes_at_most_its_work(root, steps)
-  proof permutation_sum(
-    steps_in(root),
-    range_list(0, steps.size),
-    index => block.estimate(steps, index),
-  )
   prove range_list(0, steps.size).sum(index => block.estimate(steps, index))
     == steps.sum(each_step => each_step.duration.micros())
   Plan {

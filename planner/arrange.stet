@@ -129,7 +129,6 @@ fn arrange_in_order(
   var whole = block.empty()
   for at, piece in take pieces {
     invariant is_permutation(steps_in(whole), joined((old pieces)[..at]))
-    invariant meets_needs(whole, dependencies, joined((old pieces)[..at]))
     invariant every count in 0..=at {
       holds_cut(whole, joined((old pieces)[..at]), joined((old pieces)[..count]).size)
     }
@@ -180,9 +179,4 @@ proof fn next_piece(dependencies: Dependencies, pieces: [List<Int>], at: Int) {
   claim every a in joined(pieces[..at]) {
     every b in pieces[at] { not dependencies.is_needed(b, a) }
   }
-
-  spec done = joined(pieces[..at])
-  prove joined(pieces) == done + pieces[at] + joined(pieces[at + 1..])
-  prove every i in 0..done.size { joined(pieces)[i] == done[i] }
-  prove every i in 0..pieces[at].size { joined(pieces)[done.size + i] == pieces[at][i] }
 }

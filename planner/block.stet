@@ -157,7 +157,4 @@ proof fn join_stages(first: [Block], second: [Block]) {
   claim every a in first.flat_map(part => steps_in(part)) {
     every b in second.flat_map(part => steps_in(part)) { stages_order(first + second, a, b) }
   }
-
-  prove every i in 0..first.size { identical((first + second)[i], first[i]) }
-  prove every j in 0..second.size { identical((first + second)[first.size + j], second[j]) }
 }

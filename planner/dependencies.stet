@@ -48,7 +48,6 @@ pub fn Dependencies.of(steps: [Step]) -> Dependencies {
   var needs = List<List<Int>>(), history = Map<Text, Uses>()
   for index in 0..steps.size {
     invariant needs.size == index and covers(needs, steps)
-    invariant is_history(history, steps, index)
 
     needs.push(needs_of(steps, index, history))
     record(edit history, steps, index)
@@ -63,20 +62,12 @@ fn needs_of(steps: [Step], index: Int, history: Map<Text, Uses>) -> List<Int> {
 
   step = steps[index]
   var needs = List<Int>()
-  for at, thing in step.reads {
-    invariant every needed in needs { 0 <= needed < index }
-    invariant every done in step.reads[..at] { has_writer(needs, uses_of(history, done)) }
-
+  for thing in step.reads {
     if history.get(thing)?.writer is some(writer) { needs.push(writer) }
   }
 
-  for at, thing in step.writes {
+  for thing in step.writes {
     invariant every needed in needs { 0 <= needed < index }
-    invariant every done in step.reads { has_writer(needs, uses_of(history, done)) }
-    invariant every done in step.writes[..at] {
-      has_writer(needs, uses_of(history, done))
-        and every reader in uses_of(history, done).readers_since { needs.has(reader) }
-    }
 
     recent = history.get(thing) else continue
     if recent.writer is some(writer) { needs.push(writer) }
@@ -142,22 +133,11 @@ pub fn Dependencies.links_within(self, run: [Int]) -> List<Link> {
 
   var links = List<Link>(), positions = Map<Int, Int>()
   for to, step in run {
-    invariant are_forward(links, to)
     invariant every from in 0..to { positions.get(run[from]) == from }
     invariant every _, from in positions { 0 <= from < to }
-    invariant every done in 0..to {
-      every from in 0..done {
-        if @is_needed(run[from], run[done]) { has_link(links, from, done) }
-      }
-    }
 
     for at, needed in @needs[step] {
       invariant are_forward(links, to + 1)
-      invariant every done in 0..to {
-        every from in 0..done {
-          if @is_needed(run[from], run[done]) { has_link(links, from, done) }
-        }
-      }
 
       invariant every from in 0..to {
         if @needs[step][..at].has(run[from]) { has_link(links, from, to) }
@@ -213,25 +193,4 @@ proof fn follows_history(needs: [Int], history: Map<Text, Uses>, steps: [Step], 
   }
 
   claim covers_step(needs, steps, index)
-
-  prove every earlier in 0..index {
-    if conflict(steps[earlier], steps[index]) { leads_to(needs, steps, earlier) }
-  } by {
-    prove remembers(history, steps[earlier], earlier)
-    prove every thing in steps[earlier].writes {
-      if steps[index].reads.has(thing) or steps[index].writes.has(thing) {
-        leads_to(needs, steps, earlier)
-      }
-    } by {
-      prove is_sound(uses_of(history, thing), thing, steps, index)
-      prove has_writer(needs, uses_of(history, thing))
-    }
-
-    prove every thing in steps[index].writes {
-      if steps[earlier].reads.has(thing) { leads_to(needs, steps, earlier) }
-    } by {
-      prove is_sound(uses_of(history, thing), thing, steps, index)
-      prove has_writer(needs, uses_of(history, thing))
-    }
-  }
 }

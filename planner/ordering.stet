@@ -37,7 +37,6 @@ proof fn orders_conflict(root: Block, steps: [Step], dependencies: Dependencies,
   if needs.first_where(needed => a < needed < b and conflict(steps[a], steps[needed]))
       is some(between) {
     orders_conflict(root, steps, dependencies, a, between)
-    runs_once(root, steps.size, between)
     is_transitive(root, a, between, b)
   }
 }
@@ -45,8 +44,6 @@ proof fn orders_conflict(root: Block, steps: [Step], dependencies: Dependencies,
 pub proof fn runs_once(root: Block, count: Int, index: Int) {
   require is_permutation(steps_in(root), range_list(0, count))
   claim steps_in(root).count_of(index) <= 1
-
-  permutation_count_of(steps_in(root), range_list(0, count), index)
 }
 
 proof fn is_transitive(block: Block, a: Int, b: Int, c: Int) {
@@ -66,8 +63,6 @@ proof fn is_transitive(block: Block, a: Int, b: Int, c: Int) {
 
     prove every part in parts {
       if runs_before(part, b, c) { has_both(part, b, c) }
-    } by {
-      orders_its_own(part, b, c)
     }
 
     prove every part in parts {

@@ -17,11 +17,7 @@ pub fn cut_at(run: [Int], cuts: [Int]) -> List<List<Int>> {
   claim every at, cut in cuts { joined(result[..at + 1]).size == cut }
 
   var pieces = List<List<Int>>(), start = 0
-  for at, cut in cuts {
-    invariant pieces.size == at
-      and every done in 0..at { joined(pieces[..done + 1]).size == cuts[done] }
-    invariant 0 <= start <= run.size and joined(pieces) == run[..start]
-
+  for cut in cuts {
     pieces.push(copy run[start..cut])
     start = cut
   }

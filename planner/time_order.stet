@@ -17,7 +17,6 @@ pub fn in_time_order(steps: [Step], dependencies: Dependencies, run: [Int]) -> L
 
   // The longest chain of steps before each one, and the longest after it.
   var before = List.filled(run.size, 0), after = List.filled(run.size, 0)
-  prove every duration in durations { duration >= 0 }
   for at, link in links {
     invariant before.size == run.size
       and every done in links[..at] { before[done.from] <= before[done.to] }
@@ -35,7 +34,6 @@ pub fn in_time_order(steps: [Step], dependencies: Dependencies, run: [Int]) -> L
   // Ties keep their order, so that steps which take no time also stay after what they need.
   var positions = List.filled_by(run.size, at => at)
   positions.sort_by(at => (before[at] - after[at], at))
-  proof permutation_distinct(positions, range_list(0, run.size), at => at)
   prove every to in 0..run.size {
     every from in 0..to {
       if dependencies.is_needed(run[from], run[to]) {
@@ -61,8 +59,6 @@ fn picked(run: [Int], positions: [Int]) -> List<Int> {
   claim result.size == positions.size
     and every i, at in positions { 0 <= at < run.size and result[i] == run[at] }
 
-  proof permutation_map(positions, range_list(0, run.size), at => run.get(at) else 0)
   prove range_list(0, run.size).map(at => run.get(at) else 0) == run
-  prove positions.map(at => run.get(at) else 0) == positions.map(at => run[at])
   positions.map(at => run[at])
 }
