@@ -6,13 +6,14 @@
 import ./planner/block {
   Block, estimate, longest, runs_before, steps_in, takes_at_most_its_work, time_taken,
 }
-import ./planner/ordering { in_one_part, orders_its_own, runs_once }
+import ./planner/proofs/ordering { in_one_part, orders_its_own }
 import ./planner/step { Step, conflict }
 import ./regroup
 
 // Plans with the estimates in `steps`, and is then timed with the durations in `real`.
 pub fn plan_then_time(steps: [Step], barriers: [Int], real: [Step]) -> Block {
   proved require every step in real { step.duration >= 0s }
+  claim succeeds == regroup.is_valid_input(steps, barriers)
   claim if succeeds {
     every b in 0..steps.size {
       every a in 0..b {
@@ -29,7 +30,6 @@ pub fn plan_then_time(steps: [Step], barriers: [Int], real: [Step]) -> Block {
       if runs_before(root, a, b) { finish_of(root, real, a) <= start_of(root, real, b) }
     }
   } by {
-    runs_once(root, steps.size, a)
     finishes_first(root, real, a, b)
   }
 
@@ -70,7 +70,9 @@ proof fn finishes_first(block: Block, real: [Step], a: Int, b: Int) {
     } else if parts.find_where(part => steps_in(part).has(a)) is some(i)
         and parts.find_where(part => steps_in(part).has(b)) is some(j)
         and i < j {
+      // Step a finishes within part i, which finishes before part j and so before step b starts.
       stays_within(parts[i], real, a)
+      stays_within(parts[j], real, b)
       starts_after(parts, real, i, j)
     }
   }

@@ -6,7 +6,7 @@ pub module
 import ./planner/arrange { arrange_all }
 import ./planner/block { runs_before, steps_in, time_taken }
 import ./planner/dependencies { Dependencies }
-import ./planner/ordering
+import ./planner/proofs/ordering
 import ./planner/step { conflict }
 import ./planner/waiting
 
@@ -45,7 +45,7 @@ PlanError is Shown {
 // Plans the steps. A barrier is an index: everything in steps[..at] finishes before anything in
 // steps[at..] starts.
 pub fn plan(steps: [Step], barriers: [Int] = []) -> Plan fails PlanError {
-  // Nothing is refused without one of these reasons.
+  // It fails only for a negative estimate, a total that's too long or a misplaced barrier.
   claim succeeds == is_valid_input(steps, barriers)
 
   // Every step is in the plan exactly once, and nothing else is.

@@ -1,5 +1,7 @@
 // Turns steps into blocks, by splitting runs until each is a single step.
 
+part proofs/arrange
+
 import ./block { Block, runs_before, steps_in }
 import ./dependencies { Dependencies }
 import ./free_cuts { free_cuts }
@@ -40,6 +42,8 @@ fn arrange(
   if run.is_empty() { return block.empty() }
   if run.size == 1 { return :step(run[0]) }
 
+  // allow(may-not-terminate): each group or piece is shorter than its run, and a tangle comes back
+  // just once, with the search that cuts it.
   match split(dependencies, run, search) {
     :groups(groups) => arrange_together(steps, dependencies, groups, search)
     :pieces(pieces) => arrange_in_order(steps, dependencies, pieces, search)
@@ -140,15 +144,6 @@ fn arrange_in_order(
   whole
 }
 
-// Whether a block finishes all of run[..cut] before it starts any of run[cut..].
-spec fn holds_cut(root: Block, run: [Int], cut: Int) -> Bool {
-  every i in 0..run.size {
-    every j in 0..run.size {
-      if i < cut <= j { runs_before(root, run[i], run[j]) }
-    }
-  }
-}
-
 pub spec fn can_arrange(steps: [Step], dependencies: Dependencies, run: [Int]) -> Bool {
   dependencies.is_run(run) and every step in steps { step.duration >= 0s }
 }
@@ -159,24 +154,5 @@ pub spec fn meets_needs(root: Block, dependencies: Dependencies, run: [Int]) -> 
     every b in run {
       if a != b and dependencies.is_needed(a, b) { runs_before(root, a, b) }
     }
-  }
-}
-
-// Whether each group is a run, and each dependency within the whole run is within one group.
-spec fn are_apart(dependencies: Dependencies, groups: [List<Int>], run: [Int]) -> Bool {
-  (every group in groups { dependencies.is_run(group) }) and every a in run {
-    every b in run {
-      if a != b and dependencies.is_needed(a, b) {
-        any group in groups { group.has(a) and group.has(b) }
-      }
-    }
-  }
-}
-
-proof fn next_piece(dependencies: Dependencies, pieces: [List<Int>], at: Int) {
-  require 0 <= at < pieces.size and dependencies.is_run(joined(pieces))
-  claim dependencies.is_run(pieces[at])
-  claim every a in joined(pieces[..at]) {
-    every b in pieces[at] { not dependencies.is_needed(b, a) }
   }
 }

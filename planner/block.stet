@@ -1,5 +1,7 @@
 // The tree of blocks that a runner follows.
 
+part proofs/block
+
 import ./step { Step }
 
 pub type Block =
@@ -43,11 +45,6 @@ pub spec fn time_taken(block: Block, steps: [Step]) -> Int {
 pub spec fn longest(times: [Int]) -> Int {
   last = times.last() else return 0
   max(longest(times[..times.size - 1]), last)
-}
-
-// The microseconds that a block's steps take one after another.
-pub spec fn work_in(block: Block, steps: [Step]) -> Int {
-  steps_in(block).sum(index => estimate(steps, index))
 }
 
 pub spec fn estimate(steps: [Step], index: Int) -> Int {
@@ -114,47 +111,4 @@ pub fn duration_of(block: Block, steps: [Step]) -> Duration {
   }
 
   total
-}
-
-pub proof fn takes_at_most_its_work(block: Block, steps: [Step]) {
-  require every step in steps { step.duration >= 0s }
-  claim 0 <= time_taken(block, steps) <= work_in(block, steps)
-
-  if block is :in_order(parts) | :together(parts) {
-    prove every part in parts { 0 <= time_taken(part, steps) <= work_in(part, steps) } by {
-      takes_at_most_its_work(part, steps)
-    }
-
-    parts_take_at_most_their_work(parts, steps)
-  }
-}
-
-proof fn parts_take_at_most_their_work(parts: [Block], steps: [Step]) {
-  require every part in parts { 0 <= time_taken(part, steps) <= work_in(part, steps) }
-
-  spec total = parts.sum(part => time_taken(part, steps))
-  claim 0 <= longest(parts.map(part => time_taken(part, steps))) <= total
-  claim total <= parts.flat_map(part => steps_in(part)).sum(index => estimate(steps, index))
-
-  if parts.size > 0 {
-    parts_take_at_most_their_work(parts[..parts.size - 1], steps)
-  }
-}
-
-spec fn stages_order(parts: [Block], a: Int, b: Int) -> Bool {
-  (any part in parts { runs_before(part, a, b) }) or in_earlier_part(parts, a, b)
-}
-
-proof fn join_stages(first: [Block], second: [Block]) {
-  claim every a: Int {
-    every b: Int {
-      if stages_order(first, a, b) or stages_order(second, a, b) {
-        stages_order(first + second, a, b)
-      }
-    }
-  }
-
-  claim every a in first.flat_map(part => steps_in(part)) {
-    every b in second.flat_map(part => steps_in(part)) { stages_order(first + second, a, b) }
-  }
 }

@@ -53,6 +53,7 @@ pub fn in_time_order(steps: [Step], dependencies: Dependencies, run: [Int]) -> L
   picked(run, positions)
 }
 
+// Returns the run's steps at these positions.
 fn picked(run: [Int], positions: [Int]) -> List<Int> {
   proved require is_permutation(positions, range_list(0, run.size))
   claim is_permutation(result, run)

@@ -1,9 +1,9 @@
 // Lemmas about the order in which a block runs its steps. Nothing here is compiled.
 
-import ./arrange { meets_needs }
-import ./block { Block, runs_before, steps_in }
-import ./dependencies { Dependencies, covers }
-import ./step { Step, conflict }
+import ../arrange { meets_needs }
+import ../block { Block, runs_before, steps_in }
+import ../dependencies { Dependencies, covers }
+import ../step { Step, conflict }
 
 // A block that meets each step's needs also orders the conflicts that the needs leave out.
 pub proof fn needs_order_conflicts(root: Block, steps: [Step], dependencies: Dependencies) {
@@ -39,11 +39,6 @@ proof fn orders_conflict(root: Block, steps: [Step], dependencies: Dependencies,
     orders_conflict(root, steps, dependencies, a, between)
     is_transitive(root, a, between, b)
   }
-}
-
-pub proof fn runs_once(root: Block, count: Int, index: Int) {
-  require is_permutation(steps_in(root), range_list(0, count))
-  claim steps_in(root).count_of(index) <= 1
 }
 
 proof fn is_transitive(block: Block, a: Int, b: Int, c: Int) {

@@ -1,0 +1,31 @@
+// The terms and the lemma that the splitting is proved with.
+
+part of arrange
+
+// Whether a block finishes all of run[..cut] before it starts any of run[cut..].
+spec fn holds_cut(root: Block, run: [Int], cut: Int) -> Bool {
+  every i in 0..run.size {
+    every j in 0..run.size {
+      if i < cut <= j { runs_before(root, run[i], run[j]) }
+    }
+  }
+}
+
+// Whether each group is a run, and each dependency within the whole run is within one group.
+spec fn are_apart(dependencies: Dependencies, groups: [List<Int>], run: [Int]) -> Bool {
+  (every group in groups { dependencies.is_run(group) }) and every a in run {
+    every b in run {
+      if a != b and dependencies.is_needed(a, b) {
+        any group in groups { group.has(a) and group.has(b) }
+      }
+    }
+  }
+}
+
+proof fn next_piece(dependencies: Dependencies, pieces: [List<Int>], at: Int) {
+  require 0 <= at < pieces.size and dependencies.is_run(joined(pieces))
+  claim dependencies.is_run(pieces[at])
+  claim every a in joined(pieces[..at]) {
+    every b in pieces[at] { not dependencies.is_needed(b, a) }
+  }
+}
