@@ -81,3 +81,41 @@ test "a step moves ahead of one that was written before it, if that shortens a t
   steps = [step(5, writes: "a"), step(5, reads: "a"), step(5, writes: "b"), step(5, reads: "a b")]
   expect shape(steps) == "((0 | 2) ; (1 | 3))"
 }
+
+test "a tangle is cut in its written order if that's quicker" {
+  steps = [
+    step(6, writes: "a"),
+    step(7, reads: "a", writes: "b"),
+    step(8, writes: "c"),
+    step(7, reads: "c"),
+    step(3, reads: "b"),
+    step(1, reads: "a c"),
+  ]
+
+  expect shape(steps) == "(((0 ; 1 ; 4) | (2 ; 3)) ; 5)"
+}
+
+test "a tangle is cut in its written order if that's just as quick" {
+  steps = [step(5, writes: "a"), step(9, reads: "a"), step(1, writes: "b"), step(1, reads: "a b")]
+  expect shape(steps) == "(0 ; (1 | (2 ; 3)))"
+}
+
+test "a piece of a tangle is cut where that's free, even if an earlier cut is as quick" {
+  steps = [
+    step(2, writes: "w"),
+    step(0, reads: "w", writes: "x"),
+    step(5, reads: "w", writes: "y"),
+    step(5, reads: "x y", writes: "a"),
+    step(12, writes: "b"),
+    step(5, reads: "a"),
+    step(5, reads: "a b"),
+  ]
+
+  expect shape(steps) == "(((0 ; (1 | 2) ; 3) | 4) ; (5 | 6))"
+}
+
+test "a tangle can have estimates of zero, or of thousands of years" {
+  expect shape(tangle([0, 0, 0, 0])) == "(0 ; ((1 ; 3) | 2))"
+  ages = 9_000 * 365 * 24 * 3600
+  expect shape(tangle([ages, ages, ages, ages])) == "((0 | 1) ; (2 | 3))"
+}
