@@ -102,11 +102,17 @@ fn Span.extend_to(edit self, first: Int, neighbors: [List<Int>]) -> Bool {
   if not neighbors[first].any(at => at < end and @is_member[at]) { return false }
 
   var found: List<Int> = [first]
+  @is_member[first] = true
   while found.pop() is some(at) {
-    if not first <= at < end or @is_member[at] { continue }
-    @is_member[at] = true
+    decreases found.size + @is_member.count(is_in => not is_in)
+
     @members.insert(@members.partition_point(member => member < at), at)
-    found.extend(neighbors[at])
+    for next in neighbors[at] {
+      if first <= next < end and not @is_member[next] {
+        @is_member[next] = true
+        found.push(next)
+      }
+    }
   }
 
   true
