@@ -12,3 +12,14 @@ None.
 5. The duration that a plan reports is what its blocks take, if the estimates are right.
 6. A plan reports every wait that its nesting forces, and no wait that a dependency or a barrier
    explains.
+
+## Other rules that a user would notice
+- Only the finish time is minimized. Of two equally quick plans, the one chosen may have more waits.
+  A tie goes to the written order, then to a cut that forces no waiting, and then to the earliest.
+- A block has at least two parts, and none of its own kind. So one step's plan is just that step.
+  The exception is the plan for no steps, which is an empty `:in_order`.
+- The parts of a `:together` aren't always in written order, but the same input gives the same plan.
+- A step that reads and writes the same thing counts as writing it.
+- Steps' names don't affect the plan, and needn't be different.
+- A barrier at either end, or one that's repeated, is accepted and changes nothing.
+- `waits` is in written order.
