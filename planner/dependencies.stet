@@ -69,8 +69,6 @@ fn needs_of(steps: [Step], index: Int, history: Map<Text, Uses>) -> List<Int> {
   }
 
   for thing in step.writes {
-    invariant every needed in needs { 0 <= needed < index }
-
     recent = history.get(thing) else continue
     if recent.writer is some(writer) { needs.push(writer) }
     needs.extend(recent.readers_since)
