@@ -8,6 +8,7 @@ import ./planner/block { runs_before, steps_in, time_taken }
 import ./planner/dependencies { Dependencies }
 import ./planner/proofs/ordering
 import ./planner/step { conflict }
+import ./planner/timing { ideal_time }
 import ./planner/waiting
 
 pub type Step = step.Step
@@ -76,6 +77,9 @@ pub fn plan(steps: [Step], barriers: [Int] = []) -> Plan fails PlanError {
   claim if succeeds {
     result.duration.micros() <= steps.sum(each_step => each_step.duration.micros())
   }
+
+  // The critical path is what the steps take if each starts as soon as it's ready.
+  claim if succeeds { result.critical_path.micros() == ideal_time(steps, barriers) }
 
   check_input(steps, barriers)
 

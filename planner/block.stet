@@ -43,6 +43,9 @@ pub spec fn time_taken(block: Block, steps: [Step]) -> Int {
 }
 
 pub spec fn longest(times: [Int]) -> Int {
+  claim result >= 0 and every time in times { time <= result }
+  claim result == 0 or times.has(result)
+
   last = times.last() else return 0
   max(longest(times[..times.size - 1]), last)
 }

@@ -19,7 +19,12 @@ pub spec fn Dependencies.is_run(self, run: [Int]) -> Bool {
   }
 }
 
-// Whether each step needs only earlier ones, and its needs account for all its conflicts with them.
+pub spec fn Dependencies.are_of(self, steps: [Step]) -> Bool {
+  @needs.size == steps.size and covers(@needs, steps)
+}
+
+// Whether each step needs only earlier ones that it conflicts with, and its needs account for all
+// its conflicts with earlier steps.
 pub spec fn covers(needs: [List<Int>], steps: [Step]) -> Bool {
   needs.size <= steps.size
     and every index in 0..needs.size { covers_step(needs[index], steps, index) }
@@ -27,7 +32,9 @@ pub spec fn covers(needs: [List<Int>], steps: [Step]) -> Bool {
 
 pub spec fn covers_step(needs: [Int], steps: [Step], index: Int) -> Bool {
   0 <= index < steps.size
-    and (every needed in needs { 0 <= needed < index })
+    and (every needed in needs {
+      0 <= needed < index and conflict(steps[needed], steps[index])
+    })
     and every earlier in 0..index {
       if conflict(steps[earlier], steps[index]) { leads_to(needs, steps, earlier) }
     }
@@ -45,7 +52,7 @@ pub spec fn leads_to(needs: [Int], steps: [Step], earlier: Int) -> Bool {
 type Uses { writer: Int? = none, readers_since: List<Int> = [] }
 
 pub fn Dependencies.of(steps: [Step]) -> Dependencies {
-  claim result.needs.size == steps.size and covers(result.needs, steps)
+  claim result.are_of(steps)
 
   var needs = List<List<Int>>(), history = Map<Text, Uses>()
   for index in 0..steps.size {

@@ -14,3 +14,21 @@ pub spec fn conflict(a: Step, b: Step) -> Bool {
   (any thing in a.writes { b.reads.has(thing) or b.writes.has(thing) })
     or any thing in b.writes { a.reads.has(thing) }
 }
+
+// Whether a barrier comes after step a, and no later than just before step b.
+pub spec fn barrier_between(barriers: [Int], a: Int, b: Int) -> Bool {
+  any at in barriers { a < at <= b }
+}
+
+// Whether step a has to finish before step b starts, apart from any steps between them.
+pub spec fn must_precede(steps: [Step], barriers: [Int], a: Int, b: Int) -> Bool {
+  0 <= a < b < steps.size and (conflict(steps[a], steps[b]) or barrier_between(barriers, a, b))
+}
+
+// The microseconds that the steps take one after another.
+pub spec fn total_time(steps: [Step]) -> Int { steps.sum(step => step.duration.micros()) }
+
+// Whether no estimate is negative, and their total fits in a Duration.
+pub spec fn has_valid_estimates(steps: [Step]) -> Bool {
+  (every step in steps { step.duration >= 0s }) and total_time(steps) <= 1 << 60
+}

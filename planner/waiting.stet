@@ -2,7 +2,9 @@
 
 import ./block { Block }
 import ./dependencies { Dependencies }
-import ./step { Step }
+import ./replay { Replay, needs_are_enough }
+import ./step { Step, has_valid_estimates, total_time }
+import ./timing { ideal_finishes, ideal_time, ready_time }
 
 // A step that's held up by the nesting alone. Times are from the start of the plan.
 pub data Wait {
@@ -14,7 +16,22 @@ pub data Wait {
 
 // How long the steps would take if each started as soon as it was ready.
 pub fn critical_path(steps: [Step], dependencies: Dependencies, barriers: [Int]) -> Duration {
-  replay(dependencies, barriers, (index, ready) => ready + steps[index].duration)
+  proved require has_valid_estimates(steps) and dependencies.are_of(steps)
+  claim result.micros() == ideal_time(steps, barriers)
+
+  var replay = Replay(barriers)
+  for index, step in steps {
+    invariant replay.follows(steps, barriers, ideal_finishes(steps, barriers, index))
+    invariant replay.latest.micros() <= total_time(steps[..index])
+
+    spec earlier = ideal_finishes(steps, barriers, index)
+    ready = replay.next_ready(dependencies)
+    proof needs_are_enough(replay, steps, dependencies, barriers, earlier, ready)
+    prove total_time(steps[..index + 1]) <= total_time(steps)
+    replay.add(ready + step.duration)
+  }
+
+  replay.latest
 }
 
 // Returns the waits in order of their steps' indexes.
@@ -24,39 +41,20 @@ pub fn waits_in(
   dependencies: Dependencies,
   barriers: [Int],
 ) -> List<Wait> {
-  var turns = List.filled(steps.size, Turn {}), waits = List<Wait>()
+  var turns = List.filled(steps.size, Turn {})
   _ = schedule(root, steps, Turn {}, edit turns)
-  _ = replay(dependencies, barriers, (step, ready) => {
-    start = turns[step].start
-    if start > ready and turns[step].behind is some(behind) {
-      waits.push(Wait { step, ready, start, behind })
+
+  var waits = List<Wait>(), replay = Replay(barriers)
+  for step, turn in turns {
+    ready = replay.next_ready(dependencies)
+    if turn.start > ready and turn.behind is some(behind) {
+      waits.push(Wait { step, ready, start: turn.start, behind })
     }
 
-    start + steps[step].duration
-  })
-
-  waits
-}
-
-// Goes through the steps in their written order. It tells `finish_of` when each is ready, and is
-// told when that step finishes. It returns the latest finish.
-fn replay(
-  dependencies: Dependencies,
-  barriers: [Int],
-  finish_of: fn(Int, Duration) -> Duration,
-) -> Duration {
-  follows_barrier = Set.of(barriers)
-  var finishes = List<Duration>(), latest = 0s, barrier_passed = 0s
-  for index, needs in dependencies.needs {
-    if follows_barrier.has(index) { barrier_passed = latest }
-    var ready = barrier_passed
-    for needed in needs { ready = max(ready, finishes[needed]) }
-
-    finishes.push(finish_of(index, ready))
-    latest = max(latest, finishes[index])
+    replay.add(turn.start + steps[step].duration)
   }
 
-  latest
+  waits
 }
 
 // When a block starts, and which step's finish it was waiting for, unless it starts at once.

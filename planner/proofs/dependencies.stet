@@ -13,7 +13,9 @@ spec fn is_history(history: Map<Text, Uses>, steps: [Step], count: Int) -> Bool 
 
 spec fn is_sound(recent: Uses, thing: Text, steps: [Step], count: Int) -> Bool {
   count <= steps.size
-    and (every reader in recent.readers_since { 0 <= reader < count })
+    and (every reader in recent.readers_since {
+      0 <= reader < count and steps[reader].reads.has(thing)
+    })
     and if recent.writer is some(writer) { 0 <= writer < count and steps[writer].writes.has(thing) }
 }
 
@@ -35,7 +37,10 @@ spec fn has_writer(needs: [Int], recent: Uses) -> Bool {
 
 proof fn follows_history(needs: [Int], history: Map<Text, Uses>, steps: [Step], index: Int) {
   require 0 <= index < steps.size and is_history(history, steps, index)
-  require every needed in needs { 0 <= needed < index }
+  require every needed in needs {
+    0 <= needed < index and conflict(steps[needed], steps[index])
+  }
+
   require every thing in steps[index].reads { has_writer(needs, uses_of(history, thing)) }
   require every thing in steps[index].writes {
     has_writer(needs, uses_of(history, thing))
