@@ -7,8 +7,9 @@ import ./planner/arrange { arrange_all }
 import ./planner/block { runs_before, steps_in, time_taken }
 import ./planner/dependencies { Dependencies }
 import ./planner/proofs/ordering
+import ./planner/proofs/times { takes_at_least_the_ideal }
 import ./planner/step { conflict }
-import ./planner/timing { ideal_time }
+import ./planner/timing { ideal_time, is_valid_plan }
 import ./planner/waiting
 
 pub type Step = step.Step
@@ -80,12 +81,15 @@ pub fn plan(steps: [Step], barriers: [Int] = []) -> Plan fails PlanError {
 
   // The critical path is what the steps take if each starts as soon as it's ready.
   claim if succeeds { result.critical_path.micros() == ideal_time(steps, barriers) }
+  claim if succeeds { 0s <= result.critical_path <= result.duration }
 
   check_input(steps, barriers)
 
   dependencies = Dependencies.of(steps)
   root = arrange_all(steps, dependencies, barriers.sorted())
   proof ordering.needs_order_conflicts(root, steps, dependencies)
+  prove is_valid_plan(root, steps, barriers)
+  proof takes_at_least_the_ideal(root, steps, barriers)
   proof block.takes_at_most_its_work(root, steps)
   prove range_list(0, steps.size).sum(index => block.estimate(steps, index))
     == steps.sum(each_step => each_step.duration.micros())

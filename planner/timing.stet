@@ -1,8 +1,28 @@
 // What the claims mean by the times at which steps are ready, start and finish. All are in
 // microseconds. Nothing here is compiled.
 
-import ./block { estimate, longest }
+import ./block { Block, estimate, longest, runs_before, steps_in, time_taken }
 import ./step { Step, must_precede }
+
+// When a runner starts one of a block's steps, in microseconds after it starts the block.
+pub spec fn start_of(block: Block, real: [Step], index: Int) -> Int {
+  match block {
+    :step(_) => 0
+    :in_order(parts) | :together(parts) => {
+      at = parts.find_where(part => steps_in(part).has(index)) else return 0
+      part_start = if block is :in_order(_) { time_of_all(parts[..at], real) } else { 0 }
+      part_start + start_of(parts[at], real, index)
+    }
+  }
+}
+
+pub spec fn finish_of(block: Block, real: [Step], index: Int) -> Int {
+  start_of(block, real, index) + estimate(real, index)
+}
+
+pub spec fn time_of_all(parts: [Block], real: [Step]) -> Int {
+  parts.sum(part => time_taken(part, real))
+}
 
 // When all that has to precede a step has finished, given when each of the earlier steps finishes.
 pub spec fn ready_time(steps: [Step], barriers: [Int], finishes: [Int], index: Int) -> Int {
@@ -32,4 +52,13 @@ pub spec fn ideal_finishes(steps: [Step], barriers: [Int], count: Int) -> [Int] 
 // When the last of them all would finish.
 pub spec fn ideal_time(steps: [Step], barriers: [Int]) -> Int {
   longest(ideal_finishes(steps, barriers, steps.size))
+}
+
+// Whether blocks run each step once, and after all that has to precede it.
+pub spec fn is_valid_plan(root: Block, steps: [Step], barriers: [Int]) -> Bool {
+  is_permutation(steps_in(root), range_list(0, steps.size)) and every b in 0..steps.size {
+    every a in 0..b {
+      if must_precede(steps, barriers, a, b) { runs_before(root, a, b) }
+    }
+  }
 }

@@ -1,0 +1,115 @@
+// Lemmas about when a block's steps start and finish. Nothing here is compiled.
+
+import ../block {
+  Block, estimate, longest, runs_before, steps_in, takes_at_most_its_work, time_taken,
+}
+import ../step { Step, must_precede }
+import ../timing {
+  finish_of, ideal_finishes, ideal_time, is_valid_plan, ready_time, start_of, time_of_all,
+}
+import ./ordering { in_one_part, orders_its_own }
+
+// No valid blocks are quicker than starting each step as soon as it's ready.
+pub proof fn takes_at_least_the_ideal(root: Block, steps: [Step], barriers: [Int]) {
+  require every step in steps { step.duration >= 0s }
+  require is_valid_plan(root, steps, barriers)
+  claim ideal_time(steps, barriers) <= time_taken(root, steps)
+
+  keeps_its_times(root, steps, barriers)
+  finishes_no_sooner(root, steps, barriers, steps.size)
+}
+
+// Whether each step runs within the root's time, and after all that has to precede it.
+pub spec fn has_valid_times(root: Block, steps: [Step], barriers: [Int]) -> Bool {
+  time_taken(root, steps) >= 0 and every b in 0..steps.size {
+    0 <= start_of(root, steps, b) <= finish_of(root, steps, b) <= time_taken(root, steps)
+      and every a in 0..b {
+        if must_precede(steps, barriers, a, b) {
+          finish_of(root, steps, a) <= start_of(root, steps, b)
+        }
+      }
+  }
+}
+
+pub proof fn keeps_its_times(root: Block, steps: [Step], barriers: [Int]) {
+  require every step in steps { step.duration >= 0s }
+  require is_valid_plan(root, steps, barriers)
+  claim has_valid_times(root, steps, barriers)
+
+  takes_at_most_its_work(root, steps)
+  prove every b in 0..steps.size { steps_in(root).count_of(b) == 1 }
+  prove every b in 0..steps.size {
+    0 <= start_of(root, steps, b) and finish_of(root, steps, b) <= time_taken(root, steps)
+  } by {
+    stays_within(root, steps, b)
+  }
+
+  prove every b in 0..steps.size {
+    every a in 0..b {
+      if runs_before(root, a, b) { finish_of(root, steps, a) <= start_of(root, steps, b) }
+    }
+  } by {
+    finishes_first(root, steps, a, b)
+  }
+}
+
+proof fn finishes_no_sooner(root: Block, steps: [Step], barriers: [Int], count: Int) {
+  require has_valid_times(root, steps, barriers) and 0 <= count <= steps.size
+  claim every index, ideal in ideal_finishes(steps, barriers, count) {
+    ideal <= finish_of(root, steps, index)
+  }
+
+  if count > 0 {
+    finishes_no_sooner(root, steps, barriers, count - 1)
+    prove ready_time(steps, barriers, ideal_finishes(steps, barriers, count - 1), count - 1)
+      <= start_of(root, steps, count - 1)
+  }
+}
+
+pub proof fn finishes_first(block: Block, real: [Step], a: Int, b: Int) {
+  require every step in real { step.duration >= 0s }
+  require steps_in(block).count_of(a) <= 1 and steps_in(block).count_of(b) <= 1
+  claim if runs_before(block, a, b) { finish_of(block, real, a) <= start_of(block, real, b) }
+
+  if block is :in_order(parts) | :together(parts) {
+    in_one_part(parts, a)
+    in_one_part(parts, b)
+    if parts.first_where(part => runs_before(part, a, b)) is some(both) {
+      orders_its_own(both, a, b)
+      finishes_first(both, real, a, b)
+    } else if parts.find_where(part => steps_in(part).has(a)) is some(i)
+        and parts.find_where(part => steps_in(part).has(b)) is some(j)
+        and i < j {
+      // Step a finishes within part i, which finishes before part j and so before step b starts.
+      stays_within(parts[i], real, a)
+      stays_within(parts[j], real, b)
+      starts_after(parts, real, i, j)
+    }
+  }
+}
+
+pub proof fn stays_within(block: Block, real: [Step], index: Int) {
+  require every step in real { step.duration >= 0s }
+  require steps_in(block).has(index)
+  claim 0 <= start_of(block, real, index)
+    and finish_of(block, real, index) <= time_taken(block, real)
+
+  if block is :in_order(parts) | :together(parts)
+      and parts.find_where(part => steps_in(part).has(index)) is some(at) {
+    stays_within(parts[at], real, index)
+    starts_after(parts, real, at, parts.size)
+    prove parts.map(part => time_taken(part, real))[at] == time_taken(parts[at], real)
+  }
+}
+
+// In order, part j starts no sooner than part i finishes.
+proof fn starts_after(parts: [Block], real: [Step], i: Int, j: Int) {
+  require every step in real { step.duration >= 0s }
+  require 0 <= i < j <= parts.size
+  claim 0 <= time_of_all(parts[..i], real)
+  claim time_of_all(parts[..i], real) + time_taken(parts[i], real) <= time_of_all(parts[..j], real)
+
+  prove every part in parts { time_taken(part, real) >= 0 } by {
+    takes_at_most_its_work(part, real)
+  }
+}
