@@ -83,6 +83,11 @@ pub fn plan(steps: [Step], barriers: [Int] = []) -> Plan fails PlanError {
   claim if succeeds { result.critical_path.micros() == ideal_time(steps, barriers) }
   claim if succeeds { 0s <= result.critical_path <= result.duration }
 
+  // The waits are just the steps that start later than they're ready, and each tells the truth.
+  claim if succeeds {
+    waiting.are_exact(result.waits, result.root, steps, barriers)
+  }
+
   check_input(steps, barriers)
 
   dependencies = Dependencies.of(steps)

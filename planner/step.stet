@@ -25,6 +25,15 @@ pub spec fn must_precede(steps: [Step], barriers: [Int], a: Int, b: Int) -> Bool
   0 <= a < b < steps.size and (conflict(steps[a], steps[b]) or barrier_between(barriers, a, b))
 }
 
+// Whether step b depends on step a, directly or by way of others.
+pub spec fn is_upstream(steps: [Step], barriers: [Int], a: Int, b: Int) -> Bool {
+  decreases b
+
+  0 <= a < b and any last in a..b {
+    must_precede(steps, barriers, last, b) and (last == a or is_upstream(steps, barriers, a, last))
+  }
+}
+
 // The microseconds that the steps take one after another.
 pub spec fn total_time(steps: [Step]) -> Int { steps.sum(step => step.duration.micros()) }
 

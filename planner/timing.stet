@@ -40,6 +40,16 @@ pub spec fn ready_time(steps: [Step], barriers: [Int], finishes: [Int], index: I
   if must_precede(steps, barriers, finishes.size - 1, index) { max(others, last) } else { others }
 }
 
+// When each of the first `count` steps finishes in these blocks.
+pub spec fn finishes_in(root: Block, steps: [Step], count: Int) -> [Int] {
+  range_list(0, count).map(index => finish_of(root, steps, index))
+}
+
+// When a step is ready in these blocks, though they may not let it start until later.
+pub spec fn ready_in(root: Block, steps: [Step], barriers: [Int], index: Int) -> Int {
+  ready_time(steps, barriers, finishes_in(root, steps, index), index)
+}
+
 // When each of the first `count` steps would finish, if each started as soon as it was ready.
 pub spec fn ideal_finishes(steps: [Step], barriers: [Int], count: Int) -> [Int] {
   claim result.size == max(count, 0)

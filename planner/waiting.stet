@@ -1,10 +1,14 @@
 // Measures the waiting that blocks force, beyond what dependencies and barriers call for.
 
-import ./block { Block }
+import ./block { Block, runs_before, time_taken }
+import ./proofs/times { keeps_its_times, waits_for_upstream }
+import ./turns { Turn, is_turn_of, turns_in }
 import ./dependencies { Dependencies }
 import ./replay { Replay, needs_are_enough }
-import ./step { Step, has_valid_estimates, total_time }
-import ./timing { ideal_finishes, ideal_time, ready_time }
+import ./step { Step, has_valid_estimates, is_upstream, total_time }
+import ./timing {
+  ideal_finishes, ideal_time, finish_of, finishes_in, is_valid_plan, ready_in, start_of,
+}
 
 // A step that's held up by the nesting alone. Times are from the start of the plan.
 pub data Wait {
@@ -34,47 +38,59 @@ pub fn critical_path(steps: [Step], dependencies: Dependencies, barriers: [Int])
   replay.latest
 }
 
-// Returns the waits in order of their steps' indexes.
+// Whether these are just the steps that start later than they're ready, in written order.
+pub spec fn are_exact(waits: [Wait], root: Block, steps: [Step], barriers: [Int]) -> Bool {
+  waits.map(wait => wait.step)
+      == range_list(0, steps.size).filter(step => is_held_up(root, steps, barriers, step))
+    and every wait in waits { is_true(wait, root, steps, barriers) }
+}
+
+pub spec fn is_held_up(root: Block, steps: [Step], barriers: [Int], step: Int) -> Bool {
+  ready_in(root, steps, barriers, step) < start_of(root, steps, step)
+}
+
+// Whether a wait has the right times, and blames a step that the blocks put in the way, that
+// finishes just as the wait ends, and that the waiting step doesn't depend on.
+pub spec fn is_true(wait: Wait, root: Block, steps: [Step], barriers: [Int]) -> Bool {
+  wait.ready.micros() == ready_in(root, steps, barriers, wait.step)
+    and wait.start.micros() == start_of(root, steps, wait.step)
+    and runs_before(root, wait.behind, wait.step)
+    and finish_of(root, steps, wait.behind) == wait.start.micros()
+    and not is_upstream(steps, barriers, wait.behind, wait.step)
+}
+
 pub fn waits_in(
   root: Block,
   steps: [Step],
   dependencies: Dependencies,
   barriers: [Int],
 ) -> List<Wait> {
-  var turns = List.filled(steps.size, Turn {})
-  _ = schedule(root, steps, Turn {}, edit turns)
+  proved require has_valid_estimates(steps) and dependencies.are_of(steps)
+  proved require is_valid_plan(root, steps, barriers)
+    and time_taken(root, steps) <= total_time(steps)
+  claim are_exact(result, root, steps, barriers)
 
+  proof keeps_its_times(root, steps, barriers)
+  turns = turns_in(root, steps)
   var waits = List<Wait>(), replay = Replay(barriers)
   for step, turn in turns {
+    invariant replay.follows(steps, barriers, finishes_in(root, steps, step))
+    invariant waits.map(wait => wait.step)
+      == range_list(0, step).filter(done => is_held_up(root, steps, barriers, done))
+    invariant every wait in waits { is_true(wait, root, steps, barriers) }
+
+    spec earlier = finishes_in(root, steps, step)
     ready = replay.next_ready(dependencies)
+    proof needs_are_enough(replay, steps, dependencies, barriers, earlier, ready)
+    prove is_turn_of(turn, root, steps, Turn {}, step)
     if turn.start > ready and turn.behind is some(behind) {
+      proof waits_for_upstream(root, steps, barriers, behind, step)
       waits.push(Wait { step, ready, start: turn.start, behind })
     }
 
+    prove finishes_in(root, steps, step + 1) == earlier + [finish_of(root, steps, step)]
     replay.add(turn.start + steps[step].duration)
   }
 
   waits
-}
-
-// When a block starts, and which step's finish it was waiting for, unless it starts at once.
-type Turn { start: Duration = 0s, behind: Int? = none }
-
-// Notes the turn of each step in a block, and returns the turn of whatever follows the block.
-fn schedule(block: Block, steps: [Step], turn: Turn, edit turns: [Turn]) -> Turn {
-  var next = turn
-  match block {
-    :step(index) => {
-      turns[index] = turn
-      duration = steps[index].duration
-      if duration > 0s { next = Turn { start: turn.start + duration, behind: index } }
-    }
-    :in_order(parts) => for part in parts { next = schedule(part, steps, next, edit turns) }
-    :together(parts) => for part in parts {
-      after_part = schedule(part, steps, turn, edit turns)
-      if after_part.start > next.start { next = after_part }
-    }
-  }
-
-  next
 }

@@ -3,9 +3,10 @@
 import ../block {
   Block, estimate, longest, runs_before, steps_in, takes_at_most_its_work, time_taken,
 }
-import ../step { Step, must_precede }
+import ../step { Step, is_upstream, must_precede }
 import ../timing {
-  finish_of, ideal_finishes, ideal_time, is_valid_plan, ready_time, start_of, time_of_all,
+  finish_of, finishes_in, ready_in, ideal_finishes, ideal_time, is_valid_plan, ready_time, start_of,
+  time_of_all,
 }
 import ./ordering { in_one_part, orders_its_own }
 
@@ -51,6 +52,32 @@ pub proof fn keeps_its_times(root: Block, steps: [Step], barriers: [Int]) {
   } by {
     finishes_first(root, steps, a, b)
   }
+}
+
+// A step isn't ready until even what it only depends on by way of others has finished.
+pub proof fn waits_for_upstream(root: Block, steps: [Step], barriers: [Int], a: Int, b: Int) {
+  require has_valid_times(root, steps, barriers)
+  claim if is_upstream(steps, barriers, a, b) {
+    finish_of(root, steps, a) <= ready_in(root, steps, barriers, b)
+  }
+
+  decreases b
+
+  prove every last in 0..b {
+    if must_precede(steps, barriers, last, b)
+        and (last == a or is_upstream(steps, barriers, a, last)) {
+      finish_of(root, steps, a) <= ready_in(root, steps, barriers, b)
+    }
+  } by {
+    waits_for_upstream(root, steps, barriers, a, last)
+    is_ready_by_its_start(root, steps, barriers, last)
+    prove finishes_in(root, steps, b)[last] == finish_of(root, steps, last)
+  }
+}
+
+pub proof fn is_ready_by_its_start(root: Block, steps: [Step], barriers: [Int], index: Int) {
+  require has_valid_times(root, steps, barriers) and 0 <= index < steps.size
+  claim ready_in(root, steps, barriers, index) <= start_of(root, steps, index)
 }
 
 proof fn finishes_no_sooner(root: Block, steps: [Step], barriers: [Int], count: Int) {
@@ -103,7 +130,7 @@ pub proof fn stays_within(block: Block, real: [Step], index: Int) {
 }
 
 // In order, part j starts no sooner than part i finishes.
-proof fn starts_after(parts: [Block], real: [Step], i: Int, j: Int) {
+pub proof fn starts_after(parts: [Block], real: [Step], i: Int, j: Int) {
   require every step in real { step.duration >= 0s }
   require 0 <= i < j <= parts.size
   claim 0 <= time_of_all(parts[..i], real)

@@ -1,0 +1,98 @@
+// The terms and the lemma that the turns are proved with.
+
+part of turns
+
+spec fn steps_of_all(parts: [Block]) -> [Int] { parts.flat_map(part => steps_in(part)) }
+
+// Whether a block has each of its steps once, and finishes at a time that a Duration can hold.
+spec fn can_schedule(block: Block, steps: [Step], turn: Turn) -> Bool {
+  (every step in steps { step.duration >= 0s })
+    and (every index in steps_in(block) { 0 <= index < steps.size })
+    and (every index: Int { steps_in(block).count_of(index) <= 1 })
+    and turn.start >= 0s
+    and turn.start.micros() + time_taken(block, steps) <= 1 << 60
+}
+
+// Whether a turn is the block's own, or comes just as one of the steps that are done finishes.
+spec fn is_after_one_of(turn: Turn, done: [Int], block: Block, steps: [Step], first: Turn) -> Bool {
+  turn == first
+    or (turn.behind is some(behind)
+      and done.has(behind)
+      and turn.start.micros() == first.start.micros() + finish_of(block, steps, behind))
+}
+
+// Whether the steps that are done now have their turns, and no other turn has changed.
+spec fn notes_turns(
+  before: [Turn],
+  after: [Turn],
+  done: [Int],
+  block: Block,
+  steps: [Step],
+  first: Turn,
+) -> Bool {
+  after.size == before.size and every index, turn in after {
+    if done.has(index) {
+      is_turn_of(turn, block, steps, first, index)
+    } else {
+      turn == before[index]
+    }
+  }
+}
+
+// What a part does is what its block does, once that part has started.
+proof fn next_part(block: Block, parts: [Block], steps: [Step], first: Turn, at: Int, turn: Turn) {
+  spec is_in_order = block is :in_order(_)
+
+  require block is :in_order(inner) | :together(inner) and inner == parts
+  require can_schedule(block, steps, first) and 0 <= at < parts.size
+
+  spec offset = if is_in_order { time_of_all(parts[..at], steps) } else { 0 }
+
+  require turn.start.micros() == first.start.micros() + offset
+
+  claim can_schedule(parts[at], steps, turn)
+  claim steps_of_all(parts[..at + 1]) == steps_of_all(parts[..at]) + steps_in(parts[at])
+  claim every index in steps_in(parts[at]) {
+    start_of(block, steps, index) == offset + start_of(parts[at], steps, index)
+  } by {
+    prove steps_in(block).count_of(index) <= 1
+    finds_its_part(parts, at, index)
+  }
+
+  claim every a: Int {
+    every b: Int {
+      if runs_before(parts[at], a, b) { runs_before(block, a, b) and steps_in(parts[at]).has(a) }
+    }
+  } by {
+    orders_its_own(parts[at], a, b)
+  }
+
+  claim if is_in_order {
+    every a in steps_of_all(parts[..at]) {
+      every b in steps_in(parts[at]) { runs_before(block, a, b) }
+    }
+  }
+
+  prove steps_in(block) == steps_of_all(parts)
+  prove every a in steps_of_all(parts[..at]) {
+    every b in steps_in(parts[at]) { in_earlier_part(parts, a, b) }
+  } by {
+    if parts[..at].find_where(part => steps_in(part).has(a)) is some(i) {
+      prove steps_in(parts[i]).has(a)
+    }
+  }
+
+  starts_after(parts, steps, at, parts.size)
+  prove parts.map(part => time_taken(part, steps))[at] == time_taken(parts[at], steps)
+  prove every index: Int { steps_in(parts[at]).count_of(index) <= 1 } by {
+    in_one_part(parts, index)
+  }
+}
+
+proof fn finds_its_part(parts: [Block], at: Int, index: Int) {
+  require 0 <= at < parts.size and steps_in(parts[at]).has(index)
+  require steps_of_all(parts).count_of(index) <= 1
+  claim parts.find_where(part => steps_in(part).has(index)) == at
+
+  in_one_part(parts, index)
+}
