@@ -36,7 +36,7 @@ fn arrange(
   take run: List<Int>,
   search: Search?,
 ) -> Block {
-  proved require can_arrange(steps, dependencies, run)
+  proved require can_arrange(steps, dependencies, run) and is_search_for(search, run)
   claim is_permutation(steps_in(result), old run) and meets_needs(result, dependencies, old run)
 
   if run.is_empty() { return block.empty() }
@@ -57,7 +57,11 @@ type Split =
   | tangle(List<Int>)        // The run can't be split until it has been searched.
 
 fn split(dependencies: Dependencies, take run: List<Int>, search: Search?) -> Split {
-  proved require dependencies.is_run(run)
+  proved require dependencies.is_run(run) and run.size > 1 and is_search_for(search, run)
+  claim if result is :groups(parts) | :pieces(parts) {
+    every part in parts { is_search_for(search, part) }
+  }
+
   claim match result {
     :groups(groups) =>
       is_permutation(joined(groups), old run) and are_apart(dependencies, groups, old run)
@@ -100,7 +104,10 @@ fn arrange_together(
   take groups: List<List<Int>>,
   search: Search?,
 ) -> Block {
-  proved require every group in groups { can_arrange(steps, dependencies, group) }
+  proved require every group in groups {
+    can_arrange(steps, dependencies, group) and is_search_for(search, group)
+  }
+
   claim is_permutation(steps_in(result), joined(old groups))
   claim every group in old groups { meets_needs(result, dependencies, group) }
 
@@ -124,6 +131,7 @@ fn arrange_in_order(
   search: Search?,
 ) -> Block {
   proved require can_arrange(steps, dependencies, joined(pieces))
+  proved require every piece in pieces { is_search_for(search, piece) }
   claim is_permutation(steps_in(result), joined(old pieces))
   claim meets_needs(result, dependencies, joined(old pieces))
   claim every count in 0..=(old pieces).size {

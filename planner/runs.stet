@@ -14,6 +14,12 @@ pub proof fn count_in_joined(runs: [List<Int>], step: Int) {
 pub fn cut_at(run: [Int], cuts: [Int]) -> List<List<Int>> {
   claim joined(result) == run
   claim result.size == cuts.size + 1
+  claim every at, piece in result {
+    start = if at == 0 { 0 } else { cuts[at - 1] }
+    end = if at == cuts.size { run.size } else { cuts[at] }
+    0 <= start <= end <= run.size and piece == run[start..end]
+  }
+
   claim every at, cut in cuts { joined(result[..at + 1]).size == cut }
 
   var pieces = List<List<Int>>(), start = 0

@@ -6,13 +6,26 @@
 // group after it. Those groups are shorter spans, so dynamic programming finds them all, in cubic
 // time and quadratic space.
 
+part proofs/search
+
 import ./dependencies { Link }
 import ./step { Step }
 
 pub type Search {
   pub readonly duration: Duration,  // The best that the whole tangle can do.
   positions: Map<Int, Int>,         // Where each step is in the tangle.
-  cuts: List<List<u32>>,            // The best cut of each span, at [first][last - first].
+
+  // At [first][last - first], how far beyond `first` the last step before a span's best cut is.
+  cuts: List<List<u32>>,
+}
+  claim are_inside(@cuts, @cuts.size)
+  claim every _, at in @positions { 0 <= at < @cuts.size }
+
+// Whether a run's steps are all in the tangle, and in the order that they have there.
+pub spec fn Search.can_cut(self, run: [Int]) -> Bool {
+  (every step in run { @positions.has(step) }) and every j in 0..run.size {
+    every i in 0..j { @positions[run[i]] < @positions[run[j]] }
+  }
 }
 
 // Durations here are in microseconds. Both tables are about steps at first..=last alone.
@@ -26,6 +39,12 @@ type Durations {
 }
 
 pub fn Search.new(steps: [Step], tangle: [Int], links: [Link]) -> Search {
+  proved require every j in 0..tangle.size {
+    every i in 0..j { tangle[i] != tangle[j] }
+  }
+
+  claim result.can_cut(tangle)
+
   size = tangle.size
   neighbors = neighbors_of(size, links)
   var cuts = List.filled_by(size, first => List.filled(size - first, u32(0)))
@@ -36,11 +55,15 @@ pub fn Search.new(steps: [Step], tangle: [Int], links: [Link]) -> Search {
   }
 
   for last in 1..size {
+    invariant are_inside(cuts, size)
+
     var span = Span.new(last)
     for first in reverse 0..last {
+      invariant are_inside(cuts, size) and span.is_within(first, last)
+
       if span.extend_to(first, neighbors) {
         (duration, cut) = best_cut(span.members, durations.ending[first], durations.starting)
-        cuts[first][last - first] = u32(cut)
+        cuts[first][last - first] = u32(span.members[cut - 1] - first)
         durations.ending[first][last - first] = duration
         durations.starting[first] = duration
       } else {
@@ -56,9 +79,13 @@ pub fn Search.new(steps: [Step], tangle: [Int], links: [Link]) -> Search {
 
 // Returns how many of a span's steps go before its best cut.
 pub fn Search.cut_of(self, span: [Int]) -> Int {
+  proved require span.size > 1 and @can_cut(span)
+  claim 0 < result < span.size
+
   first = @positions[span[0]]
   last = @positions[span[span.size - 1]]
-  @cuts[first][last - first]
+  last_before_cut = first + @cuts[first][last - first]
+  span.partition_point(step => @positions[step] <= last_before_cut)
 }
 
 // Returns a span's best duration, and the earliest cut that gives it.
@@ -66,6 +93,9 @@ pub fn Search.cut_of(self, span: [Int]) -> Int {
 // A group never gets quicker as it grows. So the slowest group before a cut is the slowest of those
 // that ended at any member so far, even if it has since joined another, and likewise after the cut.
 fn best_cut(members: [Int], ending: [Int], starting: [Int]) -> (Int, Int) {
+  proved require members.size > 1
+  claim 0 < result.1 < members.size
+
   var after = List.filled(members.size + 1, 0)
   for cut in reverse 1..members.size { after[cut] = max(after[cut + 1], starting[members[cut]]) }
 
@@ -98,6 +128,11 @@ fn Span.new(last: Size) -> Span {
 // Lets in the next earlier position, and returns whether it's connected to the span. If so, it's
 // added along with all that it connects, and the members stay sorted.
 fn Span.extend_to(edit self, first: Int, neighbors: [List<Int>]) -> Bool {
+  spec last = old @is_member.size - 1
+  proved require first >= 0 and @is_within(first + 1, @is_member.size - 1)
+  claim @is_within(first, last)
+  claim if result { @members.size > 1 and @members[0] == first }
+
   end = @is_member.size
   if not neighbors[first].any(at => at < end and @is_member[at]) { return false }
 
@@ -105,9 +140,14 @@ fn Span.extend_to(edit self, first: Int, neighbors: [List<Int>]) -> Bool {
   @is_member[first] = true
   while found.pop() is some(at) {
     decreases found.size + @is_member.count(is_in => not is_in)
+    invariant @is_within(first, last) and @is_yet_to_add(found, first)
+    invariant found.has(first) or @members.has(first)
 
     @members.insert(@members.partition_point(member => member < at), at)
     for next in neighbors[at] {
+      invariant @is_within(first, last) and @is_yet_to_add(found, first)
+      invariant found.has(first) or @members.has(first)
+
       if first <= next < end and not @is_member[next] {
         @is_member[next] = true
         found.push(next)

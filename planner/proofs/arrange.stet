@@ -29,3 +29,7 @@ proof fn next_piece(dependencies: Dependencies, pieces: [List<Int>], at: Int) {
     every b in pieces[at] { not dependencies.is_needed(b, a) }
   }
 }
+
+spec fn is_search_for(search: Search?, run: [Int]) -> Bool {
+  if search is some(found) { found.can_cut(run) }
+}

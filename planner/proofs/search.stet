@@ -1,0 +1,37 @@
+// The terms that the search is proved with.
+
+part of search
+
+// Whether there's a cut for each first and last position, which leaves a step on either side.
+spec fn are_inside(cuts: [List<u32>], size: Int) -> Bool {
+  cuts.size == size and every first, row in cuts {
+    row.size == size - first and every width in 1..row.size { row[width] < width }
+  }
+}
+
+spec fn is_rising(positions: [Int]) -> Bool {
+  every j in 0..positions.size {
+    every i in 0..j { positions[i] < positions[j] }
+  }
+}
+
+// Whether a span has the last position, and none before the first.
+spec fn Span.is_within(self, first: Int, last: Int) -> Bool {
+  @is_member.size == last + 1
+    and 0 <= first <= last
+    and is_rising(@members)
+    and @members.has(last)
+    and (every at in @members { first <= at <= last and @is_member[at] })
+    and every at in 0..first { not @is_member[at] }
+}
+
+// Whether these are different positions, which are marked as members but aren't listed yet.
+spec fn Span.is_yet_to_add(self, found: [Int], first: Int) -> Bool {
+  first >= 0
+    and (every at in found {
+      first <= at < @is_member.size and @is_member[at] and not @members.has(at)
+    })
+    and every j in 0..found.size {
+      every i in 0..j { found[i] != found[j] }
+    }
+}
