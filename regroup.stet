@@ -47,6 +47,8 @@ PlanError is Shown {
 // Plans the steps. A barrier is an index: everything in steps[..at] finishes before anything in
 // steps[at..] starts.
 pub fn plan(steps: [Step], barriers: [Int] = []) -> Plan fails PlanError {
+  claim terminates
+
   // It fails only for a negative estimate, a total that's too long or a misplaced barrier.
   claim succeeds == is_valid_input(steps, barriers)
 

@@ -6,7 +6,7 @@ import ./block { Block, runs_before, steps_in }
 import ./dependencies { Dependencies }
 import ./free_cuts { free_cuts }
 import ./groups { independent_groups, keeps_order }
-import ./runs { cut_at, joined }
+import ./runs { cut_at, joined, largest_size }
 import ./search { Search }
 import ./step { Step }
 import ./time_order { in_time_order }
@@ -39,11 +39,16 @@ fn arrange(
   proved require can_arrange(steps, dependencies, run) and is_search_for(search, run)
   claim is_permutation(steps_in(result), old run) and meets_needs(result, dependencies, old run)
 
+  claim terminates
+
+  // Each group or piece is shorter than its run, and a tangle comes back just once, with the search
+  // that cuts it.
+  decreases (run.size, if search is none { 2 } else { 0 })
+
   if run.is_empty() { return block.empty() }
   if run.size == 1 { return :step(run[0]) }
 
-  // allow(may-not-terminate): each group or piece is shorter than its run, and a tangle comes back
-  // just once, with the search that cuts it.
+  // allow(deep-input): this goes about as deep as the blocks nest. README.md gives the limit.
   match split(dependencies, run, search) {
     :groups(groups) => arrange_together(steps, dependencies, groups, search)
     :pieces(pieces) => arrange_in_order(steps, dependencies, pieces, search)
@@ -59,14 +64,14 @@ type Split =
 fn split(dependencies: Dependencies, take run: List<Int>, search: Search?) -> Split {
   proved require dependencies.is_run(run) and run.size > 1 and is_search_for(search, run)
   claim if result is :groups(parts) | :pieces(parts) {
-    every part in parts { is_search_for(search, part) }
+    every part in parts { part.size < (old run).size and is_search_for(search, part) }
   }
 
   claim match result {
     :groups(groups) =>
       is_permutation(joined(groups), old run) and are_apart(dependencies, groups, old run)
     :pieces(pieces) => joined(pieces) == old run
-    :tangle(tangle) => tangle == old run
+    :tangle(tangle) => tangle == old run and search is none
   }
 
   links = dependencies.links_within(run)
@@ -87,6 +92,7 @@ fn split(dependencies: Dependencies, take run: List<Int>, search: Search?) -> Sp
 fn untangle(steps: [Step], dependencies: Dependencies, run: [Int]) -> Block {
   proved require can_arrange(steps, dependencies, run)
   claim is_permutation(steps_in(result), run) and meets_needs(result, dependencies, run)
+  decreases (run.size, 1)
 
   timed = in_time_order(steps, dependencies, run)
   by_time = Search(steps, timed, dependencies.links_within(timed))
@@ -110,6 +116,7 @@ fn arrange_together(
 
   claim is_permutation(steps_in(result), joined(old groups))
   claim every group in old groups { meets_needs(result, dependencies, group) }
+  decreases (largest_size(groups), 3)
 
   var parts = List<Block>()
   for at, group in take groups {
@@ -137,6 +144,8 @@ fn arrange_in_order(
   claim every count in 0..=(old pieces).size {
     holds_cut(result, joined(old pieces), joined((old pieces)[..count]).size)
   }
+
+  decreases (largest_size(pieces), 3)
 
   var whole = block.empty()
   for at, piece in take pieces {

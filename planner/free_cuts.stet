@@ -2,6 +2,7 @@
 // every step before it.
 
 import ./dependencies { Link }
+import ./runs { are_inner_cuts }
 
 // Returns the free cuts in ascending order, each as the number of steps before it. No link may be
 // listed twice.
@@ -10,6 +11,8 @@ import ./dependencies { Link }
 // cut an entry if it needs nothing else after the cut. The cut is free exactly if every exit is
 // linked to every entry, so it's enough to count the exits, the entries and the links between them.
 pub fn free_cuts(size: Size, links: [Link]) -> List<Int> {
+  claim are_inner_cuts(result, size)
+
   var first_follower = List.filled(size, Int(size)), last_needed = List.filled(size, -1)
   for link in links {
     first_follower[link.from] = min(first_follower[link.from], link.to)

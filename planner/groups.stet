@@ -2,7 +2,7 @@
 
 import graph
 import ./dependencies { Link, are_forward }
-import ./runs { count_in_joined, joined }
+import ./runs { count_in_joined, joined, parts_are_smaller }
 
 // Returns as many groups as there can be with no link between any two. Each keeps the run's order,
 // and they come in the order of their first steps.
@@ -10,6 +10,10 @@ pub fn independent_groups(run: [Int], links: [Link]) -> List<List<Int>> {
   proved require are_forward(links, run.size)
   claim is_permutation(joined(result), run)
   claim every group in result { keeps_order(group, run) }
+  claim if result.size > 1 {
+    every group in result { group.size < run.size }
+  }
+
   claim every link in links {
     any group in result { group.has(run[link.from]) and group.has(run[link.to]) }
   }
@@ -30,7 +34,7 @@ pub fn independent_groups(run: [Int], links: [Link]) -> List<List<Int>> {
       groups.get(labels[done]) is some(group) and group.has(run[done])
     }
 
-    invariant every _, group in groups { keeps_order(group, run[..at]) }
+    invariant every _, group in groups { group.size > 0 and keeps_order(group, run[..at]) }
     invariant every step: Int {
       groups.values().sum(group => group.count_of(step)) == run[..at].count_of(step)
     }
@@ -42,6 +46,7 @@ pub fn independent_groups(run: [Int], links: [Link]) -> List<List<Int>> {
     count_in_joined(groups.values(), step)
   }
 
+  proof parts_are_smaller(groups.values())
   groups.values()
 }
 

@@ -4,10 +4,33 @@
 // The steps of several runs, one run after another.
 pub spec fn joined(runs: [List<Int>]) -> [Int] { runs.flat_map(run => run) }
 
+pub spec fn largest_size(runs: [List<Int>]) -> Int {
+  claim result >= 0 and every run in runs { run.size <= result }
+  claim result == 0 or any run in runs { run.size == result }
+
+  last = runs.last() else return 0
+  max(largest_size(runs[..runs.size - 1]), last.size)
+}
+
+// Whether each of these cuts has a step before it, after it, and between it and the next.
+pub spec fn are_inner_cuts(cuts: [Int], size: Int) -> Bool {
+  (every cut in cuts { 0 < cut < size }) and every j in 0..cuts.size {
+    every i in 0..j { cuts[i] < cuts[j] }
+  }
+}
+
 pub proof fn count_in_joined(runs: [List<Int>], step: Int) {
   claim joined(runs).count_of(step) == runs.sum(run => run.count_of(step))
 
   if runs.size > 0 { count_in_joined(runs[..runs.size - 1], step) }
+}
+
+pub proof fn parts_are_smaller(runs: [List<Int>]) {
+  require every run in runs { run.size > 0 }
+  claim every run in runs { run.size + runs.size - 1 <= joined(runs).size }
+  claim runs.size <= joined(runs).size
+
+  if runs.size > 0 { parts_are_smaller(runs[..runs.size - 1]) }
 }
 
 // Cuts a run just before each of the positions, which have to be sorted.

@@ -143,8 +143,10 @@ fn Span.extend_to(edit self, first: Int, neighbors: [List<Int>]) -> Bool {
     invariant @is_within(first, last) and @is_yet_to_add(found, first)
     invariant found.has(first) or @members.has(first)
 
+    spec left = found.size + @is_member.count(is_in => not is_in)
     @members.insert(@members.partition_point(member => member < at), at)
     for next in neighbors[at] {
+      invariant found.size + @is_member.count(is_in => not is_in) == left
       invariant @is_within(first, last) and @is_yet_to_add(found, first)
       invariant found.has(first) or @members.has(first)
 
