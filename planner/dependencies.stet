@@ -7,6 +7,14 @@ import ./step { Step, conflict }
 // For each step, the earlier ones that it has to wait for. Most that it only waits for by way of
 // another are left out, so that all the lists together have at most two entries per read or write.
 pub type Dependencies { pub readonly needs: List<List<Int>> }
+  claim every index, needs in @needs { are_earlier(needs, index) }
+
+// Whether these are different steps, all before this one.
+pub spec fn are_earlier(needs: [Int], index: Int) -> Bool {
+  (every needed in needs { 0 <= needed < index }) and every j in 0..needs.size {
+    every i in 0..j { needs[i] != needs[j] }
+  }
+}
 
 pub spec fn Dependencies.is_needed(self, earlier: Int, later: Int) -> Bool {
   0 <= later < @needs.size and @needs[later].has(earlier)
@@ -57,6 +65,7 @@ pub fn Dependencies.of(steps: [Step]) -> Dependencies {
   var needs = List<List<Int>>(), history = Map<Text, Uses>()
   for index in 0..steps.size {
     invariant needs.size == index and covers(needs, steps)
+    invariant every done in 0..index { are_earlier(needs[done], done) }
 
     needs.push(needs_of(steps, index, history))
     record(edit history, steps, index)
@@ -67,7 +76,7 @@ pub fn Dependencies.of(steps: [Step]) -> Dependencies {
 
 fn needs_of(steps: [Step], index: Int, history: Map<Text, Uses>) -> List<Int> {
   proved require 0 <= index < steps.size and is_history(history, steps, index)
-  claim covers_step(result, steps, index)
+  claim covers_step(result, steps, index) and are_earlier(result, index)
 
   step = steps[index]
   var needs = List<Int>()
@@ -128,10 +137,17 @@ pub spec fn are_forward(links: [Link], size: Int) -> Bool {
   }
 }
 
+pub spec fn are_different(links: [Link]) -> Bool {
+  every j in 0..links.size {
+    every i in 0..j { links[i] != links[j] }
+  }
+}
+
 // Returns the dependencies that have both ends in a run, in order of `to`.
 pub fn Dependencies.links_within(self, run: [Int]) -> List<Link> {
   proved require @is_run(run)
-  claim are_forward(result, run.size)
+  claim are_forward(result, run.size) and are_different(result)
+  claim every link in result { @is_needed(run[link.from], run[link.to]) }
   claim every to in 0..run.size {
     every from in 0..to {
       if @is_needed(run[from], run[to]) { has_link(result, from, to) }
@@ -141,11 +157,16 @@ pub fn Dependencies.links_within(self, run: [Int]) -> List<Link> {
   var links = List<Link>(), positions = Map<Int, Int>()
   for to, step in run {
     invariant every from in 0..to { positions.get(run[from]) == from }
-    invariant every _, from in positions { 0 <= from < to }
+    invariant every earlier, from in positions { 0 <= from < to and run[from] == earlier }
+    invariant are_forward(links, to) and are_different(links)
 
     for at, needed in @needs[step] {
-      invariant are_forward(links, to + 1)
+      invariant are_forward(links, to + 1) and are_different(links)
+      invariant every link in links {
+        if link.to == to { @needs[step][..at].has(run[link.from]) }
+      }
 
+      invariant every link in links { @is_needed(run[link.from], run[link.to]) }
       invariant every from in 0..to {
         if @needs[step][..at].has(run[from]) { has_link(links, from, to) }
       }
