@@ -8,7 +8,7 @@ import ./free_cuts { free_cuts }
 import ./groups { independent_groups, keeps_order }
 import ./runs { cut_at, joined, largest_size }
 import ./search { Search }
-import ./step { Step }
+import ./step { Step, has_valid_estimates }
 import ./time_order { in_time_order }
 
 // Arranges all the steps. The barriers have to be sorted.
@@ -90,7 +90,7 @@ fn split(dependencies: Dependencies, take run: List<Int>, search: Search?) -> Sp
 
 // Searches a tangle in two orders, and arranges it in the better one.
 fn untangle(steps: [Step], dependencies: Dependencies, run: [Int]) -> Block {
-  proved require can_arrange(steps, dependencies, run)
+  proved require can_arrange(steps, dependencies, run) and run.size > 1
   claim is_permutation(steps_in(result), run) and meets_needs(result, dependencies, run)
   decreases (run.size, 1)
 
@@ -162,7 +162,7 @@ fn arrange_in_order(
 }
 
 pub spec fn can_arrange(steps: [Step], dependencies: Dependencies, run: [Int]) -> Bool {
-  dependencies.is_run(run) and every step in steps { step.duration >= 0s }
+  dependencies.is_run(run) and dependencies.needs.size == steps.size and has_valid_estimates(steps)
 }
 
 // Whether a block runs each step of a run after the others in that run that it needs.

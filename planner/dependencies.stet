@@ -22,7 +22,7 @@ pub spec fn Dependencies.is_needed(self, earlier: Int, later: Int) -> Bool {
 
 // Whether these are different steps, each of which comes after those of them that it needs.
 pub spec fn Dependencies.is_run(self, run: [Int]) -> Bool {
-  every j in 0..run.size {
+  (every step in run { 0 <= step < @needs.size }) and every j in 0..run.size {
     every i in 0..j { run[i] != run[j] and not @is_needed(run[j], run[i]) }
   }
 }
@@ -147,6 +147,7 @@ pub spec fn are_different(links: [Link]) -> Bool {
 pub fn Dependencies.links_within(self, run: [Int]) -> List<Link> {
   proved require @is_run(run)
   claim are_forward(result, run.size) and are_different(result)
+  claim run.size < 1 << 32  // A Map has no room for more.
   claim every link in result { @is_needed(run[link.from], run[link.to]) }
   claim every to in 0..run.size {
     every from in 0..to {
@@ -158,6 +159,7 @@ pub fn Dependencies.links_within(self, run: [Int]) -> List<Link> {
   for to, step in run {
     invariant every from in 0..to { positions.get(run[from]) == from }
     invariant every earlier, from in positions { 0 <= from < to and run[from] == earlier }
+    invariant positions.size == to
     invariant are_forward(links, to) and are_different(links)
 
     for at, needed in @needs[step] {

@@ -8,8 +8,9 @@
 
 part proofs/search
 
-import ./dependencies { Link }
-import ./step { Step }
+import ./dependencies { Link, are_forward }
+import ./runs { fits_in_a_duration, is_selection }
+import ./step { Step, has_valid_estimates }
 
 pub type Search {
   pub readonly duration: Duration,  // The best that the whole tangle can do.
@@ -39,9 +40,9 @@ type Durations {
 }
 
 pub fn Search.new(steps: [Step], tangle: [Int], links: [Link]) -> Search {
-  proved require every j in 0..tangle.size {
-    every i in 0..j { tangle[i] != tangle[j] }
-  }
+  proved require is_selection(tangle, steps) and 0 < tangle.size < 1 << 32
+  proved require has_valid_estimates(steps) and are_forward(links, tangle.size)
+  claim never panics
 
   claim result.can_cut(tangle)
 
@@ -49,20 +50,28 @@ pub fn Search.new(steps: [Step], tangle: [Int], links: [Link]) -> Search {
   neighbors = neighbors_of(size, links)
   var cuts = List.filled_by(size, first => List.filled(size - first, u32(0)))
   var starting = tangle.map(index => steps[index].duration.micros())
+  spec times = starting
+  proof fits_in_a_duration(steps, tangle, times)
+  prove every first in 0..size { times[first] <= time_from(times, first) <= 1 << 60 } by {
+    later_is_shorter(times, first)
+  }
+
   var durations = Durations {
     ending: List.filled_by(size, first => List.filled(size - first, starting[first])),
     starting,
   }
 
   for last in 1..size {
-    invariant are_inside(cuts, size)
+    invariant are_inside(cuts, size) and durations.are_bounded(times)
 
     var span = Span.new(last)
     for first in reverse 0..last {
-      invariant are_inside(cuts, size) and span.is_within(first, last)
+      invariant are_inside(cuts, size) and durations.are_bounded(times)
+      invariant span.is_within(first, last)
 
       if span.extend_to(first, neighbors) {
         (duration, cut) = best_cut(span.members, durations.ending[first], durations.starting)
+        proof later_is_shorter(times, first)
         cuts[first][last - first] = u32(span.members[cut - 1] - first)
         durations.ending[first][last - first] = duration
         durations.starting[first] = duration
@@ -93,14 +102,33 @@ pub fn Search.cut_of(self, span: [Int]) -> Int {
 // A group never gets quicker as it grows. So the slowest group before a cut is the slowest of those
 // that ended at any member so far, even if it has since joined another, and likewise after the cut.
 fn best_cut(members: [Int], ending: [Int], starting: [Int]) -> (Int, Int) {
-  proved require members.size > 1
+  proved require members.size > 1 and are_durations(ending) and are_durations(starting)
+  proved require every at in members {
+    0 <= members[0] <= at < starting.size and at - members[0] < ending.size
+  }
+
   claim 0 < result.1 < members.size
 
+  // It's no slower than doing the first step on its own.
+  claim any at in members[1..] { 0 <= result.0 <= ending[0] + starting[at] }
+
   var after = List.filled(members.size + 1, 0)
-  for cut in reverse 1..members.size { after[cut] = max(after[cut + 1], starting[members[cut]]) }
+  for cut in reverse 1..members.size {
+    invariant after.size == members.size + 1 and are_durations(after)
+    invariant after[cut] == 0 or any at in members[cut..] { after[cut] == starting[at] }
+
+    after[cut] = max(after[cut + 1], starting[members[cut]])
+  }
 
   var before = 0, best = (Int.max_value(), 1)
   for cut in 1..members.size {
+    invariant 0 <= before <= 1 << 60
+    invariant if cut == 1 {
+      before == 0 and best.0 == Int.max_value()
+    } else {
+      0 <= best.0 <= ending[0] + after[1]
+    }
+
     before = max(before, ending[members[cut - 1] - members[0]])
     if before + after[cut] < best.0 { best = (before + after[cut], cut) }
   }
@@ -109,8 +137,13 @@ fn best_cut(members: [Int], ending: [Int], starting: [Int]) -> (Int, Int) {
 }
 
 fn neighbors_of(size: Size, links: [Link]) -> List<List<Int>> {
+  proved require are_forward(links, size)
+  claim result.size == size and are_positions(result)
+
   var neighbors = List.filled(size, List<Int>())
   for link in links {
+    invariant neighbors.size == size and are_positions(neighbors)
+
     neighbors[link.from].push(link.to)
     neighbors[link.to].push(link.from)
   }
@@ -130,6 +163,7 @@ fn Span.new(last: Size) -> Span {
 fn Span.extend_to(edit self, first: Int, neighbors: [List<Int>]) -> Bool {
   spec last = old @is_member.size - 1
   proved require first >= 0 and @is_within(first + 1, @is_member.size - 1)
+  proved require @is_member.size <= neighbors.size and are_positions(neighbors)
   claim @is_within(first, last)
   claim if result { @members.size > 1 and @members[0] == first }
 

@@ -35,3 +35,37 @@ spec fn Span.is_yet_to_add(self, found: [Int], first: Int) -> Bool {
       every i in 0..j { found[i] != found[j] }
     }
 }
+
+spec fn are_positions(neighbors: [List<Int>]) -> Bool {
+  every row in neighbors {
+    every at in row { at >= 0 }
+  }
+}
+
+spec fn are_durations(times: [Int]) -> Bool {
+  every time in times { 0 <= time <= 1 << 60 }
+}
+
+// Whether the tables have their sizes, and no time in them is so long that a sum could overflow.
+spec fn Durations.are_bounded(self, times: [Int]) -> Bool {
+  @ending.size == times.size
+    and @starting.size == times.size
+    and (every first, row in @ending {
+      row.size == times.size - first and row[0] == times[first] and are_durations(row)
+    })
+    and every first, time in @starting { 0 <= time <= time_from(times, first) <= 1 << 60 }
+}
+
+spec fn time_from(times: [Int], first: Int) -> Int {
+  if 0 <= first <= times.size { times[first..].sum() } else { 0 }
+}
+
+proof fn later_is_shorter(times: [Int], first: Int) {
+  require every time in times { time >= 0 }
+  require 0 <= first < times.size
+  claim every later in first + 1..=times.size {
+    times[first] + time_from(times, later) <= time_from(times, first)
+  }
+
+  claim times[first] <= time_from(times, first) <= times.sum()
+}
