@@ -48,6 +48,7 @@ PlanError is Shown {
 // steps[at..] starts.
 pub fn plan(steps: [Step], barriers: [Int] = []) -> Plan fails PlanError {
   claim terminates
+  claim never panics except ["deep recursion"]
 
   // It fails only for a negative estimate, a total that's too long or a misplaced barrier.
   claim succeeds == is_valid_input(steps, barriers)

@@ -11,9 +11,10 @@ import ./search { Search }
 import ./step { Step, has_valid_estimates }
 import ./time_order { in_time_order }
 
-// Arranges all the steps. The barriers have to be sorted.
+// Arranges all the steps.
 pub fn arrange_all(steps: [Step], dependencies: Dependencies, barriers: [Int]) -> Block {
   proved require can_arrange(steps, dependencies, range_list(0, steps.size))
+  proved require barriers.is_sorted() and every at in barriers { 0 <= at <= steps.size }
   claim is_permutation(steps_in(result), range_list(0, steps.size))
   claim meets_needs(result, dependencies, range_list(0, steps.size))
   claim every barrier in barriers {

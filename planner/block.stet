@@ -92,6 +92,7 @@ fn stages(take block: Block) -> List<Block> {
 // How long a block takes, if the estimates are right.
 pub fn duration_of(block: Block, steps: [Step]) -> Duration {
   proved require every step in steps { step.duration >= 0s }
+  proved require every index in steps_in(block) { 0 <= index < steps.size }
   claim result.micros() == min(time_taken(block, steps), 1 << 60)
   claim result >= 0s
 

@@ -32,7 +32,7 @@ pub spec fn is_free(links: [Link], size: Int, cut: Int) -> Bool {
 // Returns the free cuts in ascending order, each as the number of steps before it. No link is
 // listed twice, so it's enough to count the exits, the entries and the links between them.
 pub fn free_cuts(size: Size, links: [Link]) -> List<Int> {
-  proved require are_forward(links, size) and are_different(links)
+  proved require are_forward(links, size) and are_different(links) and size < 1 << 32
   claim are_inner_cuts(result, size)
   claim every cut in 1..size { result.has(cut) == is_free(links, size, cut) }
 
@@ -45,7 +45,11 @@ pub fn free_cuts(size: Size, links: [Link]) -> List<Int> {
     invariant every done in 1..cut { cuts.has(done) == is_free(links, size, done) }
 
     proof counts_decide(nearest, links, size, cut)
+    prove counts.exits + changes[cut].exits == nearest.exit_count(cut, size)
+    prove counts.entries + changes[cut].entries == nearest.entry_count(cut, size)
+    prove counts.links + changes[cut].links == links.count(link => nearest.crosses(cut, link))
     counts.add(changes[cut])
+    prove counts.exits * counts.entries <= cut * (size - cut) <= 1 << 62
     if counts.links == counts.exits * counts.entries { cuts.push(cut) }
   }
 
@@ -82,6 +86,7 @@ fn count_changes(size: Size, links: [Link], nearest: Nearest) -> List<Counts> {
   var changes = List.filled(size + 2, Counts {})
   for at in 0..size {
     invariant changes.size == size + 2 and add_up(changes, nearest, at, [])
+    invariant are_within(changes, 2 * at)
 
     count_for(edit changes, at + 1, nearest.first_follower[at], Counts { exits: 1 })
     count_for(edit changes, nearest.last_needed[at] + 1, at, Counts { entries: 1 })
@@ -89,6 +94,7 @@ fn count_changes(size: Size, links: [Link], nearest: Nearest) -> List<Counts> {
 
   for at, link in links {
     invariant changes.size == size + 2 and add_up(changes, nearest, size, links[..at])
+    invariant are_within(changes, 2 * size + at)
 
     first_cut = nearest.last_needed[link.to] + 1
     last_cut = nearest.first_follower[link.from]
@@ -101,8 +107,13 @@ fn count_changes(size: Size, links: [Link], nearest: Nearest) -> List<Counts> {
 }
 
 // Counts something at each of the cuts first..=last.
-inline fn count_for(edit changes: [Counts], first: Int, last: Int, counted: Counts) {
+fn count_for(edit changes: [Counts], first: Int, last: Int, counted: Counts) {
   proved require 0 <= first <= last < changes.size - 1
+  proved require are_within(changes, 1 << 60) and counted.is_within(1)
+  claim every limit: Int {
+    if are_within(old changes, limit) { are_within(changes, limit + 1) }
+  }
+
   claim every cut in 0..changes.size {
     exits_at(changes, cut)
       == exits_at(old changes, cut) + if first <= cut <= last { counted.exits } else { 0 }

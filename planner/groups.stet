@@ -7,7 +7,7 @@ import ./runs { count_in_joined, joined, parts_are_smaller }
 // Returns as many groups as there can be with no link between any two. Each keeps the run's order,
 // and they come in the order of their first steps.
 pub fn independent_groups(run: [Int], links: [Link]) -> List<List<Int>> {
-  proved require are_forward(links, run.size)
+  proved require are_forward(links, run.size) and run.size < 1 << 32
   claim is_permutation(joined(result), run)
   claim every group in result { keeps_order(group, run) }
   claim if result.size > 1 {

@@ -15,10 +15,14 @@ pub type Replay {
   barrier_passed: Duration = 0s,       // When the last barrier so far was passed.
 }
 
+// How many steps have been replayed.
+pub spec fn Replay.count(self) -> Int { @finishes.size }
+
 pub fn Replay.new(barriers: [Int]) -> Replay { Replay { barriers: Set.of(barriers) } }
 
 // When the next step is ready.
 pub fn Replay.next_ready(self, dependencies: Dependencies) -> Duration {
+  proved require @count() < dependencies.needs.size
   claim @is_next_ready(dependencies, result)
 
   needs = dependencies.needs[@finishes.size]

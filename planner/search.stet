@@ -9,7 +9,7 @@
 part proofs/search
 
 import ./dependencies { Link, are_forward }
-import ./runs { fits_in_a_duration, is_selection }
+import ./proofs/sums { fits_in_a_duration, is_selection, later_is_shorter, time_from }
 import ./step { Step, has_valid_estimates }
 
 pub type Search {

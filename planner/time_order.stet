@@ -4,30 +4,41 @@
 // no cut leaves both fetches before both uses, but in this order one does.
 
 import ./dependencies { Dependencies }
-import ./step { Step }
+import ./proofs/sums {
+  fits_in_a_duration, is_selection, later_is_shorter, earlier_is_shorter, time_from, time_until,
+}
+import ./step { Step, has_valid_estimates }
 
 // Sorts the steps by the middle of the time in which each could run without delaying the end. On
 // random tangles, that gave shorter plans than sorting by the earliest start or finish.
 pub fn in_time_order(steps: [Step], dependencies: Dependencies, run: [Int]) -> List<Int> {
-  proved require dependencies.is_run(run) and every step in steps { step.duration >= 0s }
+  proved require dependencies.is_run(run)
+    and is_selection(run, steps)
+    and has_valid_estimates(steps)
   claim is_permutation(result, run) and dependencies.is_run(result)
 
   links = dependencies.links_within(run)
   durations = run.map(index => steps[index].duration.micros())
+  proof fits_in_a_duration(steps, run, durations)
 
   // The longest chain of steps before each one, and the longest after it.
   var before = List.filled(run.size, 0), after = List.filled(run.size, 0)
   for at, link in links {
     invariant before.size == run.size
       and every done in links[..at] { before[done.from] <= before[done.to] }
+    invariant every position, time in before { 0 <= time <= time_until(durations, position) }
 
+    proof earlier_is_shorter(durations, link.from, link.to)
     before[link.to] = max(before[link.to], before[link.from] + durations[link.from])
   }
 
   for at, link in reverse links {
     invariant after.size == run.size
       and every done in links[at..] { after[done.from] >= after[done.to] }
+    invariant every position, time in after { 0 <= time <= time_from(durations, position + 1) }
 
+    proof later_is_shorter(durations, link.from)
+    proof later_is_shorter(durations, link.to)
     after[link.from] = max(after[link.from], after[link.to] + durations[link.to])
   }
 

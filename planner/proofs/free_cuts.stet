@@ -63,6 +63,14 @@ spec fn Counts.is_total_of(self, changes: [Counts]) -> Bool {
     and @links == changes.sum(change => change.links)
 }
 
+spec fn Counts.is_within(self, limit: Int) -> Bool {
+  -limit <= @exits <= limit and -limit <= @entries <= limit and -limit <= @links <= limit
+}
+
+spec fn are_within(changes: [Counts], limit: Int) -> Bool {
+  every change in changes { change.is_within(limit) }
+}
+
 // Whether the changes add up to each cut's counts, of the first `count` steps and of these links.
 spec fn add_up(changes: [Counts], nearest: Nearest, count: Int, links: [Link]) -> Bool {
   every cut in 0..changes.size {

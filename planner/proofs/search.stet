@@ -55,17 +55,3 @@ spec fn Durations.are_bounded(self, times: [Int]) -> Bool {
     })
     and every first, time in @starting { 0 <= time <= time_from(times, first) <= 1 << 60 }
 }
-
-spec fn time_from(times: [Int], first: Int) -> Int {
-  if 0 <= first <= times.size { times[first..].sum() } else { 0 }
-}
-
-proof fn later_is_shorter(times: [Int], first: Int) {
-  require every time in times { time >= 0 }
-  require 0 <= first < times.size
-  claim every later in first + 1..=times.size {
-    times[first] + time_from(times, later) <= time_from(times, first)
-  }
-
-  claim times[first] <= time_from(times, first) <= times.sum()
-}
