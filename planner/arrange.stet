@@ -6,6 +6,10 @@ import ./block { Block, runs_before, steps_in }
 import ./dependencies { Dependencies }
 import ./free_cuts { free_cuts }
 import ./groups { independent_groups, keeps_order }
+import ./proofs/splits {
+  are_apart, follow_each_other, free_pieces_follow, groups_have_no_gaps, has_no_gaps, is_knot,
+  pieces_have_no_gaps, unsplit_run_is_knot,
+}
 import ./runs { cut_at, joined, largest_size }
 import ./search { Search }
 import ./step { Step, has_valid_estimates }
@@ -75,18 +79,38 @@ fn split(dependencies: Dependencies, take run: List<Int>, search: Search?) -> Sp
     :tangle(tangle) => tangle == old run and search is none
   }
 
+  // Outside a tangle, no split costs anything, and a run is only called a tangle if it is one.
+  claim if search is none and has_no_gaps(dependencies, old run) {
+    match result {
+      :groups(groups) => every group in groups { has_no_gaps(dependencies, group) }
+      :pieces(pieces) => (every piece in pieces { has_no_gaps(dependencies, piece) })
+        and follow_each_other(dependencies, pieces)
+      :tangle(_) => is_knot(dependencies, old run)
+    }
+  }
+
   links = dependencies.links_within(run)
   groups = independent_groups(run, links)
-  if groups.size > 1 { return :groups(groups) }
+  if groups.size > 1 {
+    proof groups_have_no_gaps(dependencies, run, groups)
+    return :groups(groups)
+  }
 
   // A free cut is never worse than the search's, and stays right if the estimates are wrong.
   var cuts = free_cuts(run.size, links)
   if cuts.is_empty() {
+    proof unsplit_run_is_knot(dependencies, run, links)
     found = search else return :tangle(run)
     cuts.push(found.cut_of(run))
   }
 
-  :pieces(cut_at(run, cuts))
+  pieces = cut_at(run, cuts)
+  proof pieces_have_no_gaps(dependencies, run, cuts, pieces)
+  prove if search is none { follow_each_other(dependencies, pieces) } by {
+    free_pieces_follow(dependencies, run, links, cuts, pieces)
+  }
+
+  :pieces(pieces)
 }
 
 // Searches a tangle in two orders, and arranges it in the better one.

@@ -143,17 +143,22 @@ pub spec fn are_different(links: [Link]) -> Bool {
   }
 }
 
+// Whether these are just the dependencies that have both ends in a run.
+pub spec fn Dependencies.are_links_of(self, links: [Link], run: [Int]) -> Bool {
+  are_forward(links, run.size)
+    and (every link in links { @is_needed(run[link.from], run[link.to]) })
+    and every to in 0..run.size {
+      every from in 0..to {
+        if @is_needed(run[from], run[to]) { has_link(links, from, to) }
+      }
+    }
+}
+
 // Returns the dependencies that have both ends in a run, in order of `to`.
 pub fn Dependencies.links_within(self, run: [Int]) -> List<Link> {
   proved require @is_run(run)
-  claim are_forward(result, run.size) and are_different(result)
+  claim @are_links_of(result, run) and are_different(result)
   claim run.size < 1 << 32  // A Map has no room for more.
-  claim every link in result { @is_needed(run[link.from], run[link.to]) }
-  claim every to in 0..run.size {
-    every from in 0..to {
-      if @is_needed(run[from], run[to]) { has_link(result, from, to) }
-    }
-  }
 
   var links = List<Link>(), positions = Map<Int, Int>()
   for to, step in run {

@@ -2,6 +2,7 @@
 
 import graph
 import ./dependencies { Link, are_forward }
+import ./step { Subset }
 import ./runs { count_in_joined, joined, parts_are_smaller }
 
 // Returns as many groups as there can be with no link between any two. Each keeps the run's order,
@@ -18,10 +19,19 @@ pub fn independent_groups(run: [Int], links: [Link]) -> List<List<Int>> {
     any group in result { group.has(run[link.from]) and group.has(run[link.to]) }
   }
 
+  claim if result.size <= 1 { is_connected(run, links) }
+
   var sets = graph.UnionFind.new()
   for at, link in links {
     invariant every done in links[..at] {
       sets.smallest_in_set(done.from) == sets.smallest_in_set(done.to)
+    }
+
+    invariant every k in 0..run.size { 0 <= sets.smallest_in_set(k) < run.size }
+    invariant every side: Subset {
+      if is_closed(side, run, links) {
+        every k in 0..run.size { side.has(run[sets.smallest_in_set(k)]) == side.has(run[k]) }
+      }
     }
 
     _ = sets.union(link.from, link.to)
@@ -46,6 +56,10 @@ pub fn independent_groups(run: [Int], links: [Link]) -> List<List<Int>> {
     count_in_joined(groups.values(), step)
   }
 
+  prove if groups.size <= 1 {
+    every k in 0..run.size { labels[k] == labels[0] }
+  }
+
   proof parts_are_smaller(groups.values())
   groups.values()
 }
@@ -60,5 +74,19 @@ pub spec fn keeps_order(group: [Int], run: [Int]) -> Bool {
 pub spec fn comes_before(run: [Int], a: Int, b: Int) -> Bool {
   any j in 0..run.size {
     run[j] == b and any i in 0..j { run[i] == a }
+  }
+}
+
+// Whether there's a link across every way of dividing the run.
+pub spec fn is_connected(run: [Int], links: [Link]) -> Bool {
+  every side: Subset {
+    if is_closed(side, run, links) { not side.divides(run) }
+  }
+}
+
+// Whether no link has just one of its ends on this side.
+pub spec fn is_closed(side: Subset, run: [Int], links: [Link]) -> Bool {
+  every link in links {
+    0 <= link.from < link.to < run.size and side.has(run[link.from]) == side.has(run[link.to])
   }
 }

@@ -33,17 +33,24 @@ pub proof fn parts_are_smaller(runs: [List<Int>]) {
   if runs.size > 0 { parts_are_smaller(runs[..runs.size - 1]) }
 }
 
+// Whether these are what's left of a run that's cut just before each of the positions.
+pub spec fn are_pieces_of(pieces: [List<Int>], run: [Int], cuts: [Int]) -> Bool {
+  pieces.size == cuts.size + 1 and every at, piece in pieces {
+    start = start_of_piece(run, cuts, at)
+    end = start_of_piece(run, cuts, at + 1)
+    0 <= start <= end <= run.size and piece == run[start..end]
+  }
+}
+
+pub spec fn start_of_piece(run: [Int], cuts: [Int], at: Int) -> Int {
+  if at <= 0 { 0 } else if at <= cuts.size { cuts[at - 1] } else { run.size }
+}
+
 // Cuts a run just before each of the positions.
 pub fn cut_at(run: [Int], cuts: [Int]) -> List<List<Int>> {
   proved require cuts.is_sorted() and every cut in cuts { 0 <= cut <= run.size }
   claim joined(result) == run
-  claim result.size == cuts.size + 1
-  claim every at, piece in result {
-    start = if at == 0 { 0 } else { cuts[at - 1] }
-    end = if at == cuts.size { run.size } else { cuts[at] }
-    0 <= start <= end <= run.size and piece == run[start..end]
-  }
-
+  claim are_pieces_of(result, run, cuts)
   claim every at, cut in cuts { joined(result[..at + 1]).size == cut }
 
   var pieces = List<List<Int>>(), start = 0

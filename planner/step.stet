@@ -41,3 +41,13 @@ pub spec fn total_time(steps: [Step]) -> Int { steps.sum(step => step.duration.m
 pub spec fn has_valid_estimates(steps: [Step]) -> Bool {
   (every step in steps { step.duration >= 0s }) and total_time(steps) <= 1 << 60
 }
+
+// Any set of steps, by their indexes.
+pub spec data Subset { members: List<Int> }
+
+pub spec fn Subset.has(self, index: Int) -> Bool { @members.has(index) }
+
+// Whether it has some of a group's steps, but not all.
+pub spec fn Subset.divides(self, group: [Int]) -> Bool {
+  (any index in group { @has(index) }) and any index in group { not @has(index) }
+}

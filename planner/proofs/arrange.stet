@@ -11,17 +11,6 @@ spec fn holds_cut(root: Block, run: [Int], cut: Int) -> Bool {
   }
 }
 
-// Whether each group is a run, and each dependency within the whole run is within one group.
-spec fn are_apart(dependencies: Dependencies, groups: [List<Int>], run: [Int]) -> Bool {
-  (every group in groups { dependencies.is_run(group) }) and every a in run {
-    every b in run {
-      if a != b and dependencies.is_needed(a, b) {
-        any group in groups { group.has(a) and group.has(b) }
-      }
-    }
-  }
-}
-
 proof fn next_piece(dependencies: Dependencies, pieces: [List<Int>], at: Int) {
   require 0 <= at < pieces.size and dependencies.is_run(joined(pieces))
   claim dependencies.is_run(pieces[at])
