@@ -6,6 +6,7 @@ pub module
 import ./planner/arrange { arrange_all }
 import ./planner/block { runs_before, steps_in, time_taken }
 import ./planner/dependencies { Dependencies }
+import ./planner/overlap { overlaps_outside_tangles }
 import ./planner/proofs/ordering
 import ./planner/proofs/times { takes_at_least_the_ideal }
 import ./planner/step { conflict }
@@ -76,6 +77,9 @@ pub fn plan(steps: [Step], barriers: [Int] = []) -> Plan fails PlanError {
     }
   }
 
+  // Two steps are only ordered if one depends on the other, or if both are in one tangle.
+  claim if succeeds { overlaps_outside_tangles(result.root, steps, barriers) }
+
   // The duration is what the blocks take, and is never more than the steps take in sequence.
   claim if succeeds { result.duration.micros() == time_taken(result.root, steps) }
   claim if succeeds {
@@ -94,7 +98,7 @@ pub fn plan(steps: [Step], barriers: [Int] = []) -> Plan fails PlanError {
   check_input(steps, barriers)
 
   dependencies = Dependencies.of(steps)
-  root = arrange_all(steps, dependencies, barriers.sorted())
+  root = arrange_all(steps, dependencies, barriers)
   proof ordering.needs_order_conflicts(root, steps, dependencies)
   prove is_valid_plan(root, steps, barriers)
   proof takes_at_least_the_ideal(root, steps, barriers)

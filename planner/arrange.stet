@@ -5,7 +5,12 @@ part proofs/arrange
 import ./block { Block, runs_before, steps_in }
 import ./dependencies { Dependencies }
 import ./free_cuts { free_cuts }
-import ./groups { independent_groups, keeps_order }
+import ./groups { independent_groups }
+import ./overlap { overlaps_outside_tangles }
+import ./proofs/needless {
+  all_steps_have_no_gaps, barriers_are_sparing, orders_by_groups, orders_by_pieces,
+  orders_sparingly,
+}
 import ./proofs/splits {
   are_apart, follow_each_other, free_pieces_follow, groups_have_no_gaps, has_no_gaps, is_knot,
   pieces_have_no_gaps, unsplit_run_is_knot,
@@ -18,7 +23,8 @@ import ./time_order { in_time_order }
 // Arranges all the steps.
 pub fn arrange_all(steps: [Step], dependencies: Dependencies, barriers: [Int]) -> Block {
   proved require can_arrange(steps, dependencies, range_list(0, steps.size))
-  proved require barriers.is_sorted() and every at in barriers { 0 <= at <= steps.size }
+  proved require dependencies.are_of(steps) and every at in barriers { 0 <= at <= steps.size }
+  claim overlaps_outside_tangles(result, steps, barriers)
   claim is_permutation(steps_in(result), range_list(0, steps.size))
   claim meets_needs(result, dependencies, range_list(0, steps.size))
   claim every barrier in barriers {
@@ -28,7 +34,14 @@ pub fn arrange_all(steps: [Step], dependencies: Dependencies, barriers: [Int]) -
   }
 
   run = List.filled_by(steps.size, index => index)
-  arrange_in_order(steps, dependencies, cut_at(run, barriers), none)
+  cuts = barriers.sorted()
+  pieces = cut_at(run, cuts)
+  spec all_pieces = pieces
+  proof all_steps_have_no_gaps(dependencies, steps.size)
+  proof pieces_have_no_gaps(dependencies, run, cuts, pieces)
+  root = arrange_in_order(steps, dependencies, pieces, none)
+  proof barriers_are_sparing(root, steps, dependencies, barriers, cuts, all_pieces)
+  root
 }
 
 // If the run is part of a tangle, `search` is that tangle's.
@@ -43,6 +56,9 @@ fn arrange(
 ) -> Block {
   proved require can_arrange(steps, dependencies, run) and is_search_for(search, run)
   claim is_permutation(steps_in(result), old run) and meets_needs(result, dependencies, old run)
+  claim if search is none and has_no_gaps(dependencies, old run) {
+    orders_sparingly(result, dependencies, old run)
+  }
 
   claim terminates
 
@@ -141,6 +157,10 @@ fn arrange_together(
 
   claim is_permutation(steps_in(result), joined(old groups))
   claim every group in old groups { meets_needs(result, dependencies, group) }
+  claim if are_outside_tangles(dependencies, old groups, search) {
+    orders_by_groups(result, dependencies, old groups)
+  }
+
   decreases (largest_size(groups), 3)
 
   var parts = List<Block>()
@@ -149,6 +169,12 @@ fn arrange_together(
 
     invariant parts.size == at
       and every done in 0..at { meets_needs(parts[done], dependencies, (old groups)[done]) }
+
+    invariant if are_outside_tangles(dependencies, old groups, search) {
+      every done in 0..at {
+        orders_sparingly(parts[done], dependencies, (old groups)[done])
+      }
+    }
 
     parts.push(arrange(steps, dependencies, group, search))
   }
@@ -170,6 +196,10 @@ fn arrange_in_order(
     holds_cut(result, joined(old pieces), joined((old pieces)[..count]).size)
   }
 
+  claim if are_outside_tangles(dependencies, old pieces, search) {
+    orders_by_pieces(result, dependencies, old pieces)
+  }
+
   decreases (largest_size(pieces), 3)
 
   var whole = block.empty()
@@ -177,6 +207,10 @@ fn arrange_in_order(
     invariant is_permutation(steps_in(whole), joined((old pieces)[..at]))
     invariant every count in 0..=at {
       holds_cut(whole, joined((old pieces)[..at]), joined((old pieces)[..count]).size)
+    }
+
+    invariant if are_outside_tangles(dependencies, old pieces, search) {
+      orders_by_pieces(whole, dependencies, (old pieces)[..at])
     }
 
     proof next_piece(dependencies, old pieces, at)

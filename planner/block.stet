@@ -70,9 +70,21 @@ pub fn in_order(take first: Block, take second: Block) -> Block {
     every b in steps_in(old second) { runs_before(result, a, b) }
   }
 
+  // It orders nothing else.
+  claim every a: Int {
+    every b: Int {
+      if runs_before(result, a, b) {
+        runs_before(old first, a, b)
+          or runs_before(old second, a, b)
+          or (steps_in(old first).has(a) and steps_in(old second).has(b))
+      }
+    }
+  }
+
   var parts = stages(first)
   later = stages(second)
   proof join_stages(parts, later)
+  proof join_adds_no_more(parts, later)
   parts.append(later)
   if parts.size == 1 { parts.remove(0) } else { :in_order(parts) }
 }

@@ -2,8 +2,8 @@
 
 import graph
 import ./dependencies { Link, are_forward }
-import ./step { Subset }
 import ./runs { count_in_joined, joined, parts_are_smaller }
+import ./step { Subset }
 
 // Returns as many groups as there can be with no link between any two. Each keeps the run's order,
 // and they come in the order of their first steps.

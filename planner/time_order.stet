@@ -5,7 +5,7 @@
 
 import ./dependencies { Dependencies }
 import ./proofs/sums {
-  fits_in_a_duration, is_selection, later_is_shorter, earlier_is_shorter, time_from, time_until,
+  earlier_is_shorter, fits_in_a_duration, is_selection, later_is_shorter, time_from, time_until,
 }
 import ./step { Step, has_valid_estimates }
 

@@ -1,14 +1,14 @@
 // Measures the waiting that blocks force, beyond what dependencies and barriers call for.
 
 import ./block { Block, runs_before, time_taken }
-import ./proofs/times { keeps_its_times, waits_for_upstream }
-import ./turns { Turn, is_turn_of, turns_in }
 import ./dependencies { Dependencies }
+import ./proofs/times { keeps_its_times, waits_for_upstream }
 import ./replay { Replay, needs_are_enough }
 import ./step { Step, has_valid_estimates, is_upstream, total_time }
 import ./timing {
-  ideal_finishes, ideal_time, finish_of, finishes_in, is_valid_plan, ready_in, start_of,
+  finish_of, finishes_in, ideal_finishes, ideal_time, is_valid_plan, ready_in, start_of,
 }
+import ./turns { Turn, is_turn_of, turns_in }
 
 // A step that's held up by the nesting alone. Times are from the start of the plan.
 pub data Wait {

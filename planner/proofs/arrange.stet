@@ -22,3 +22,11 @@ proof fn next_piece(dependencies: Dependencies, pieces: [List<Int>], at: Int) {
 spec fn is_search_for(search: Search?, run: [Int]) -> Bool {
   if search is some(found) { found.can_cut(run) }
 }
+
+spec fn are_outside_tangles(
+  dependencies: Dependencies,
+  runs: [List<Int>],
+  search: Search?,
+) -> Bool {
+  search is none and every run in runs { has_no_gaps(dependencies, run) }
+}

@@ -49,3 +49,16 @@ proof fn join_stages(first: [Block], second: [Block]) {
     every b in second.flat_map(part => steps_in(part)) { stages_order(first + second, a, b) }
   }
 }
+
+proof fn join_adds_no_more(first: [Block], second: [Block]) {
+  claim every a: Int {
+    every b: Int {
+      if stages_order(first + second, a, b) {
+        stages_order(first, a, b)
+          or stages_order(second, a, b)
+          or (first.flat_map(part => steps_in(part)).has(a)
+            and second.flat_map(part => steps_in(part)).has(b))
+      }
+    }
+  }
+}

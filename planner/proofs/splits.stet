@@ -2,7 +2,7 @@
 
 import ../dependencies { Dependencies, Link, has_link }
 import ../free_cuts { is_entry, is_exit, is_free }
-import ../groups { is_connected, is_closed }
+import ../groups { is_closed, is_connected }
 import ../runs { are_pieces_of, joined, start_of_piece }
 import ../step { Subset }
 

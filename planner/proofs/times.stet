@@ -1,11 +1,9 @@
 // Lemmas about when a block's steps start and finish. Nothing here is compiled.
 
-import ../block {
-  Block, estimate, longest, runs_before, steps_in, takes_at_most_its_work, time_taken,
-}
+import ../block { Block, runs_before, steps_in, takes_at_most_its_work, time_taken }
 import ../step { Step, is_upstream, must_precede }
 import ../timing {
-  finish_of, finishes_in, ready_in, ideal_finishes, ideal_time, is_valid_plan, ready_time, start_of,
+  finish_of, finishes_in, ideal_finishes, ideal_time, is_valid_plan, ready_in, ready_time, start_of,
   time_of_all,
 }
 import ./ordering { in_one_part, orders_its_own }

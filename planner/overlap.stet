@@ -1,0 +1,48 @@
+// What the claims mean by a plan that overlaps its steps. Nothing here is compiled.
+
+import ./block { Block, runs_before }
+import ./step { Step, Subset, is_upstream }
+
+// Whether blocks only order two steps if one depends on the other, or both are in one tangle.
+pub spec fn overlaps_outside_tangles(root: Block, steps: [Step], barriers: [Int]) -> Bool {
+  every a in 0..steps.size {
+    every b in 0..steps.size {
+      if runs_before(root, a, b) {
+        is_upstream(steps, barriers, a, b) or share_a_tangle(steps, barriers, a, b)
+      }
+    }
+  }
+}
+
+pub spec fn share_a_tangle(steps: [Step], barriers: [Int], a: Int, b: Int) -> Bool {
+  any group: Subset {
+    group.has(a) and group.has(b) and is_tangle(steps, barriers, group.members)
+  }
+}
+
+// Whether there's no way to divide some steps in two, so that either all on one side depend on all
+// on the other, or none on either side depends on any on the other.
+pub spec fn is_tangle(steps: [Step], barriers: [Int], group: [Int]) -> Bool {
+  (every index in group { 0 <= index < steps.size }) and every side: Subset {
+    if side.divides(group) {
+      not comes_first(steps, barriers, group, side)
+        and not is_unrelated(steps, barriers, group, side)
+    }
+  }
+}
+
+pub spec fn comes_first(steps: [Step], barriers: [Int], group: [Int], side: Subset) -> Bool {
+  every a in group {
+    every b in group {
+      if side.has(a) and not side.has(b) { is_upstream(steps, barriers, a, b) }
+    }
+  }
+}
+
+pub spec fn is_unrelated(steps: [Step], barriers: [Int], group: [Int], side: Subset) -> Bool {
+  every a in group {
+    every b in group {
+      if side.has(a) != side.has(b) { not is_upstream(steps, barriers, a, b) }
+    }
+  }
+}
