@@ -2,9 +2,15 @@
 // the side of whoever runs the plan.
 
 import ./planner/block { Block, runs_before, time_taken }
-import ./planner/proofs/times { finishes_first, takes_at_least_the_ideal }
-import ./planner/step { Step, conflict }
+import ./planner/proofs/times {
+  finishes_first, keeps_its_times, no_wait_means_no_delay, takes_at_least_the_ideal,
+}
+import ./planner/step { Step, Subset, barrier_between, conflict, is_upstream }
 import ./planner/timing { finish_of, is_valid_plan, start_of }
+import ./planner/overlap { is_exact, is_self_contained, overlaps_outside_tangles }
+import ./planner/proofs/tangles { is_exact_too, sides_stay_apart }
+import ./planner/proofs/ordering { orders_its_own }
+import ./planner/waiting { is_held_up }
 import ./regroup { Plan }
 
 // Whatever the steps really take, none starts while an earlier one that it mustn't overlap is still
@@ -49,6 +55,51 @@ pub fn plan_against(steps: [Step], barriers: [Int], rival: Block) -> Plan {
     plan.critical_path.micros() <= time_taken(rival, steps)
   } by {
     takes_at_least_the_ideal(rival, steps, barriers)
+  }
+
+  plan
+}
+
+// If some steps have no conflict with the rest, then only a barrier makes one wait for the other.
+pub fn plan_apart(steps: [Step], barriers: [Int]) -> Block {
+  claim succeeds == regroup.is_valid_input(steps, barriers)
+  claim if succeeds {
+    every side: Subset {
+      every a in 0..steps.size {
+        every b in 0..steps.size {
+          if is_self_contained(steps, side)
+              and side.has(a) != side.has(b)
+              and runs_before(result, a, b) {
+            barrier_between(barriers, min(a, b), max(a, b))
+          }
+        }
+      }
+    }
+  }
+
+  root = regroup.plan(steps, barriers).root
+  proof sides_stay_apart(root, steps, barriers)
+  root
+}
+
+// If any blocks can say just what depends on what, then the plan's do, and nothing waits.
+pub fn plan_exactly(steps: [Step], barriers: [Int], exact: Block) -> Plan {
+  claim succeeds == regroup.is_valid_input(steps, barriers)
+  claim if succeeds and is_exact(exact, steps, barriers) {
+    is_exact(result.root, steps, barriers) and result.waits.is_empty() and result.delay() == 0s
+  }
+
+  plan = regroup.plan(steps, barriers)
+  prove if is_exact(exact, steps, barriers) {
+    is_exact(plan.root, steps, barriers) and plan.waits.is_empty() and plan.delay() == 0s
+  } by {
+    is_exact_too(plan.root, exact, steps, barriers)
+    prove every wait in plan.waits { false } by {
+      orders_its_own(plan.root, wait.behind, wait.step)
+    }
+
+    prove every step in 0..steps.size { not is_held_up(plan.root, steps, barriers, step) }
+    no_wait_means_no_delay(plan.root, steps, barriers)
   }
 
   plan

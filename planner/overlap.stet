@@ -1,7 +1,7 @@
 // What the claims mean by a plan that overlaps its steps. Nothing here is compiled.
 
-import ./block { Block, runs_before }
-import ./step { Step, Subset, is_upstream }
+import ./block { Block, runs_before, steps_in }
+import ./step { Step, Subset, conflict, is_upstream }
 
 // Whether blocks only order two steps if one depends on the other, or both are in one tangle.
 pub spec fn overlaps_outside_tangles(root: Block, steps: [Step], barriers: [Int]) -> Bool {
@@ -43,6 +43,24 @@ pub spec fn is_unrelated(steps: [Step], barriers: [Int], group: [Int], side: Sub
   every a in group {
     every b in group {
       if side.has(a) != side.has(b) { not is_upstream(steps, barriers, a, b) }
+    }
+  }
+}
+
+// Whether blocks run each step once, and order just the steps that depend on each other.
+pub spec fn is_exact(root: Block, steps: [Step], barriers: [Int]) -> Bool {
+  is_permutation(steps_in(root), range_list(0, steps.size)) and every a in 0..steps.size {
+    every b in 0..steps.size {
+      runs_before(root, a, b) == is_upstream(steps, barriers, a, b)
+    }
+  }
+}
+
+// Whether none of these steps conflicts with any of the others.
+pub spec fn is_self_contained(steps: [Step], side: Subset) -> Bool {
+  every b in 0..steps.size {
+    every a in 0..b {
+      if conflict(steps[a], steps[b]) { side.has(a) == side.has(b) }
     }
   }
 }

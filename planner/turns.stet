@@ -4,7 +4,7 @@ part proofs/turns
 
 import ./block { Block, in_earlier_part, longest, runs_before, steps_in, time_taken }
 import ./proofs/ordering { in_one_part, orders_its_own }
-import ./proofs/times { starts_after }
+import ./proofs/times { start_of_part, starts_after, starts_in_its_part }
 import ./step { Step }
 import ./timing { finish_of, start_of, time_of_all }
 

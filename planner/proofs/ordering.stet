@@ -41,7 +41,7 @@ proof fn orders_conflict(root: Block, steps: [Step], dependencies: Dependencies,
   }
 }
 
-proof fn is_transitive(block: Block, a: Int, b: Int, c: Int) {
+pub proof fn is_transitive(block: Block, a: Int, b: Int, c: Int) {
   claim if steps_in(block).count_of(b) <= 1
       and runs_before(block, a, b)
       and runs_before(block, b, c) {

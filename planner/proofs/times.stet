@@ -78,6 +78,122 @@ pub proof fn is_ready_by_its_start(root: Block, steps: [Step], barriers: [Int], 
   claim ready_in(root, steps, barriers, index) <= start_of(root, steps, index)
 }
 
+// If each step starts as soon as it's ready, the blocks take just the ideal time.
+pub proof fn no_wait_means_no_delay(root: Block, steps: [Step], barriers: [Int]) {
+  require every step in steps { step.duration >= 0s }
+  require is_valid_plan(root, steps, barriers)
+  require every index in 0..steps.size {
+    start_of(root, steps, index) <= ready_in(root, steps, barriers, index)
+  }
+
+  claim time_taken(root, steps) <= ideal_time(steps, barriers)
+
+  keeps_its_times(root, steps, barriers)
+  finishes_ideally(root, steps, barriers, steps.size)
+  ends_with_a_step(root, steps)
+  prove every index in steps_in(root) {
+    0 <= index < steps.size
+      and finishes_in(root, steps, steps.size)[index] == finish_of(root, steps, index)
+  }
+}
+
+proof fn finishes_ideally(root: Block, steps: [Step], barriers: [Int], count: Int) {
+  require has_valid_times(root, steps, barriers) and 0 <= count <= steps.size
+  require every index in 0..steps.size {
+    start_of(root, steps, index) <= ready_in(root, steps, barriers, index)
+  }
+
+  claim finishes_in(root, steps, count) == ideal_finishes(steps, barriers, count)
+
+  if count > 0 {
+    finishes_ideally(root, steps, barriers, count - 1)
+    is_ready_by_its_start(root, steps, barriers, count - 1)
+  }
+}
+
+// Whether one of a block's steps finishes at this time.
+spec fn has_finish_at(block: Block, steps: [Step], time: Int) -> Bool {
+  any index in steps_in(block) { finish_of(block, steps, index) == time }
+}
+
+proof fn ends_with_a_step(block: Block, steps: [Step]) {
+  require every index in steps_in(block) {
+    0 <= index < steps.size and steps_in(block).count_of(index) <= 1
+  }
+
+  spec time = time_taken(block, steps)
+  claim time == 0 or has_finish_at(block, steps, time)
+
+  if block is :in_order(parts) | :together(parts) and time != 0 {
+    ends_with_a_part(parts, steps, parts.size)
+    prove any at in 0..parts.size { is_last_part(block, parts, steps, at) }
+    prove every at in 0..parts.size {
+      if is_last_part(block, parts, steps, at) { has_finish_at(block, steps, time) }
+    } by {
+      spec part = parts[at]
+      prove every index in steps_in(part) { steps_in(block).has(index) }
+      prove every index in steps_in(part) { steps_in(part).count_of(index) <= 1 } by {
+        in_one_part(parts, index)
+      }
+
+      ends_with_a_step(part, steps)
+      prove every index in steps_in(part) {
+        finish_of(block, steps, index)
+          == start_of_part(block, steps, at) + finish_of(part, steps, index)
+      } by {
+        prove 0 <= index < steps.size
+        starts_in_its_part(block, parts, steps, at, index)
+      }
+    }
+  }
+}
+
+// Whether a part takes some time, and finishes just as its block does.
+spec fn is_last_part(block: Block, parts: [Block], steps: [Step], at: Int) -> Bool {
+  0 <= at < parts.size
+    and time_taken(parts[at], steps) != 0
+    and start_of_part(block, steps, at) + time_taken(parts[at], steps) == time_taken(block, steps)
+}
+
+proof fn ends_with_a_part(parts: [Block], steps: [Step], count: Int) {
+  require 0 <= count <= parts.size
+
+  spec total = time_of_all(parts[..count], steps)
+  claim total == 0 or any at in 0..count {
+    time_taken(parts[at], steps) != 0
+      and time_of_all(parts[..at], steps) + time_taken(parts[at], steps) == total
+  }
+
+  if count > 0 { ends_with_a_part(parts, steps, count - 1) }
+}
+
+pub spec fn start_of_part(block: Block, steps: [Step], at: Int) -> Int {
+  if block is :in_order(parts) and 0 <= at <= parts.size {
+    time_of_all(parts[..at], steps)
+  } else {
+    0
+  }
+}
+
+pub proof fn starts_in_its_part(block: Block, parts: [Block], steps: [Step], at: Int, index: Int) {
+  require block is :in_order(inner) | :together(inner) and inner == parts
+  require 0 <= at < parts.size and steps_in(parts[at]).has(index)
+  require steps_in(block).count_of(index) <= 1
+  claim steps_in(block).has(index)
+  claim start_of(block, steps, index)
+    == start_of_part(block, steps, at) + start_of(parts[at], steps, index)
+
+  finds_its_part(parts, at, index)
+}
+
+proof fn finds_its_part(parts: [Block], at: Int, index: Int) {
+  require 0 <= at < parts.size and steps_in(parts[at]).has(index)
+  require parts.flat_map(part => steps_in(part)).count_of(index) <= 1
+  claim parts.find_where(part => steps_in(part).has(index)) == at
+
+  in_one_part(parts, index)
+}
+
 proof fn finishes_no_sooner(root: Block, steps: [Step], barriers: [Int], count: Int) {
   require has_valid_times(root, steps, barriers) and 0 <= count <= steps.size
   claim every index, ideal in ideal_finishes(steps, barriers, count) {

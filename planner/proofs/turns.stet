@@ -41,12 +41,10 @@ spec fn notes_turns(
 
 // What a part does is what its block does, once that part has started.
 proof fn next_part(block: Block, parts: [Block], steps: [Step], first: Turn, at: Int, turn: Turn) {
-  spec is_in_order = block is :in_order(_)
-
   require block is :in_order(inner) | :together(inner) and inner == parts
   require can_schedule(block, steps, first) and 0 <= at < parts.size
 
-  spec offset = if is_in_order { time_of_all(parts[..at], steps) } else { 0 }
+  spec offset = start_of_part(block, steps, at)
 
   require turn.start.micros() == first.start.micros() + offset
 
@@ -55,8 +53,7 @@ proof fn next_part(block: Block, parts: [Block], steps: [Step], first: Turn, at:
   claim every index in steps_in(parts[at]) {
     start_of(block, steps, index) == offset + start_of(parts[at], steps, index)
   } by {
-    prove steps_in(block).count_of(index) <= 1
-    finds_its_part(parts, at, index)
+    starts_in_its_part(block, parts, steps, at, index)
   }
 
   claim every a: Int {
@@ -67,7 +64,7 @@ proof fn next_part(block: Block, parts: [Block], steps: [Step], first: Turn, at:
     orders_its_own(parts[at], a, b)
   }
 
-  claim if is_in_order {
+  claim if block is :in_order(_) {
     every a in steps_of_all(parts[..at]) {
       every b in steps_in(parts[at]) { runs_before(block, a, b) }
     }
@@ -87,12 +84,4 @@ proof fn next_part(block: Block, parts: [Block], steps: [Step], first: Turn, at:
   prove every index: Int { steps_in(parts[at]).count_of(index) <= 1 } by {
     in_one_part(parts, index)
   }
-}
-
-proof fn finds_its_part(parts: [Block], at: Int, index: Int) {
-  require 0 <= at < parts.size and steps_in(parts[at]).has(index)
-  require steps_of_all(parts).count_of(index) <= 1
-  claim parts.find_where(part => steps_in(part).has(index)) == at
-
-  in_one_part(parts, index)
 }
