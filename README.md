@@ -68,9 +68,27 @@ that's all it takes, and nothing waits needlessly.
 
 What's left is a *tangle*, where every cut orders some steps that needn't be. Dynamic programming
 finds the quickest cuts, both for the written order and for the order in which the steps would
-ideally happen, and the better result is kept. Other orders aren't tried, so a quicker plan can
-exist. In 300 random cases of nine steps, that happened twice, and by less than 3%.
+ideally happen, and the better result is kept.
 
+### How far off a plan can be
+Other orders aren't tried, so **a tangle's plan can take more than twice as long as the best
+blocks.** These are the misses that the tests record. Worse ones may exist, since no limit on the
+ratio is proved.
+
+| Steps | The plan | Better blocks |
+|-|-|-|
+| 5: two chains whose second steps both need one short step | 400 s | 301 s |
+| 6: much the same | 50 s | 42 s |
+| 60: twenty jobs that share small headers | 40 s | 21 s |
+| 1,863, built to mislead it | 50 s | 24 s |
+
+Random inputs are kinder: of one draw of 300 with nine steps each, two missed, by under 3%.
+
+To judge your own plan, look at `delay()`. No blocks can beat the plan by more than that, so if it's
+zero, the plan is the best. If it's large, write the short steps that several chains need first. That
+mends each of the first three cases.
+
+### Size
 | Steps | Planning took |
 |-|-|
 | 1,000,000 that are independent, or in one chain | 0.3 s |

@@ -30,8 +30,9 @@ test "no way of cutting random steps beats the plan" (seed: u64) {
   expect_best_cuts(tangled_sample(seed, 12))
 }
 
-// The search doesn't try every order, so this isn't promised. It records how close the plans come.
-test "small plans are nearly always the best that any blocks can do" {
+// The search doesn't try every order, so this isn't promised. It records how close the plans come
+// on one draw of inputs, and misses.tests has some that are much worse.
+test "these small plans are nearly always the best that any blocks can do" {
   for sample in small_world() {
     expect regroup.plan(sample.steps).duration == model.best_of_any_blocks(sample)
   }
