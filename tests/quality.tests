@@ -1,6 +1,6 @@
 // How good the plans are.
 
-import regroup
+import regroup { Step }
 import ./model
 import ./samples { Sample, random_sample, small_world, tangled_sample }
 
@@ -50,4 +50,12 @@ test "these small plans are nearly always the best that any blocks can do" {
 
   expect misses == 2
   expect worst_percent == 102
+}
+
+// The other tests' estimates are whole seconds, so they'd miss a search that rounded or clamped.
+test "a tangle gets the same blocks in microseconds, or in centuries" (seed: u64) {
+  steps = tangled_sample(seed, 12).steps
+  unit = each(1us, 100 * 365 * 24h)
+  scaled = steps.map(step => Step { ..step, duration: unit * step.duration.seconds() })
+  expect regroup.plan(scaled).root == regroup.plan(steps).root
 }

@@ -1,6 +1,6 @@
 // The rules in NOTES.md, tried on many inputs.
 
-import regroup { Block }
+import regroup { Block, Step }
 import ./model
 import ./samples { Sample, random_sample, small_world, tangled_sample }
 
@@ -39,4 +39,17 @@ test "the rules hold however five steps depend on each other" {
 test "the rules hold for random steps and barriers" (seed: u64) {
   expect_rules_hold(random_sample(seed, 40))
   expect_rules_hold(tangled_sample(seed, 30))
+}
+
+test "names, and barriers that repeat or are at either end, don't change a plan" (seed: u64) {
+  sample = random_sample(seed, 40)
+  renamed = sample.steps.map(step => Step { ..step, name: "same" })
+  barriers = [sample.steps.size] + sample.barriers.reversed() + sample.barriers + [0]
+  expect regroup.plan(renamed, barriers) == regroup.plan(sample.steps, sample.barriers)
+}
+
+test "a step that writes a thing gets the same plan if it also reads it" (seed: u64) {
+  sample = random_sample(seed, 40)
+  reading = sample.steps.map(step => Step { ..step, reads: step.reads + step.writes })
+  expect regroup.plan(reading, sample.barriers) == regroup.plan(sample.steps, sample.barriers)
 }
