@@ -2,14 +2,12 @@
 // the side of whoever runs the plan.
 
 import ./planner/block { Block, runs_before, time_taken }
-import ./planner/proofs/times {
-  finishes_first, keeps_its_times, no_wait_means_no_delay, takes_at_least_the_ideal,
-}
-import ./planner/step { Step, Subset, barrier_between, conflict, is_upstream }
-import ./planner/timing { finish_of, is_valid_plan, start_of }
-import ./planner/overlap { is_exact, is_self_contained, overlaps_outside_tangles }
-import ./planner/proofs/tangles { is_exact_too, sides_stay_apart }
+import ./planner/overlap { is_exact, is_self_contained }
 import ./planner/proofs/ordering { orders_its_own }
+import ./planner/proofs/tangles { is_exact_too, sides_stay_apart }
+import ./planner/proofs/times { finishes_first, no_wait_means_no_delay, takes_at_least_the_ideal }
+import ./planner/step { Step, Subset, barrier_between, conflict }
+import ./planner/timing { finish_of, is_valid_plan, start_of }
 import ./planner/waiting { is_held_up }
 import ./regroup { Plan }
 

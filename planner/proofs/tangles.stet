@@ -2,8 +2,8 @@
 
 import ../block { Block, in_earlier_part, runs_before, steps_in }
 import ../overlap {
-  comes_first, is_exact, is_self_contained, is_tangle, is_unrelated, share_a_tangle,
-  overlaps_outside_tangles,
+  comes_first, is_exact, is_self_contained, is_tangle, is_unrelated, overlaps_outside_tangles,
+  share_a_tangle,
 }
 import ../step { Step, Subset, barrier_between, is_upstream, must_precede }
 import ../timing { is_valid_plan }
