@@ -8,7 +8,6 @@ import ./planner/proofs/tangles { is_exact_too, sides_stay_apart }
 import ./planner/proofs/times { finishes_first, no_wait_means_no_delay, takes_at_least_the_ideal }
 import ./planner/step { Step, Subset, barrier_between, conflict }
 import ./planner/timing { finish_of, is_valid_plan, start_of }
-import ./planner/waiting { is_held_up }
 import ./regroup { Plan }
 
 // Whatever the steps really take, none starts while an earlier one that it mustn't overlap is still
@@ -92,11 +91,12 @@ pub fn plan_exactly(steps: [Step], barriers: [Int], exact: Block) -> Plan {
     is_exact(plan.root, steps, barriers) and plan.waits.is_empty() and plan.delay() == 0s
   } by {
     is_exact_too(plan.root, exact, steps, barriers)
+
+    // A wait would be behind a step that runs first, but that it doesn't depend on.
     prove every wait in plan.waits { false } by {
       orders_its_own(plan.root, wait.behind, wait.step)
     }
 
-    prove every step in 0..steps.size { not is_held_up(plan.root, steps, barriers, step) }
     no_wait_means_no_delay(plan.root, steps, barriers)
   }
 

@@ -10,7 +10,7 @@ import ./planner/overlap { overlaps_outside_tangles }
 import ./planner/proofs/ordering
 import ./planner/proofs/times { takes_at_least_the_ideal }
 import ./planner/step { conflict }
-import ./planner/timing { ideal_time, is_valid_plan }
+import ./planner/timing { ideal_time }
 import ./planner/waiting
 
 pub type Step = step.Step
@@ -100,7 +100,6 @@ pub fn plan(steps: [Step], barriers: [Int] = []) -> Plan fails PlanError {
   dependencies = Dependencies.of(steps)
   root = arrange_all(steps, dependencies, barriers)
   proof ordering.needs_order_conflicts(root, steps, dependencies)
-  prove is_valid_plan(root, steps, barriers)
   proof takes_at_least_the_ideal(root, steps, barriers)
   proof block.takes_at_most_its_work(root, steps)
   prove range_list(0, steps.size).sum(index => block.estimate(steps, index))

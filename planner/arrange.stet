@@ -165,16 +165,8 @@ fn arrange_together(
 
   var parts = List<Block>()
   for at, group in take groups {
-    invariant is_permutation(parts.flat_map(part => steps_in(part)), joined((old groups)[..at]))
-
     invariant parts.size == at
       and every done in 0..at { meets_needs(parts[done], dependencies, (old groups)[done]) }
-
-    invariant if are_outside_tangles(dependencies, old groups, search) {
-      every done in 0..at {
-        orders_sparingly(parts[done], dependencies, (old groups)[done])
-      }
-    }
 
     parts.push(arrange(steps, dependencies, group, search))
   }

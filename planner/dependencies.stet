@@ -65,7 +65,6 @@ pub fn Dependencies.of(steps: [Step]) -> Dependencies {
   var needs = List<List<Int>>(), history = Map<Text, Uses>()
   for index in 0..steps.size {
     invariant needs.size == index and covers(needs, steps)
-    invariant every done in 0..index { are_earlier(needs[done], done) }
 
     needs.push(needs_of(steps, index, history))
     record(edit history, steps, index)

@@ -68,9 +68,7 @@ fn Nearest.of(size: Size, links: [Link]) -> Nearest {
     last_needed: List.filled(size, -1),
   }
 
-  for at, link in links {
-    invariant nearest.is_of(links[..at], size)
-
+  for link in links {
     nearest.first_follower[link.from] = min(nearest.first_follower[link.from], link.to)
     nearest.last_needed[link.to] = max(nearest.last_needed[link.to], link.from)
   }

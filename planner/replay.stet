@@ -5,7 +5,7 @@ part proofs/replay
 
 import ./block { longest }
 import ./dependencies { Dependencies }
-import ./step { Step, barrier_between, conflict, must_precede }
+import ./step { Step, barrier_between, must_precede }
 import ./timing { ready_time }
 
 pub type Replay {
@@ -27,12 +27,7 @@ pub fn Replay.next_ready(self, dependencies: Dependencies) -> Duration {
 
   needs = dependencies.needs[@finishes.size]
   var ready = @barrier_passed
-  for at, needed in needs {
-    invariant @is_latest_of(needs[..at], ready)
-
-    ready = max(ready, @finishes[needed])
-  }
-
+  for needed in needs { ready = max(ready, @finishes[needed]) }
   ready
 }
 

@@ -54,9 +54,7 @@ pub fn cut_at(run: [Int], cuts: [Int]) -> List<List<Int>> {
   claim every at, cut in cuts { joined(result[..at + 1]).size == cut }
 
   var pieces = List<List<Int>>(), start = 0
-  for at, cut in cuts {
-    invariant start == if at == 0 { 0 } else { cuts[at - 1] }
-
+  for cut in cuts {
     pieces.push(copy run[start..cut])
     start = cut
   }

@@ -43,7 +43,6 @@ pub fn Search.new(steps: [Step], tangle: [Int], links: [Link]) -> Search {
   proved require is_selection(tangle, steps) and 0 < tangle.size < 1 << 32
   proved require has_valid_estimates(steps) and are_forward(links, tangle.size)
   claim never panics
-
   claim result.can_cut(tangle)
 
   size = tangle.size
@@ -142,8 +141,6 @@ fn neighbors_of(size: Size, links: [Link]) -> List<List<Int>> {
 
   var neighbors = List.filled(size, List<Int>())
   for link in links {
-    invariant neighbors.size == size and are_positions(neighbors)
-
     neighbors[link.from].push(link.to)
     neighbors[link.to].push(link.from)
   }

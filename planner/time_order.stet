@@ -4,9 +4,7 @@
 // no cut leaves both fetches before both uses, but in this order one does.
 
 import ./dependencies { Dependencies }
-import ./proofs/sums {
-  earlier_is_shorter, fits_in_a_duration, is_selection, later_is_shorter, time_from, time_until,
-}
+import ./proofs/sums { fits_in_a_duration, is_selection, later_is_shorter, time_from, time_until }
 import ./step { Step, has_valid_estimates }
 
 // Sorts the steps by the middle of the time in which each could run without delaying the end. On
@@ -28,7 +26,6 @@ pub fn in_time_order(steps: [Step], dependencies: Dependencies, run: [Int]) -> L
       and every done in links[..at] { before[done.from] <= before[done.to] }
     invariant every position, time in before { 0 <= time <= time_until(durations, position) }
 
-    proof earlier_is_shorter(durations, link.from, link.to)
     before[link.to] = max(before[link.to], before[link.from] + durations[link.from])
   }
 
@@ -45,15 +42,7 @@ pub fn in_time_order(steps: [Step], dependencies: Dependencies, run: [Int]) -> L
   // Ties keep their order, so that steps which take no time also stay after what they need.
   var positions = List.filled_by(run.size, at => at)
   positions.sort_by(at => (before[at] - after[at], at))
-  prove every to in 0..run.size {
-    every from in 0..to {
-      if dependencies.is_needed(run[from], run[to]) {
-        before[from] - after[from] <= before[to] - after[to]
-      }
-    }
-  }
 
-  prove every at in positions { 0 <= at < run.size }
   prove every j in 0..run.size {
     every i in 0..j {
       positions[i] < positions[j]

@@ -2,7 +2,7 @@
 
 part proofs/turns
 
-import ./block { Block, in_earlier_part, longest, runs_before, steps_in, time_taken }
+import ./block { Block, in_earlier_part, runs_before, steps_in, time_taken }
 import ./proofs/ordering { in_one_part, orders_its_own }
 import ./proofs/times { start_of_part, starts_after, starts_in_its_part }
 import ./step { Step }
@@ -56,9 +56,6 @@ fn schedule(block: Block, steps: [Step], turn: Turn, edit turns: [Turn]) -> Turn
       next = schedule(part, steps, next, edit turns)
     }
     :together(parts) => for at, part in parts {
-      invariant next.start.micros()
-        == turn.start.micros() + longest(parts[..at].map(done => time_taken(done, steps)))
-      invariant is_after_one_of(next, steps_of_all(parts[..at]), block, steps, turn)
       invariant notes_turns(old turns, turns, steps_of_all(parts[..at]), block, steps, turn)
 
       proof next_part(block, parts, steps, turn, at, turn)

@@ -86,12 +86,7 @@ proof fn counts_decide(nearest: Nearest, links: [Link], size: Int, cut: Int) {
     == (links.count(link => nearest.crosses(cut, link))
       == nearest.exit_count(cut, size) * nearest.entry_count(cut, size))
 
-  prove every at in 0..size { nearest.has_exit(cut, at) == is_exit(links, cut, at) }
-  prove every at in 0..size { nearest.has_entry(cut, at) == is_entry(links, cut, at) }
-
   counts_exits(nearest, links, size, cut, size)
-  prove links.count(link => nearest.crosses(cut, link))
-    == links.count(link => link.from < size and nearest.crosses(cut, link))
 }
 
 // Whether a step is linked to each entry among the first `count` steps.
@@ -142,13 +137,6 @@ proof fn counts_entries(nearest: Nearest, links: [Link], cut: Int, from: Int, co
     spec to = count - 1
     counts_entries(nearest, links, cut, from, to)
     counts_once(links, from, to)
-    prove found
-      == links.count(link => link.from == from and link.to < to and nearest.has_entry(cut, link.to))
-        + if nearest.has_entry(cut, to) {
-          links.count(link => link.from == from and link.to == to)
-        } else {
-          0
-        }
   }
 }
 

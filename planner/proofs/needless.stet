@@ -7,7 +7,7 @@ import ../runs { are_pieces_of, joined, start_of_piece }
 import ../step { Step, Subset, barrier_between, conflict, is_upstream, must_precede }
 import ./ordering { orders_its_own }
 import ./splits {
-  all_reach, follow_each_other, has_no_gaps, is_knot, need_reaches, none_reach, reaches, reaches_on,
+  all_reach, follow_each_other, has_no_gaps, is_knot, none_reach, reaches, reaches_on,
 }
 
 // Whether two steps of a run may be ordered, because one reaches the other or they're in a knot.
@@ -42,8 +42,7 @@ pub spec fn orders_by_groups(root: Block, dependencies: Dependencies, groups: [L
   }
 }
 
-// Whether two steps are in one piece and may be ordered there, or are in an earlier and a later
-// one.
+// Whether two steps may be ordered within one piece, or are in an earlier piece and a later one.
 pub spec fn pieces_may_order(
   dependencies: Dependencies,
   pieces: [List<Int>],
@@ -82,6 +81,7 @@ proof fn knot_is_sparing(root: Block, dependencies: Dependencies, run: [Int]) {
       orders_its_own(root, a, b)
     }
 
+    // Any two of its steps share a knot, which is the run itself.
     spec knot = Subset { members: run }
     prove every step in run { knot.has(step) }
   }
@@ -154,8 +154,6 @@ pub proof fn barriers_are_sparing(
       }
     }
   } by {
-    prove a < cuts[i] <= start_of_piece(range_list(0, steps.size), cuts, j) <= b
-      and barriers.has(cuts[i])
     prove must_precede(steps, barriers, a, b)
   }
 
@@ -185,19 +183,12 @@ proof fn has_no_barrier(size: Int, barriers: [Int], cuts: [Int], pieces: [List<I
   claim every piece in pieces { is_between_barriers(size, barriers, piece) }
 
   spec all = range_list(0, size)
-  prove every at, piece in pieces {
-    every a in piece {
-      start_of_piece(all, cuts, at) <= a < start_of_piece(all, cuts, at + 1)
-    }
-  }
 
   prove every at in 0..pieces.size {
     every cut in cuts {
       cut <= start_of_piece(all, cuts, at) or start_of_piece(all, cuts, at + 1) <= cut
     }
   }
-
-  prove every barrier in barriers { cuts.has(barrier) }
 }
 
 proof fn knots_are_tangles(
@@ -259,10 +250,6 @@ proof fn reaches_upstream(
     }
 
     prove every last in a..b {
-      if dependencies.is_needed(last, b) { must_precede(steps, barriers, last, b) }
-    }
-
-    prove every last in a..b {
       if must_precede(steps, barriers, last, b) and (last == a or reaches(dependencies, a, last)) {
         reaches(dependencies, a, b)
       }
@@ -282,14 +269,9 @@ proof fn conflict_reaches(steps: [Step], dependencies: Dependencies, a: Int, b: 
     needed => a < needed < b and conflict(steps[a], steps[needed])
   ) is some(between) {
     conflict_reaches(steps, dependencies, a, between)
-    prove dependencies.is_needed(between, b)
-  } else {
-    need_reaches(dependencies, a, b)
   }
 }
 
 pub proof fn all_steps_have_no_gaps(dependencies: Dependencies, count: Int) {
   claim has_no_gaps(dependencies, range_list(0, count))
-
-  prove every last in 0..count { range_list(0, count)[last] == last }
 }

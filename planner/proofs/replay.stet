@@ -51,20 +51,4 @@ pub proof fn needs_are_enough(
   require dependencies.are_of(steps) and replay.follows(steps, barriers, finishes)
   require replay.is_next_ready(dependencies, ready)
   claim ready.micros() == ready_time(steps, barriers, finishes, finishes.size)
-
-  spec index = finishes.size
-  prove every a in 0..index {
-    if conflict(steps[a], steps[index]) { finishes[a] <= ready.micros() }
-  } by {
-    if dependencies.needs[index].first_where(
-      needed => a < needed < index and conflict(steps[a], steps[needed])
-    ) is some(between) {
-      prove must_precede(steps, barriers, a, between)
-    }
-  }
-
-  prove every needed in dependencies.needs[index] { must_precede(steps, barriers, needed, index) }
-  prove every a in 0..index {
-    if barrier_between(barriers, a, index) { must_precede(steps, barriers, a, index) }
-  }
 }

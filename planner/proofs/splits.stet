@@ -2,7 +2,7 @@
 
 import ../dependencies { Dependencies, Link, has_link }
 import ../free_cuts { is_entry, is_exit, is_free }
-import ../groups { is_closed, is_connected }
+import ../groups { is_connected }
 import ../runs { are_pieces_of, joined, start_of_piece }
 import ../step { Subset }
 
@@ -90,20 +90,12 @@ proof fn reaches_across(
 
   if links.first_where(link => link.from == i and link.to < cut) is some(onward) {
     reaches_across(dependencies, run, links, cut, onward.to, j)
-    need_reaches(dependencies, run[i], run[onward.to])
     reaches_on(dependencies, run[i], run[onward.to], run[j])
   } else if links.first_where(link => link.to == j and link.from >= cut) is some(back) {
     reaches_across(dependencies, run, links, cut, i, back.from)
-    need_reaches(dependencies, run[back.from], run[j])
-    reaches_on(dependencies, run[i], run[back.from], run[j])
   } else {
     prove has_link(links, i, j)
-    need_reaches(dependencies, run[i], run[j])
   }
-}
-
-pub proof fn need_reaches(dependencies: Dependencies, a: Int, b: Int) {
-  claim if dependencies.is_needed(a, b) { reaches(dependencies, a, b) }
 }
 
 pub proof fn reaches_on(dependencies: Dependencies, a: Int, b: Int, c: Int) {
@@ -133,11 +125,7 @@ pub proof fn reaches_by_links(dependencies: Dependencies, run: [Int], i: Int, j:
       any next in i + 1..j + 1 { dependencies.is_needed(run[i], run[next]) }
     }
   } by {
-    prove run.has(last)
-    if run.find(last) is some(k) {
-      prove k < j
-      reaches_by_links(dependencies, run, i, k)
-    }
+    if run.find(last) is some(k) { reaches_by_links(dependencies, run, i, k) }
   }
 }
 
@@ -155,13 +143,7 @@ pub proof fn unsplit_run_is_knot(dependencies: Dependencies, run: [Int], links: 
       division_is_free_cut(dependencies, run, links, side)
     }
 
-    prove every link in links { reaches(dependencies, run[link.from], run[link.to]) } by {
-      need_reaches(dependencies, run[link.from], run[link.to])
-    }
-
-    prove every side: Subset {
-      if none_reach(dependencies, run, side) { is_closed(side, run, links) }
-    }
+    prove every link in links { reaches(dependencies, run[link.from], run[link.to]) }
   }
 }
 
@@ -180,6 +162,7 @@ proof fn division_is_free_cut(dependencies: Dependencies, run: [Int], links: [Li
       reaches_by_links(dependencies, run, i, cut)
     }
 
+    // So the side is just the steps before that cut.
     prove costs_nothing(dependencies, run, cut)
     prove every from in 0..cut {
       every to in cut..run.size {
@@ -211,11 +194,7 @@ proof fn exit_is_needed(
   prove every last in run[from] + 1..run[to] {
     if dependencies.is_needed(last, run[to]) { not reaches(dependencies, run[from], last) }
   } by {
-    if run.find(last) is some(k) {
-      prove k < to and has_link(links, k, to)
-      reaches_by_links(dependencies, run, from, k)
-      prove every next in from + 1..cut { not has_link(links, from, next) }
-    }
+    if run.find(last) is some(k) { reaches_by_links(dependencies, run, from, k) }
   }
 }
 
@@ -248,17 +227,8 @@ pub proof fn groups_have_no_gaps(dependencies: Dependencies, run: [Int], groups:
       }
     }
   } by {
-    appears_once(run, b)
     in_one_group(groups, b)
   }
-}
-
-proof fn appears_once(run: [Int], step: Int) {
-  require every j in 0..run.size {
-    every i in 0..j { run[i] != run[j] }
-  }
-
-  claim run.count_of(step) <= 1
 }
 
 proof fn in_one_group(groups: [List<Int>], step: Int) {
@@ -308,10 +278,7 @@ proof fn slice_has_no_gaps(dependencies: Dependencies, run: [Int], start: Int, e
       }
     }
   } by {
-    if run.find(last) is some(k) {
-      reaches_by_links(dependencies, run, i, k)
-      prove i < k < j and run[start..end][k - start] == last
-    }
+    if run.find(last) is some(k) { reaches_by_links(dependencies, run, i, k) }
   }
 }
 
@@ -346,6 +313,5 @@ pub proof fn free_pieces_follow(
     }
   } by {
     free_cut_costs_nothing(dependencies, run, links, cuts[i])
-    prove cuts[i] <= start_of_piece(run, cuts, j)
   }
 }

@@ -17,7 +17,6 @@ pub proof fn fits_in_a_duration(steps: [Step], run: [Int], times: [Int]) {
   claim (every time in times { time >= 0 }) and times.sum() <= 1 << 60
 
   takes_at_most_the_total(steps, run, steps.size)
-  prove times == run.map(index => estimate(steps, index))
   prove run.sum(index => estimate(steps, index))
     == run.sum(index => if index < steps.size { estimate(steps, index) } else { 0 })
 }
@@ -27,19 +26,7 @@ proof fn takes_at_most_the_total(steps: [Step], run: [Int], count: Int) {
   claim run.sum(index => if index < count { estimate(steps, index) } else { 0 })
     <= total_time(steps[..count])
 
-  if count > 0 {
-    takes_at_most_the_total(steps, run, count - 1)
-    adds_one_step(steps, run, count - 1)
-  }
-}
-
-proof fn adds_one_step(steps: [Step], run: [Int], added: Int) {
-  require is_selection(run, steps)
-  claim run.sum(index => if index < added + 1 { estimate(steps, index) } else { 0 })
-    == run.sum(index => if index < added { estimate(steps, index) } else { 0 })
-      + if run.has(added) { estimate(steps, added) } else { 0 }
-
-  if run.size > 0 { adds_one_step(steps, run[..run.size - 1], added) }
+  if count > 0 { takes_at_most_the_total(steps, run, count - 1) }
 }
 
 pub spec fn time_from(times: [Int], first: Int) -> Int {
@@ -62,10 +49,4 @@ pub spec fn time_until(times: [Int], end: Int) -> Int {
   claim if every time in times { time >= 0 } { result >= 0 }
 
   if 0 <= end <= times.size { times[..end].sum() } else { 0 }
-}
-
-pub proof fn earlier_is_shorter(times: [Int], earlier: Int, end: Int) {
-  require every time in times { time >= 0 }
-  require 0 <= earlier < end <= times.size
-  claim time_until(times, earlier) + times[earlier] <= time_until(times, end) <= times.sum()
 }

@@ -1,6 +1,6 @@
 // Where there can't be a tangle. Nothing here is compiled.
 
-import ../block { Block, in_earlier_part, runs_before, steps_in }
+import ../block { Block, runs_before, steps_in }
 import ../overlap {
   comes_first, is_exact, is_self_contained, is_tangle, is_unrelated, overlaps_outside_tangles,
   share_a_tangle,
@@ -66,7 +66,6 @@ proof fn exact_blocks_leave_no_tangle(
   require is_exact(exact, steps, barriers) and a != b
   claim not share_a_tangle(steps, barriers, a, b)
 
-  prove every index in 0..steps.size { steps_in(exact).count_of(index) <= 1 }
   prove every index in 0..steps.size {
     range_list(0, steps.size)[index] == index and steps_in(exact).has(index)
   }
@@ -161,8 +160,6 @@ proof fn order_by_parts(block: Block, parts: [Block], i: Int, j: Int, a: Int, b:
   } by {
     orders_its_own(part, a, b)
   }
-
-  prove in_earlier_part(parts, a, b) == (i < j)
 }
 
 // Only a barrier can tie a self-contained set of steps to the rest.
@@ -219,8 +216,6 @@ proof fn side_divides_group(steps: [Step], barriers: [Int], side: Subset, subset
     } by {
       upstream_is_on_its_side(steps, barriers, side, x, y)
     }
-
-    prove is_unrelated(steps, barriers, group, side)
   }
 }
 
@@ -242,13 +237,8 @@ proof fn barrier_divides_group(
   if a < at <= b {
     spec earlier = Subset { members: range_list(0, at) }
     prove every x in 0..at { range_list(0, at)[x] == x and earlier.has(x) }
-    prove every x in group { earlier.has(x) == (x < at) }
-    prove every x in group {
-      every y in group {
-        if x < at <= y { must_precede(steps, barriers, x, y) }
-      }
-    }
 
+    // The steps before the barrier come before all the rest.
     prove earlier.divides(group) and comes_first(steps, barriers, group, earlier)
   }
 }

@@ -3,7 +3,7 @@
 import ../block { Block, runs_before, steps_in, takes_at_most_its_work, time_taken }
 import ../step { Step, is_upstream, must_precede }
 import ../timing {
-  finish_of, finishes_in, ideal_finishes, ideal_time, is_valid_plan, ready_in, ready_time, start_of,
+  finish_of, finishes_in, ideal_finishes, ideal_time, is_valid_plan, ready_in, start_of,
   time_of_all,
 }
 import ./ordering { in_one_part, orders_its_own }
@@ -35,8 +35,6 @@ pub proof fn keeps_its_times(root: Block, steps: [Step], barriers: [Int]) {
   require is_valid_plan(root, steps, barriers)
   claim has_valid_times(root, steps, barriers)
 
-  takes_at_most_its_work(root, steps)
-  prove every b in 0..steps.size { steps_in(root).count_of(b) == 1 }
   prove every b in 0..steps.size {
     0 <= start_of(root, steps, b) and finish_of(root, steps, b) <= time_taken(root, steps)
   } by {
@@ -68,14 +66,7 @@ pub proof fn waits_for_upstream(root: Block, steps: [Step], barriers: [Int], a: 
     }
   } by {
     waits_for_upstream(root, steps, barriers, a, last)
-    is_ready_by_its_start(root, steps, barriers, last)
-    prove finishes_in(root, steps, b)[last] == finish_of(root, steps, last)
   }
-}
-
-pub proof fn is_ready_by_its_start(root: Block, steps: [Step], barriers: [Int], index: Int) {
-  require has_valid_times(root, steps, barriers) and 0 <= index < steps.size
-  claim ready_in(root, steps, barriers, index) <= start_of(root, steps, index)
 }
 
 // If each step starts as soon as it's ready, the blocks take just the ideal time.
@@ -91,10 +82,6 @@ pub proof fn no_wait_means_no_delay(root: Block, steps: [Step], barriers: [Int])
   keeps_its_times(root, steps, barriers)
   finishes_ideally(root, steps, barriers, steps.size)
   ends_with_a_step(root, steps)
-  prove every index in steps_in(root) {
-    0 <= index < steps.size
-      and finishes_in(root, steps, steps.size)[index] == finish_of(root, steps, index)
-  }
 }
 
 proof fn finishes_ideally(root: Block, steps: [Step], barriers: [Int], count: Int) {
@@ -105,10 +92,7 @@ proof fn finishes_ideally(root: Block, steps: [Step], barriers: [Int], count: In
 
   claim finishes_in(root, steps, count) == ideal_finishes(steps, barriers, count)
 
-  if count > 0 {
-    finishes_ideally(root, steps, barriers, count - 1)
-    is_ready_by_its_start(root, steps, barriers, count - 1)
-  }
+  if count > 0 { finishes_ideally(root, steps, barriers, count - 1) }
 }
 
 // Whether one of a block's steps finishes at this time.
@@ -141,7 +125,6 @@ proof fn ends_with_a_step(block: Block, steps: [Step]) {
         finish_of(block, steps, index)
           == start_of_part(block, steps, at) + finish_of(part, steps, index)
       } by {
-        prove 0 <= index < steps.size
         starts_in_its_part(block, parts, steps, at, index)
       }
     }
@@ -200,11 +183,7 @@ proof fn finishes_no_sooner(root: Block, steps: [Step], barriers: [Int], count: 
     ideal <= finish_of(root, steps, index)
   }
 
-  if count > 0 {
-    finishes_no_sooner(root, steps, barriers, count - 1)
-    prove ready_time(steps, barriers, ideal_finishes(steps, barriers, count - 1), count - 1)
-      <= start_of(root, steps, count - 1)
-  }
+  if count > 0 { finishes_no_sooner(root, steps, barriers, count - 1) }
 }
 
 pub proof fn finishes_first(block: Block, real: [Step], a: Int, b: Int) {
@@ -239,7 +218,6 @@ pub proof fn stays_within(block: Block, real: [Step], index: Int) {
       and parts.find_where(part => steps_in(part).has(index)) is some(at) {
     stays_within(parts[at], real, index)
     starts_after(parts, real, at, parts.size)
-    prove parts.map(part => time_taken(part, real))[at] == time_taken(parts[at], real)
   }
 }
 
