@@ -42,7 +42,10 @@ pub fn plan_then_time(steps: [Step], barriers: [Int], real: [Step]) -> Block {
 // The delay is never negative, and no rival's valid blocks beat the plan by more than that.
 pub fn plan_against(steps: [Step], barriers: [Int], rival: Block) -> Plan {
   claim succeeds == regroup.is_valid_input(steps, barriers)
-  claim if succeeds { result.delay() >= 0s }
+  claim if succeeds {
+    result.delay() >= 0s and result.critical_path + result.delay() == result.duration
+  }
+
   claim if succeeds and is_valid_plan(rival, steps, barriers) {
     result.duration.micros() - time_taken(rival, steps) <= result.delay().micros()
   }
