@@ -12,6 +12,10 @@ None.
 5. The duration that a plan reports is what its blocks take, if the estimates are right.
 6. A plan reports every wait that its nesting forces, and no wait that a dependency or a barrier
    explains.
+7. The critical path is what the steps take if each starts as soon as it's ready. So no valid blocks
+   are quicker, and the delay is never negative.
+8. Outside a tangle, two steps are only ordered if one depends on the other.
+9. Planning ends, and only panics if it runs out of stack or memory.
 
 ## Other rules that a user would notice
 - Only the finish time is minimized. Of two equally quick plans, the one chosen may have more waits.

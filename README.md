@@ -85,8 +85,8 @@ ratio is proved.
 Random inputs are kinder: of one draw of 300 with nine steps each, two missed, by under 3%.
 
 To judge your own plan, look at `delay()`. No blocks can beat the plan by more than that, so if it's
-zero, the plan is the best. If it's large, write the short steps that several chains need first. That
-mends each of the first three cases.
+zero, the plan is the best. If it's large, try writing first the short steps that several chains
+need. That mends each of the first three cases.
 
 ### Size
 | Steps | Planning took |
@@ -95,25 +95,54 @@ mends each of the first three cases.
 | 8,000 or 70,000 that nest as deep as they are many (quadratic) | 0.5 s or 45 s |
 | 500, 2,000 or 4,000 in one tangle (cubic) | 0.1 s, 5 s or 60 s |
 
-There's no limit on size. A barrier in the middle of a huge tangle makes it much quicker to plan.
+No size is refused, but a tangle's memory grows with the square of its size, and each level of
+nesting uses some stack. Running out of either is a panic. 300,000 levels did fit on a program's
+stack, and took about 20 minutes. A barrier in the middle of a huge tangle or nest makes it much
+cheaper to plan.
 
 ## What's proved
-For every input, if `plan` returns a plan:
-- Two steps that touch the same thing, with at least one writing, keep their written order, and
-  nothing crosses a barrier. The earlier step finishes before the later one starts, however wrong
-  the estimates are.
-- Every step is in the plan exactly once.
-- `duration` is what the blocks take, and is never more than the steps take in sequence.
+A step *depends on* an earlier one if they touch the same thing and at least one writes it, if
+there's a barrier between them, or if a chain of such pairs leads from one to the other.
 
-It's also proved that `plan` fails only for the three reasons above, and never accepts such input.
-The claims are on `plan` in regroup.stet, and in proved.stet.
+For every input:
+- **`plan` ends, and doesn't panic** unless it runs out of stack or memory. It fails only for the
+  three reasons above, and never accepts such input.
+- **Nothing starts too soon.** Two steps that touch the same thing, with at least one writing, keep
+  their written order, and nothing crosses a barrier. The earlier step finishes before the later one
+  starts, however wrong the estimates are.
+- **Every step is in the plan exactly once.**
+- **Steps overlap.** The plan only orders two steps if one depends on the other, or if both are in a
+  tangle. That's a set of steps that can't be divided in two, so that the parts are unrelated or all
+  of one depends on all of the other. It follows that:
+  - If some steps have no conflict with the rest, only a barrier makes one side wait for the other.
+  - If any blocks can express the dependencies exactly, the plan's do. It then has no waits and no
+    delay.
+- **`duration` is what the blocks take,** and is never more than the steps take in sequence.
+- **`critical_path` is exact.** `delay()` is never negative, and no valid blocks beat the plan by
+  more than that.
+- **`waits` is exact.** It lists, in written order, just the steps that start later than they're
+  ready, with both times. The step that one is `behind` runs before it, finishes just as it starts,
+  and isn't one that it depends on.
+
+The claims are on `plan` in regroup.stet, and in proved.stet. Their terms are defined in planner/,
+in step.stet, block.stet, timing.stet, overlap.stet and waiting.stet.
+
+The proofs stop here:
+- **Within a tangle, nothing is proved to overlap.** Running its steps one after another would meet
+  every claim.
+- They don't say how long planning takes, or how much stack or memory it uses.
+- The times are those of a runner that has no overhead, and can run any number of steps at once.
+- They take it that std and `graph` work as they say.
 
 ## What's only tested
-These are compared with slow, plain models, on every way that five steps can depend on each other
-and on random inputs:
-- Steps are ordered no more than they have to be, whenever blocks can express that.
-- No way of cutting the written order gives a quicker plan.
-- `critical_path` and `waits` are exact.
+- **How well a tangle is cut.** No way of cutting the written order gives a quicker plan. That's
+  compared with a slow, plain model, on every way that five steps can depend on each other and on
+  random inputs. What the second order gains is only tested on fixed inputs.
+- Which of two equally quick plans is chosen, that a block has at least two parts and none of its
+  own kind, and that names and idle barriers don't change a plan.
+- Which `PlanError` a bad input gets, and its message.
+- `outline`. Its indexes are checked at run time, so it panics if a block names a step that isn't in
+  the list.
 
-That `plan` ends without a panic is only tested too, as is `outline`. Indexes and sums that aren't
-proved safe are checked at run time.
+The tests also check the order, the times and the waits against their own models, in case a claim's
+terms are wrong.

@@ -69,7 +69,7 @@ fn arrange(
   if run.is_empty() { return block.empty() }
   if run.size == 1 { return :step(run[0]) }
 
-  // allow(deep-input): this goes about as deep as the blocks nest. README.md gives the limit.
+  // allow(deep-input): this goes about as deep as the blocks nest. README.md says how deep fits.
   match split(dependencies, run, search) {
     :groups(groups) => arrange_together(steps, dependencies, groups, search)
     :pieces(pieces) => arrange_in_order(steps, dependencies, pieces, search)
