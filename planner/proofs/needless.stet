@@ -81,8 +81,9 @@ proof fn knot_is_sparing(root: Block, dependencies: Dependencies, run: [Int]) {
       orders_its_own(root, a, b)
     }
 
-    // Any two of its steps share a knot, which is the run itself.
     spec knot = Subset { members: run }
+
+    // Any two of its steps share a knot, which is the run itself.
     prove every step in run { knot.has(step) }
   }
 }

@@ -94,6 +94,7 @@ proof fn reaches_across(
   } else if links.first_where(link => link.to == j and link.from >= cut) is some(back) {
     reaches_across(dependencies, run, links, cut, i, back.from)
   } else {
+    // These are an exit and an entry.
     prove has_link(links, i, j)
   }
 }

@@ -17,8 +17,6 @@ pub proof fn fits_in_a_duration(steps: [Step], run: [Int], times: [Int]) {
   claim (every time in times { time >= 0 }) and times.sum() <= 1 << 60
 
   takes_at_most_the_total(steps, run, steps.size)
-  prove run.sum(index => estimate(steps, index))
-    == run.sum(index => if index < steps.size { estimate(steps, index) } else { 0 })
 }
 
 proof fn takes_at_most_the_total(steps: [Step], run: [Int], count: Int) {

@@ -70,18 +70,9 @@ proof fn next_part(block: Block, parts: [Block], steps: [Step], first: Turn, at:
     }
   }
 
-  prove steps_in(block) == steps_of_all(parts)
   prove every a in steps_of_all(parts[..at]) {
     every b in steps_in(parts[at]) { in_earlier_part(parts, a, b) }
-  } by {
-    if parts[..at].find_where(part => steps_in(part).has(a)) is some(i) {
-      prove steps_in(parts[i]).has(a)
-    }
   }
 
   starts_after(parts, steps, at, parts.size)
-  prove parts.map(part => time_taken(part, steps))[at] == time_taken(parts[at], steps)
-  prove every index: Int { steps_in(parts[at]).count_of(index) <= 1 } by {
-    in_one_part(parts, index)
-  }
 }
