@@ -35,6 +35,10 @@ spec fn has_writer(needs: [Int], recent: Uses) -> Bool {
   if recent.writer is some(writer) { needs.has(writer) }
 }
 
+spec fn has_all_users(needs: [Int], recent: Uses) -> Bool {
+  has_writer(needs, recent) and every reader in recent.readers_since { needs.has(reader) }
+}
+
 proof fn follows_history(needs: [Int], history: Map<Text, Uses>, steps: [Step], index: Int) {
   require 0 <= index < steps.size and is_history(history, steps, index)
   require every needed in needs {
@@ -42,10 +46,7 @@ proof fn follows_history(needs: [Int], history: Map<Text, Uses>, steps: [Step], 
   }
 
   require every thing in steps[index].reads { has_writer(needs, uses_of(history, thing)) }
-  require every thing in steps[index].writes {
-    has_writer(needs, uses_of(history, thing))
-      and every reader in uses_of(history, thing).readers_since { needs.has(reader) }
-  }
+  require every thing in steps[index].writes { has_all_users(needs, uses_of(history, thing)) }
 
   claim covers_step(needs, steps, index)
 }
