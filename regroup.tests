@@ -43,3 +43,9 @@ test "an outline indents each block's parts" {
     == "together\n  in order\n    a (1s)\n    a (1.5s)\n  b (20ms)\n"
   expect outline(plan([]).root, []) == "in order\n"
 }
+
+test "an outline keeps each step on one line, whatever its name" {
+  name = each("make\ntogether\n  make install", "make\r", "\u{1b}[2J", "a\u{2028}b")
+  text = outline(:step(0), [Step { name, duration: 1s }])
+  expect text.chars.filter(char => char.is_unsafe_to_print()) == ['\n']
+}
