@@ -27,3 +27,4 @@ None.
 - Steps' names don't affect the plan, and needn't be different.
 - A barrier at either end, or one that's repeated, is accepted and changes nothing.
 - `waits` is in written order.
+- `outline` writes a control character in a name as an escape, so each step stays on one line.

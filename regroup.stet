@@ -3,6 +3,7 @@
 
 pub module
 
+import error
 import ./planner/arrange { arrange_all }
 import ./planner/block { runs_before, steps_in, time_taken }
 import ./planner/dependencies { Dependencies }
@@ -135,6 +136,7 @@ fn check_input(steps: [Step], barriers: [Int]) fails PlanError {
 }
 
 // Writes a block for people to read, as an indented line for each step and each inner block.
+// A line break or other control character in a name is written as an escape.
 pub fn outline(root: Block, steps: [Step]) -> Text {
   var text = ""
   add_outline(edit text, root, steps, 0)
@@ -143,7 +145,10 @@ pub fn outline(root: Block, steps: [Step]) -> Text {
 
 fn add_outline(edit text: Text, node: Block, steps: [Step], depth: Size) {
   title = match node {
-    :step(index) => "{steps[index].name} ({steps[index].duration})"
+    :step(index) => {
+      name = error.printable(steps[index].name, max_bytes: Int.max_value())
+      "{name} ({steps[index].duration})"
+    }
     :in_order(_) => "in order"
     :together(_) => "together"
   }

@@ -49,3 +49,8 @@ test "an outline keeps each step on one line, whatever its name" {
   text = outline(:step(0), [Step { name, duration: 1s }])
   expect text.chars.filter(char => char.is_unsafe_to_print()) == ['\n']
 }
+
+test "an outline escapes a name's control characters, and keeps all the rest" {
+  long = `é "C:\out" `.repeat(1_000)
+  expect outline(:step(0), [Step { name: "{long}\n", duration: 1s }]) == long + `\u{a} (1s)` + "\n"
+}
