@@ -27,4 +27,5 @@ None.
 - Steps' names don't affect the plan, and needn't be different.
 - A barrier at either end, or one that's repeated, is accepted and changes nothing.
 - `waits` is in written order.
+- An input with several faults is refused for the first, taking the steps before the barriers.
 - `outline` writes a control character in a name as an escape, so each step stays on one line.

@@ -106,7 +106,8 @@ there's a barrier between them, or if a chain of such pairs leads from one to th
 
 For every input:
 - **`plan` ends, and doesn't panic** unless it runs out of stack or memory. It fails only for the
-  three reasons above, and never accepts such input.
+  three reasons above, and never accepts such input. The step or barrier that an error names really
+  is at fault.
 - **Nothing starts too soon.** Two steps that touch the same thing, with at least one writing, keep
   their written order, and nothing crosses a barrier. The earlier step finishes before the later one
   starts, however wrong the estimates are.
@@ -140,7 +141,7 @@ The proofs stop here:
   random inputs. What the second order gains is only tested on fixed inputs.
 - Which of two equally quick plans is chosen, that a block has at least two parts and none of its
   own kind, and that names and idle barriers don't change a plan.
-- Which `PlanError` a bad input gets, and its message.
+- Which `PlanError` an input with several faults gets, and each error's message.
 - `outline`. Its indexes are checked at run time, so it panics if a block names a step that isn't in
   the list.
 

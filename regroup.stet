@@ -10,7 +10,7 @@ import ./planner/dependencies { Dependencies }
 import ./planner/overlap { overlaps_outside_tangles }
 import ./planner/proofs/ordering
 import ./planner/proofs/times { takes_at_least_the_ideal }
-import ./planner/step { conflict }
+import ./planner/step { conflict, total_time }
 import ./planner/timing { ideal_time }
 import ./planner/waiting
 
@@ -54,6 +54,16 @@ pub fn plan(steps: [Step], barriers: [Int] = []) -> Plan fails PlanError {
 
   // It fails only for a negative estimate, a total that's too long or a misplaced barrier.
   claim succeeds == is_valid_input(steps, barriers)
+
+  // An error names something that really is wrong.
+  claim if fails :negative_duration(index) {
+    0 <= index < steps.size and steps[index].duration < 0s
+  }
+
+  claim if fails :misplaced_barrier(at) { barriers.has(at) and not 0 <= at <= steps.size }
+  claim if fails :too_long {
+    any count in 0..=steps.size { total_time(steps[..count]) > 1 << 60 }
+  }
 
   // Every step is in the plan exactly once, and nothing else is.
   claim if succeeds {

@@ -31,6 +31,14 @@ test "a barrier outside the steps is refused" {
   expect plan([lasting(1s)], barriers: [-1]) fails :misplaced_barrier(-1)
 }
 
+test "an input with several faults is refused for the first" {
+  longest = lasting((1 << 60) * 1us)
+  expect plan([lasting(-1s), lasting(-1s)], barriers: [9]) fails :negative_duration(0)
+  expect plan([lasting(-1s), longest, longest]) fails :negative_duration(0)
+  expect plan([longest, longest, lasting(-1s)], barriers: [9]) fails :too_long
+  expect plan([lasting(1s)], barriers: [9, -1, 0]) fails :misplaced_barrier(9)
+}
+
 test "each refusal says what's wrong" {
   expect "{PlanError.negative_duration(4)}" == "step 4 has a negative duration"
   expect "{PlanError.too_long}" == "the steps' durations add up to more than 36,000 years"
