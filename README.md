@@ -56,6 +56,9 @@ compile waits 2s for fetch pictures
 
 - **List everything that a step touches.** Things are compared by their exact spelling, so `out`,
   `./out` and `out/a.txt` are three unrelated things.
+- **If you have no estimates, give every step the same one, above zero.** With all zeros, any plan
+  looks as good as any other, and a tangle (see below) hardly overlaps. Sixty steps that really take
+  a second each then ran for 40 s, and not 2 s.
 - **A barrier is an index** from 0 to `steps.size`. All the steps before that index finish before
   any of the rest start. Barriers are optional, and may come in any order.
 - **It fails with a `PlanError`** for a negative estimate, a barrier outside the steps, or estimates
@@ -86,7 +89,8 @@ Random inputs are kinder: of one draw of 300 with nine steps each, two missed, b
 
 To judge your own plan, look at `delay()`. No blocks can beat the plan by more than that, so if it's
 zero, the plan is the best. If it's large, try writing first the short steps that several chains
-need. That mends each of the first three cases.
+need, and last the short steps that need several chains. That mends each of the first three cases,
+and each of them written backward, which misses by just as much.
 
 ### Size
 | Steps | Planning took |

@@ -5,15 +5,18 @@ import regroup { Block, Step }
 import ./model
 import ./samples { Sample, step }
 
-test "five steps can take a third longer than the best blocks" {
-  steps = [
+fn five_steps() -> List<Step> {
+  [
     step(100, writes: "a"),
     step(200, writes: "b"),
     step(1, writes: "c"),
     step(200, reads: "a c"),
     step(100, reads: "b c"),
   ]
+}
 
+test "five steps can take a third longer than the best blocks" {
+  steps = five_steps()
   expect regroup.plan(steps).duration == 400s
   expect model.best_of_any_blocks(Sample { steps }) == 301s
   expect regroup.plan(steps.sorted_by(each_step => each_step.duration > 1s)).duration == 301s
@@ -69,4 +72,34 @@ test "twenty jobs that share headers take nearly twice as long as they need to" 
 test "writing the headers first gets those blocks' time" {
   steps = jobs(20).sorted_by(each_step => each_step.name != "header")
   expect regroup.plan(steps).duration == 21s + 1ms
+}
+
+// Writing steps backward turns each dependency around, so that the short steps now need the chains.
+test "short steps that need several chains mislead it just as much, unless they're written last" {
+  (forward, planned, best) =
+    each((five_steps(), 400s, 301s), (six_steps(), 50s, 42s), (jobs(20), 40s, 21s + 1ms))
+  steps = forward.reversed()
+  expect regroup.plan(steps).duration == planned
+
+  shared_last = steps.sorted_by(each_step => each_step.name == "c" or each_step.name == "header")
+  expect regroup.plan(shared_last).duration == best
+}
+
+test "short steps of both kinds need moving both ways" {
+  steps = five_steps()
+  check = step(1, reads: "a b c")
+  expect regroup.plan(steps[..3] + [check] + steps[3..]).duration == 400s
+
+  shared_first = [steps[2], steps[0], steps[1]]
+  expect regroup.plan(shared_first + [check] + steps[3..]).duration == 400s
+  expect regroup.plan(shared_first + steps[3..] + [check]).duration == 302s
+}
+
+// Every cut of such a tangle ties, and the earliest only takes off one step at a time.
+test "estimates of zero give a tangle little overlap, but any equal ones above zero are enough" {
+  real = jobs(20).map(each_step => Step { ..each_step, duration: 1s })
+  (estimate, taken) = each((0s, 40s), (1us, 2s))
+  root = regroup.plan(real.map(each_step => Step { ..each_step, duration: estimate })).root
+  pairs = model.ordered_pairs(root)
+  expect model.latest(model.finishes(real, (a, b) => pairs.has((a, b)))) == taken
 }
