@@ -1,7 +1,24 @@
 # Notes
 
 ## Open questions
-None.
+The spec is silent on these, so each is left as it was built.
+
+1. **Is a better plan worth twice the planning time?** A tangle is searched in two orders, and its
+   plan can take twice as long as the best blocks. Also searching it by earliest finish and by
+   latest start never makes a plan slower. In a trial, that cut the misses among 40,000 small random
+   inputs from 99 to 7, and mended the first three cases in README.md. But it doubles the searching,
+   gained only 0.1% on inputs of 100 steps, and left the worst case as it was. Six steps could still
+   get 400 s for 302 s.
+2. **How large an input has to work?** None is refused. But a tangle of a few thousand steps can
+   take a minute to plan, and a nest some thousands deep overflows a small stack. A large tangle
+   could get a quicker and rougher cut instead, or `plan` could fail beyond a limit that the caller
+   sets. Any depth could be planned without recursion, though a runner would have to cope too.
+3. **Should a tie go to the plan that overlaps more?** Ties go to the earliest cut, so if the
+   estimates are all zero, a tangle runs almost in sequence. Breaking ties as if every step took a
+   moment longer would overlap it, but would change some of today's plans.
+4. **Are things ever paths?** They're compared by exact spelling, so a step that writes `out` may
+   overlap one that reads `out/a.txt` or `./out`. The alternative is to tidy paths and have a folder
+   conflict with all that's in it, which would be wrong for names that aren't paths.
 
 ## Rules that must always hold
 1. Two steps that touch the same thing, with at least one writing, keep their written order, however

@@ -99,10 +99,16 @@ and each of them written backward, which misses by just as much.
 | 8,000 or 70,000 that nest as deep as they are many (quadratic) | 0.5 s or 45 s |
 | 500, 2,000 or 4,000 in one tangle (cubic) | 0.1 s, 5 s or 60 s |
 
-No size is refused, but a tangle's memory grows with the square of its size, and each level of
-nesting uses some stack. Running out of either is a panic. 300,000 levels did fit on a program's
-stack, and took about 20 minutes. A barrier in the middle of a huge tangle or nest makes it much
-cheaper to plan.
+No size is refused, but running out of memory or stack is a panic.
+- **A tangle's memory grows with the square of its size,** and one step can make a whole build a
+  tangle. 12,000 steps that all read two fetches, but for one that only read the first, took 60 s
+  and 1.2 GB to plan.
+- **Each level of nesting uses some stack.** 300,000 levels did fit on a Stet program's stack, and
+  took about 20 minutes. In a JavaScript build, or on a host's thread with 1 MiB of stack, 4,000
+  fit and 6,000 didn't.
+
+A barrier in the middle of a huge tangle or nest makes it much cheaper to plan. If other people
+write the steps, call `plan` inside `tasks.isolated`, with limits on its time and memory.
 
 ## What's proved
 A step *depends on* an earlier one if they touch the same thing and at least one writes it, if
@@ -146,6 +152,8 @@ The proofs stop here:
 - Which of two equally quick plans is chosen, that a block has at least two parts and none of its
   own kind, and that names and idle barriers don't change a plan.
 - Which `PlanError` an input with several faults gets, and each error's message.
+- That repeating a read, a write or a barrier doesn't change a plan, and only takes memory in
+  proportion to the repeats.
 - `outline`. Its indexes are checked at run time, so it panics if a block names a step that isn't in
   the list.
 
