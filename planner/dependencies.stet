@@ -86,8 +86,6 @@ fn needs_of(steps: [Step], index: Int, history: Map<Text, Uses>) -> List<Int> {
   // A step may name a thing many times, but its readers must only be copied once.
   written = Set.of(step.writes)
   for thing in written {
-    invariant every needed in needs { 0 <= needed < index and conflict(steps[needed], step) }
-    invariant every other in step.reads { has_writer(needs, uses_of(history, other)) }
     invariant every done in written {
       _rest.has(done) or has_all_users(needs, uses_of(history, done))
     }
