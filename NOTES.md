@@ -1,25 +1,5 @@
 # Notes
 
-## Open questions
-The spec is silent on these, so each is left as it was built.
-
-1. **Is a better plan worth twice the planning time?** A tangle is searched in two orders, and its
-   plan can take twice as long as the best blocks. Also searching it by earliest finish and by
-   latest start never makes a plan slower. In a trial, that cut the misses among 40,000 small random
-   inputs from 99 to 7, and mended the first three cases in README.md. But it doubles the searching,
-   gained only 0.1% on inputs of 100 steps, and left the worst case as it was. Six steps could still
-   get 400 s for 302 s.
-2. **How large an input has to work?** None is refused. But a tangle of a few thousand steps can
-   take a minute to plan, and a nest some thousands deep overflows a small stack. A large tangle
-   could get a quicker and rougher cut instead, or `plan` could fail beyond a limit that the caller
-   sets. Any depth could be planned without recursion, though a runner would have to cope too.
-3. **Should a tie go to the plan that overlaps more?** Ties go to the earliest cut, so if the
-   estimates are all zero, a tangle runs almost in sequence. Breaking ties as if every step took a
-   moment longer would overlap it, but would change some of today's plans.
-4. **Are things ever paths?** They're compared by exact spelling, so a step that writes `out` may
-   overlap one that reads `out/a.txt` or `./out`. The alternative is to tidy paths and have a folder
-   conflict with all that's in it, which would be wrong for names that aren't paths.
-
 ## Rules that must always hold
 1. Two steps that touch the same thing, with at least one writing, keep their written order, however
    wrong the estimates turn out to be.
@@ -33,10 +13,20 @@ The spec is silent on these, so each is left as it was built.
    are quicker, and the delay is never negative.
 8. Outside a tangle, two steps are only ordered if one depends on the other.
 9. Planning ends, and only panics if it runs out of stack or memory.
+10. A tangle's plan is at least as quick as the best cuts of its steps in written order, and in order
+    of the middle of the time in which each could run. If it has up to 1,000 steps, that also goes
+    for the orders of earliest finish and of latest start. Steps that tie keep their written order.
+11. Breaking a tie never costs any time by the estimates, and never shows in a time that's reported.
 
 ## Other rules that a user would notice
-- Only the finish time is minimized. Of two equally quick plans, the one chosen may have more waits.
-  A tie goes to the written order, then to a cut that forces no waiting, and then to the earliest.
+- Where ways of cutting a tangle of up to 1,000 steps are equally quick, the plan takes the one that
+  would be quickest if every step took a moment longer. No number of moments outweighs a
+  microsecond. The three orders by time in rule 10 are also tried with those moments added, so
+  estimates that are all zero get the same blocks as any equal estimates above zero.
+- A tie that remains goes to the first of these orders: as written; by middle, earliest finish and
+  latest start; and by the same three with the moments added. Within an order, it goes to a cut that
+  forces no waiting, and then to the earliest cut. A larger tangle's ties all go by this rule.
+- Waits aren't minimized. Of two equally quick plans, the one chosen may have more.
 - A block has at least two parts, and none of its own kind. So one step's plan is just that step.
   The exception is the plan for no steps, which is an empty `:in_order`.
 - The parts of a `:together` aren't always in written order, but the same input gives the same plan.
