@@ -8,6 +8,7 @@
 
 part proofs/search
 
+import hint
 import ./dependencies { Link, are_forward }
 import ./proofs/sums { fits_in_a_duration, is_selection, later_is_shorter, time_from }
 import ./step { Step, has_valid_estimates }
@@ -63,14 +64,18 @@ pub fn Search.new(steps: [Step], tangle: [Int], links: [Link]) -> Search {
   for last in 1..size {
     invariant are_inside(cuts, size) and durations.are_bounded(times)
 
-    var span = Span.new(last)
+    var span = Span.new(last), after: List<Int> = [0]
     for first in reverse 0..last {
       invariant are_inside(cuts, size) and durations.are_bounded(times)
       invariant span.is_within(first, last)
+      invariant after.size > 0 and every time in after { 0 <= time <= time_from(times, first) }
 
-      if span.extend_to(first, neighbors) {
-        (duration, cut) = best_cut(span.members, durations.ending[first], durations.starting)
-        proof later_is_shorter(times, first)
+      proof later_is_shorter(times, first)
+      if span.extend_to(first, neighbors) is some(unchanged) {
+        // Most of a span is usually as it was, and so is what comes after the cuts in that part.
+        after.truncate(unchanged + 1)
+        extend_after(edit after, span.members, durations.starting)
+        (duration, cut) = best_cut(span.members, durations.ending[first], after)
         cuts[first][last - first] = u32(span.members[cut - 1] - first)
         durations.ending[first][last - first] = duration
         durations.starting[first] = duration
@@ -96,40 +101,41 @@ pub fn Search.cut_of(self, span: [Int]) -> Int {
   span.partition_point(step => @positions[step] <= last_before_cut)
 }
 
-// Returns a span's best duration, and the earliest cut that gives it.
+// At [count], `after` has the duration of the slowest group among a span's last `count` members.
+// This adds the entries that it lacks, up to the one for all but the first member.
 //
-// A group never gets quicker as it grows. So the slowest group before a cut is the slowest of those
-// that ended at any member so far, even if it has since joined another, and likewise after the cut.
-fn best_cut(members: [Int], ending: [Int], starting: [Int]) -> (Int, Int) {
-  proved require members.size > 1 and are_durations(ending) and are_durations(starting)
-  proved require every at in members {
-    0 <= members[0] <= at < starting.size and at - members[0] < ending.size
+// A group never gets quicker as it grows. So the slowest group after a cut is the slowest of those
+// that start at any member there, even if it's part of another, and likewise before the cut.
+fn extend_after(edit after: List<Int>, members: [Int], starting: [Int]) {
+  proved require after.size > 0 and every at in members { 0 <= at < starting.size }
+  claim after.size >= members.size
+  claim every time in after {
+    (old after).has(time) or any at in members[1..] { time == starting[at] }
   }
 
+  for count in after.size..members.size {
+    after.push(max(after[count - 1], starting[members[members.size - count]]))
+  }
+}
+
+// Returns a span's best duration, and the earliest cut that gives it.
+fn best_cut(members: [Int], ending: [Int], after: [Int]) -> (Int, Int) {
+  proved require 1 < members.size <= after.size and are_durations(ending) and are_durations(after)
+  proved require every at in members { 0 <= members[0] <= at and at - members[0] < ending.size }
   claim 0 < result.1 < members.size
 
   // It's no slower than doing the first step on its own.
-  claim any at in members[1..] { 0 <= result.0 <= ending[0] + starting[at] }
+  claim 0 <= result.0 <= ending[0] + after[members.size - 1]
 
-  var after = List.filled(members.size + 1, 0)
-  for cut in reverse 1..members.size {
-    invariant after.size == members.size + 1 and are_durations(after)
-    invariant after[cut] == 0 or any at in members[cut..] { after[cut] == starting[at] }
-
-    after[cut] = max(after[cut + 1], starting[members[cut]])
-  }
-
-  var before = 0, best = (Int.max_value(), 1)
-  for cut in 1..members.size {
-    invariant 0 <= before <= 1 << 60
-    invariant if cut == 1 {
-      before == 0 and best.0 == Int.max_value()
-    } else {
-      0 <= best.0 <= ending[0] + after[1]
+  first = members[0]
+  var before = ending[0], best = (before + after[members.size - 1], 1)
+  for cut in 2..members.size {
+    before = max(before, ending[members[cut - 1] - first])
+    duration = before + after[members.size - cut]
+    if duration < best.0 {
+      hint.cold_path()  // This makes the search of a large tangle about a fifth quicker.
+      best = (duration, cut)
     }
-
-    before = max(before, ending[members[cut - 1] - members[0]])
-    if before + after[cut] < best.0 { best = (before + after[cut], cut) }
   }
 
   best
@@ -155,19 +161,20 @@ fn Span.new(last: Size) -> Span {
   Span { members: [last], is_member: List.filled_by(last + 1, at => at == last) }
 }
 
-// Lets in the next earlier position, and returns whether it's connected to the span. If so, it's
-// added along with all that it connects, and the members stay sorted.
-fn Span.extend_to(edit self, first: Int, neighbors: [List<Int>]) -> Bool {
+// Lets in the next earlier position, and returns none if it isn't connected to the span. Otherwise
+// it's added along with all that it connects, and the members stay sorted. The result is then how
+// many of them come after all the new ones.
+fn Span.extend_to(edit self, first: Int, neighbors: [List<Int>]) -> Size? {
   spec last = old @is_member.size - 1
   proved require first >= 0 and @is_within(first + 1, @is_member.size - 1)
   proved require @is_member.size <= neighbors.size and are_positions(neighbors)
   claim @is_within(first, last)
-  claim if result { @members.size > 1 and @members[0] == first }
+  claim if result is not none { @members.size > 1 and @members[0] == first }
 
   end = @is_member.size
-  if not neighbors[first].any(at => at < end and @is_member[at]) { return false }
+  if not neighbors[first].any(at => at < end and @is_member[at]) { return none }
 
-  var found: List<Int> = [first]
+  var found: List<Int> = [first], unchanged = @members.size
   @is_member[first] = true
   while found.pop() is some(at) {
     decreases found.size + @is_member.count(is_in => not is_in)
@@ -175,7 +182,9 @@ fn Span.extend_to(edit self, first: Int, neighbors: [List<Int>]) -> Bool {
     invariant found.has(first) or @members.has(first)
 
     spec left = found.size + @is_member.count(is_in => not is_in)
-    @members.insert(@members.partition_point(member => member < at), at)
+    place = if at == first { 0 } else { @members.partition_point(member => member < at) }
+    unchanged = min(unchanged, @members.size - place)
+    @members.insert(place, at)
     for next in neighbors[at] {
       invariant found.size + @is_member.count(is_in => not is_in) == left
       invariant @is_within(first, last) and @is_yet_to_add(found, first)
@@ -188,5 +197,5 @@ fn Span.extend_to(edit self, first: Int, neighbors: [List<Int>]) -> Bool {
     }
   }
 
-  true
+  unchanged
 }
