@@ -6,6 +6,7 @@ import ./block { Block, runs_before, steps_in }
 import ./dependencies { Dependencies }
 import ./free_cuts { free_cuts }
 import ./groups { independent_groups }
+import ./orders { best_order }
 import ./overlap { overlaps_outside_tangles }
 import ./proofs/needless {
   all_steps_have_no_gaps, barriers_are_sparing, orders_by_groups, orders_by_pieces,
@@ -18,7 +19,6 @@ import ./proofs/splits {
 import ./runs { cut_at, joined, largest_size }
 import ./search { Search }
 import ./step { Step, has_valid_estimates }
-import ./time_order { in_time_order }
 
 // Arranges all the steps.
 pub fn arrange_all(steps: [Step], dependencies: Dependencies, barriers: [Int]) -> Block {
@@ -129,20 +129,14 @@ fn split(dependencies: Dependencies, take run: List<Int>, search: Search?) -> Sp
   :pieces(pieces)
 }
 
-// Searches a tangle in two orders, and arranges it in the better one.
+// Searches a tangle in several orders, and arranges it in the best one.
 fn untangle(steps: [Step], dependencies: Dependencies, run: [Int]) -> Block {
   proved require can_arrange(steps, dependencies, run) and run.size > 1
   claim is_permutation(steps_in(result), run) and meets_needs(result, dependencies, run)
   decreases (run.size, 1)
 
-  timed = in_time_order(steps, dependencies, run)
-  by_time = Search(steps, timed, dependencies.links_within(timed))
-  as_written = Search(steps, run, dependencies.links_within(run))
-  if by_time.duration < as_written.duration {
-    arrange(steps, dependencies, timed, by_time)
-  } else {
-    arrange(steps, dependencies, run, as_written)
-  }
+  (order, search) = best_order(steps, dependencies, run)
+  arrange(steps, dependencies, order, search)
 }
 
 fn arrange_together(

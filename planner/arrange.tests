@@ -6,7 +6,7 @@ fn expect_best_cuts_of_written_order(sample: Sample) {
   dependencies = Dependencies.of(steps)
   run = List.filled_by(steps.size, index => index)
   root = arrange(steps, dependencies, run, Search(steps, run, dependencies.links_within(run)))
-  expect block.duration_of(root, steps) == model.best_by_cutting(sample)
+  expect block.duration_of(root, steps) == model.best_by_cutting(sample, run)
 }
 
 test "a search of five steps finds the best cuts of the order that it's given" {

@@ -1,15 +1,25 @@
-// Puts a run in the order in which its steps would ideally happen.
+// Puts a run in an order in which its steps would ideally happen.
 //
 // A cut can only separate earlier steps from later ones. In "fetch a, use a, fetch b, use a and b",
-// no cut leaves both fetches before both uses, but in this order one does.
+// no cut leaves both fetches before both uses, but in these orders one does.
 
 import ./dependencies { Dependencies }
 import ./proofs/sums { fits_in_a_duration, is_selection, later_is_shorter, time_from, time_until }
 import ./step { Step, has_valid_estimates }
 
-// Sorts the steps by the middle of the time in which each could run without delaying the end. On
-// random tangles, that gave shorter plans than sorting by the earliest start or finish.
-pub fn in_time_order(steps: [Step], dependencies: Dependencies, run: [Int]) -> List<Int> {
+// What to sort the steps by, if each only waited for those that it needs. On random tangles the
+// middle gives the shortest plans, but each of the three has tangles that only it cuts well.
+pub type TimeOrder =
+  | middle           // The middle of the time in which a step could run without delaying the end.
+  | earliest_finish  // This puts first a short step that several chains need.
+  | latest_start     // This puts last a short step that needs several chains.
+
+pub fn in_time_order(
+  steps: [Step],
+  dependencies: Dependencies,
+  run: [Int],
+  order: TimeOrder,
+) -> List<Int> {
   proved require dependencies.is_run(run)
     and is_selection(run, steps)
     and has_valid_estimates(steps)
@@ -23,7 +33,7 @@ pub fn in_time_order(steps: [Step], dependencies: Dependencies, run: [Int]) -> L
   var before = List.filled(run.size, 0), after = List.filled(run.size, 0)
   for at, link in links {
     invariant before.size == run.size
-      and every done in links[..at] { before[done.from] <= before[done.to] }
+      and every done in links[..at] { before[done.from] + durations[done.from] <= before[done.to] }
     invariant every position, time in before { 0 <= time <= time_until(durations, position) }
 
     before[link.to] = max(before[link.to], before[link.from] + durations[link.from])
@@ -31,7 +41,7 @@ pub fn in_time_order(steps: [Step], dependencies: Dependencies, run: [Int]) -> L
 
   for at, link in reverse links {
     invariant after.size == run.size
-      and every done in links[at..] { after[done.from] >= after[done.to] }
+      and every done in links[at..] { after[done.from] >= after[done.to] + durations[done.to] }
     invariant every position, time in after { 0 <= time <= time_from(durations, position + 1) }
 
     proof later_is_shorter(durations, link.from)
@@ -39,14 +49,19 @@ pub fn in_time_order(steps: [Step], dependencies: Dependencies, run: [Int]) -> L
     after[link.from] = max(after[link.from], after[link.to] + durations[link.to])
   }
 
+  times = List.filled_by(run.size, at => match order {
+    :middle => before[at] - after[at]
+    :earliest_finish => before[at] + durations[at]
+    :latest_start => -after[at] - durations[at]
+  })
+
   // Ties keep their order, so that steps which take no time also stay after what they need.
   var positions = List.filled_by(run.size, at => at)
-  positions.sort_by(at => (before[at] - after[at], at))
+  positions.sort_by(at => (times[at], at))
 
   prove every j in 0..run.size {
     every i in 0..j {
-      positions[i] < positions[j]
-        or before[positions[i]] - after[positions[i]] < before[positions[j]] - after[positions[j]]
+      positions[i] < positions[j] or times[positions[i]] < times[positions[j]]
     }
   }
 

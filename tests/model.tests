@@ -89,10 +89,26 @@ pub fn finishes(steps: [Step], is_ordered: fn(Int, Int) -> Bool) -> List<Duratio
 
 pub fn latest(times: [Duration]) -> Duration { times.max() else 0s }
 
-// The shortest duration that cutting the written order and splitting off groups can give.
-pub fn best_by_cutting(sample: Sample) -> Duration {
+// The steps' indexes as they're written, and in order of the middle of the time in which each could
+// run, of earliest finish and of latest start. Steps that tie stay as they're written.
+pub fn orders(sample: Sample) -> List<List<Int>> {
+  steps = sample.steps
+  earliest_finishes = finishes(steps, (a, b) => must_precede(sample, a, b))
+  time_left = finishes(steps, (a, b) => must_precede(sample, b, a))
+  latest_starts = time_left.map(left => latest(earliest_finishes) - left)
+  written = List.filled_by(steps.size, index => index)
+  [
+    written,
+    written.sorted_by(index => earliest_finishes[index] + latest_starts[index]),
+    written.sorted_by(index => earliest_finishes[index]),
+    written.sorted_by(index => latest_starts[index]),
+  ]
+}
+
+// The shortest duration that cutting the steps in this order and splitting off groups can give.
+pub fn best_by_cutting(sample: Sample, order: List<Int>) -> Duration {
   var known = Map<List<Int>, Duration>()
-  best_of_run(sample, List.filled_by(sample.steps.size, index => index), edit known)
+  best_of_run(sample, order, edit known)
 }
 
 fn best_of_run(sample: Sample, run: List<Int>, edit known: Map<List<Int>, Duration>) -> Duration {

@@ -18,38 +18,30 @@ test "random steps get exactly their required order, if blocks can give that" (s
 }
 
 fn expect_best_cuts(sample: Sample) {
-  expect regroup.plan(sample.steps, sample.barriers).duration <= model.best_by_cutting(sample)
+  duration = regroup.plan(sample.steps, sample.barriers).duration
+  for order in model.orders(sample) { expect duration <= model.best_by_cutting(sample, order) }
 }
 
-test "no way of cutting five steps beats the plan" {
+test "no way of cutting five steps, in any of the four orders, beats the plan" {
   for sample in small_world() { expect_best_cuts(sample) }
 }
 
-test "no way of cutting random steps beats the plan" (seed: u64) {
+test "no way of cutting random steps, in any of the four orders, beats the plan" (seed: u64) {
   expect_best_cuts(random_sample(seed, 14))
   expect_best_cuts(tangled_sample(seed, 12))
 }
 
-// The search doesn't try every order, so this isn't promised. It records how close the plans come
-// on one draw of inputs, and misses.tests has some that are much worse.
-test "these small plans are nearly always the best that any blocks can do" {
+// The search doesn't try every order, so this isn't promised. It records how the plans do on one
+// draw of inputs, and misses.tests has some that are much worse.
+test "these small plans are the best that any blocks can do" {
   for sample in small_world() {
     expect regroup.plan(sample.steps).duration == model.best_of_any_blocks(sample)
   }
 
-  var misses = 0, worst_percent = 100
   for seed in 0..300 {
     sample = tangled_sample(u64(seed), 9)
-    duration = regroup.plan(sample.steps).duration
-    best = model.best_of_any_blocks(sample)
-    if duration != best {
-      misses += 1
-      worst_percent = max(worst_percent, duration * 100 / best)
-    }
+    expect regroup.plan(sample.steps).duration == model.best_of_any_blocks(sample)
   }
-
-  expect misses == 2
-  expect worst_percent == 102
 }
 
 // The other tests' estimates are whole seconds, so they'd miss a search that rounded or clamped.

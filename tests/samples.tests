@@ -60,3 +60,38 @@ pub fn tangled_sample(seed: u64, count: Int) -> Sample {
 
   Sample { steps }
 }
+
+// Two chains whose second steps both need one short step.
+pub fn five_steps() -> List<Step> {
+  [
+    step(100, writes: "a"),
+    step(200, writes: "b"),
+    step(1, writes: "c"),
+    step(200, reads: "a c"),
+    step(100, reads: "b c"),
+  ]
+}
+
+// Much the same, with a longer first chain.
+pub fn six_steps() -> List<Step> {
+  [
+    step(10, writes: "a"),
+    step(1, reads: "a", writes: "b"),
+    step(1, writes: "c"),
+    step(30, reads: "a b c"),
+    step(20, writes: "e"),
+    step(20, reads: "c e"),
+  ]
+}
+
+// Each job fetches a source and a small header, and then builds from those and the last job's
+// header. The jobs all take as long, but share that time out differently.
+pub fn jobs(count: Int) -> List<Step> {
+  List
+    .filled_by(count, job => [
+      step(1 + job, writes: "source{job}"),
+      Step { name: "header", duration: 1ms, writes: ["header{job}"] },
+      step(count - job, reads: "source{job} header{job} header{job - 1}"),
+    ])
+    .flat_map(job => job)
+}

@@ -27,6 +27,9 @@ test "two steps keep their order only if one writes what the other touches" {
 
 test "things are compared by their exact spelling" {
   expect shape([step(1, writes: "x"), step(1, writes: "X ./x x/y")]) == "(0 | 1)"
+
+  paths = [step(2, writes: "out"), step(3, reads: "out/a.txt"), step(4, reads: "./out")]
+  expect shape(paths) == "(0 | 1 | 2)" and regroup.plan(paths).duration == 4s
 }
 
 test "groups are split apart even if their steps were written alternately" {
