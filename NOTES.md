@@ -24,8 +24,9 @@
   microsecond. The three orders by time in rule 10 are also tried with those moments added, so
   estimates that are all zero get the same blocks as any equal estimates above zero.
 - A tie that remains goes to the first of these orders: as written; by middle, earliest finish and
-  latest start; and by the same three with the moments added. Within an order, it goes to a cut that
-  forces no waiting, and then to the earliest cut. A larger tangle's ties all go by this rule.
+  latest start, with the moments added; and by the same three without them. Within an order, it goes
+  to a cut that forces no waiting, and then to the earliest cut. A larger tangle gets no moments, so
+  all its ties go by this rule.
 - Waits aren't minimized. Of two equally quick plans, the one chosen may have more.
 - A block has at least two parts, and none of its own kind. So one step's plan is just that step.
   The exception is the plan for no steps, which is an empty `:in_order`.

@@ -1,11 +1,13 @@
 import ../tests/model
 import ../tests/samples { Sample, random_sample, small_world, tangled_sample }
+import ./weights { weights_of }
 
 fn expect_best_cuts_of_written_order(sample: Sample) {
   steps = sample.steps
   dependencies = Dependencies.of(steps)
   run = List.filled_by(steps.size, index => index)
-  root = arrange(steps, dependencies, run, Search(steps, run, dependencies.links_within(run)))
+  search = Search(run, weights_of(steps, run, :as_estimated), dependencies.links_within(run))
+  root = arrange(steps, dependencies, run, search)
   expect block.duration_of(root, steps) == model.best_by_cutting(sample, run)
 }
 

@@ -4,9 +4,7 @@ import ./dependencies { Dependencies }
 import ./search { Search }
 import ./step { Step, has_valid_estimates }
 import ./time_order { TimeOrder, in_time_order }
-
-// A tangle with more steps than this is slow to search, so it's only searched in two orders.
-const max_thorough_size = 1_000
+import ./weights { Weighing, max_thorough_size, weights_of }
 
 // Searches a tangle in several orders, and returns the first of the quickest, with its search.
 pub fn best_order(steps: [Step], dependencies: Dependencies, tangle: [Int]) -> (List<Int>, Search) {
@@ -14,31 +12,47 @@ pub fn best_order(steps: [Step], dependencies: Dependencies, tangle: [Int]) -> (
   proved require dependencies.needs.size == steps.size and has_valid_estimates(steps)
   claim is_order_of(result.0, tangle, dependencies) and result.1.can_cut(result.0)
 
-  var best = (copy tangle, Search(steps, tangle, dependencies.links_within(tangle)))
+  var best = (copy tangle, search_in(steps, dependencies, tangle))
   for order in other_orders(steps, dependencies, tangle) {
     invariant is_order_of(best.0, tangle, dependencies) and best.1.can_cut(best.0)
 
-    search = Search(steps, order, dependencies.links_within(order))
+    search = search_in(steps, dependencies, order)
     if search.duration < best.1.duration { best = (order, search) }
   }
 
   best
 }
 
+fn search_in(steps: [Step], dependencies: Dependencies, order: [Int]) -> Search {
+  proved require dependencies.is_run(order) and order.size > 1
+  proved require dependencies.needs.size == steps.size and has_valid_estimates(steps)
+  claim result.can_cut(order)
+
+  weighing: Weighing = if order.size > max_thorough_size { :as_estimated } else { :a_moment_longer }
+  Search(order, weights_of(steps, order, weighing), dependencies.links_within(order))
+}
+
 // The orders to try after the written one, without repeats.
+//
+// Moments settle which of two steps goes first where the estimates tie. Estimates of zero need
+// that, but it can also make the best cuts slower, so each order is then tried without them. Those
+// come last, since one may tie and yet leave instant steps in sequence beside a long one.
 fn other_orders(steps: [Step], dependencies: Dependencies, tangle: [Int]) -> List<List<Int>> {
   proved require dependencies.is_run(tangle)
   proved require dependencies.needs.size == steps.size and has_valid_estimates(steps)
   claim every order in result { is_order_of(order, tangle, dependencies) }
 
   if tangle.size > max_thorough_size {
-    return [in_time_order(steps, dependencies, tangle, :middle)]
+    return [in_time_order(dependencies, tangle, weights_of(steps, tangle, :as_estimated), :middle)]
   }
 
   var orders = List<List<Int>>()
-  for kind in TimeOrder.all {
-    order = in_time_order(steps, dependencies, tangle, kind)
-    if order != tangle { orders.push_unique(order) }
+  for weighing in [Weighing.a_moment_longer, :as_estimated] {
+    weights = weights_of(steps, tangle, weighing)
+    for kind in TimeOrder.all {
+      order = in_time_order(dependencies, tangle, weights, kind)
+      if order != tangle { orders.push_unique(order) }
+    }
   }
 
   orders

@@ -10,12 +10,12 @@ part proofs/search
 
 import hint
 import ./dependencies { Link, are_forward }
-import ./proofs/sums { fits_in_a_duration, is_selection, later_is_shorter, time_from }
-import ./step { Step, has_valid_estimates }
+import ./proofs/sums { later_is_shorter, time_from }
+import ./weights { are_weights }
 
 pub type Search {
-  pub readonly duration: Duration,  // The best that the whole tangle can do.
-  positions: Map<Int, Int>,         // Where each step is in the tangle.
+  pub readonly duration: i128,  // The best that the whole tangle can do, in the weights' unit.
+  positions: Map<Int, Int>,     // Where each step is in the tangle.
 
   // At [first][last - first], how far beyond `first` the last step before a span's best cut is.
   cuts: List<List<u32>>,
@@ -30,45 +30,82 @@ pub spec fn Search.can_cut(self, run: [Int]) -> Bool {
   }
 }
 
-// Durations here are in microseconds. Both tables are about steps at first..=last alone.
-type Durations {
+// A type of integer that a search can add up its weights in.
+trait Time: Number {
+  const max_total: Self  // There's room for twice this.
+  widened(self) -> i128
+}
+
+Int is Time {
+  max_total = 1 << 61
+  fn widened(self) -> i128 { self }
+}
+
+i128 is Time {
+  max_total = 1 << 120
+  fn widened(self) -> i128 { self }
+}
+
+// Both tables are about steps at first..=last alone.
+type Durations<T: Time> {
   // At [first][last - first], the best duration of the group that has the last step.
-  ending: List<List<Int>>,
+  ending: List<List<T>>,
 
   // At [first], the best duration of the group that has the first step. It's only kept for the
   // latest value of last.
-  starting: List<Int>,
+  starting: List<T>,
 }
 
-pub fn Search.new(steps: [Step], tangle: [Int], links: [Link]) -> Search {
-  proved require is_selection(tangle, steps) and 0 < tangle.size < 1 << 32
-  proved require has_valid_estimates(steps) and are_forward(links, tangle.size)
+// Searches a tangle whose steps take as long as these weights.
+pub fn Search.new(tangle: [Int], weights: [i128], links: [Link]) -> Search {
+  proved require 0 < tangle.size < 1 << 32 and every j in 0..tangle.size {
+    every i in 0..j { tangle[i] != tangle[j] }
+  }
+
+  proved require weights.size == tangle.size and are_weights(weights)
+  proved require are_forward(links, tangle.size)
   claim never panics
   claim result.can_cut(tangle)
 
-  size = tangle.size
+  // Ints are quicker and take half the memory. They only run out with moments, at 36 years.
+  (duration, cuts) = if weights.sum() <= Int.max_total {
+    best_cuts(weights.map(weight => Int(weight)), links)
+  } else {
+    best_cuts(weights, links)
+  }
+
+  positions = Map.of_pairs(List.filled_by(tangle.size, at => (tangle[at], at)))
+  Search { duration, positions, cuts }
+}
+
+// Returns the best duration of the whole tangle, and the best cut of each span.
+fn best_cuts<T: Time>(weights: [T], links: [Link]) -> (i128, List<List<u32>>) {
+  spec times = times_of(weights)
+  proved require 0 < weights.size < 1 << 32 and are_forward(links, weights.size)
+  proved require (every time in times { time >= 0 }) and times.sum() <= T.max_total.widened()
+  claim are_inside(result.1, weights.size)
+
+  size = weights.size
   neighbors = neighbors_of(size, links)
   var cuts = List.filled_by(size, first => List.filled(size - first, u32(0)))
-  var starting = tangle.map(index => steps[index].duration.micros())
-  spec times = starting
-  proof fits_in_a_duration(steps, tangle, times)
-  prove every first in 0..size { times[first] <= time_from(times, first) <= 1 << 60 } by {
+  prove every first in 0..size { times[first] <= time_from(times, first) <= times.sum() } by {
     later_is_shorter(times, first)
   }
 
   var durations = Durations {
-    ending: List.filled_by(size, first => List.filled(size - first, starting[first])),
-    starting,
+    ending: List.filled_by(size, first => List.filled(size - first, weights[first])),
+    starting: copy weights,
   }
 
   for last in 1..size {
     invariant are_inside(cuts, size) and durations.are_bounded(times)
 
-    var span = Span.new(last), after: List<Int> = [0]
+    var span = Span.new(last), after: List<T> = [0]
     for first in reverse 0..last {
       invariant are_inside(cuts, size) and durations.are_bounded(times)
       invariant span.is_within(first, last)
-      invariant after.size > 0 and every time in after { 0 <= time <= time_from(times, first) }
+      invariant after.size > 0
+        and every time in after { 0 <= time.widened() <= time_from(times, first) }
 
       proof later_is_shorter(times, first)
       if span.extend_to(first, neighbors) is some(unchanged) {
@@ -86,8 +123,7 @@ pub fn Search.new(steps: [Step], tangle: [Int], links: [Link]) -> Search {
     }
   }
 
-  positions = Map.of_pairs(List.filled_by(size, at => (tangle[at], at)))
-  Search { duration: durations.starting[0] * 1us, positions, cuts }
+  (durations.starting[0].widened(), cuts)
 }
 
 // Returns how many of a span's steps go before its best cut.
@@ -106,7 +142,7 @@ pub fn Search.cut_of(self, span: [Int]) -> Int {
 //
 // A group never gets quicker as it grows. So the slowest group after a cut is the slowest of those
 // that start at any member there, even if it's part of another, and likewise before the cut.
-fn extend_after(edit after: List<Int>, members: [Int], starting: [Int]) {
+fn extend_after<T: Time>(edit after: List<T>, members: [Int], starting: [T]) {
   proved require after.size > 0 and every at in members { 0 <= at < starting.size }
   claim after.size >= members.size
   claim every time in after {
@@ -119,7 +155,7 @@ fn extend_after(edit after: List<Int>, members: [Int], starting: [Int]) {
 }
 
 // Returns a span's best duration, and the earliest cut that gives it.
-fn best_cut(members: [Int], ending: [Int], after: [Int]) -> (Int, Int) {
+fn best_cut<T: Time>(members: [Int], ending: [T], after: [T]) -> (T, Int) {
   proved require 1 < members.size <= after.size and are_durations(ending) and are_durations(after)
   proved require every at in members { 0 <= members[0] <= at and at - members[0] < ending.size }
   claim 0 < result.1 < members.size

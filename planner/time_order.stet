@@ -4,8 +4,7 @@
 // no cut leaves both fetches before both uses, but in these orders one does.
 
 import ./dependencies { Dependencies }
-import ./proofs/sums { fits_in_a_duration, is_selection, later_is_shorter, time_from, time_until }
-import ./step { Step, has_valid_estimates }
+import ./weights { are_weights }
 
 // What to sort the steps by, if each only waited for those that it needs. On random tangles the
 // middle gives the shortest plans, but each of the three has tangles that only it cuts well.
@@ -15,26 +14,23 @@ pub type TimeOrder =
   | latest_start     // This puts last a short step that needs several chains.
 
 pub fn in_time_order(
-  steps: [Step],
   dependencies: Dependencies,
   run: [Int],
+  durations: [i128],
   order: TimeOrder,
 ) -> List<Int> {
   proved require dependencies.is_run(run)
-    and is_selection(run, steps)
-    and has_valid_estimates(steps)
+  proved require durations.size == run.size and are_weights(durations)
   claim is_permutation(result, run) and dependencies.is_run(result)
 
   links = dependencies.links_within(run)
-  durations = run.map(index => steps[index].duration.micros())
-  proof fits_in_a_duration(steps, run, durations)
 
   // The longest chain of steps before each one, and the longest after it.
-  var before = List.filled(run.size, 0), after = List.filled(run.size, 0)
+  var before = List.filled(run.size, i128(0)), after = List.filled(run.size, i128(0))
   for at, link in links {
     invariant before.size == run.size
       and every done in links[..at] { before[done.from] + durations[done.from] <= before[done.to] }
-    invariant every position, time in before { 0 <= time <= time_until(durations, position) }
+    invariant every position, time in before { 0 <= time <= position * (1 << 72) }
 
     before[link.to] = max(before[link.to], before[link.from] + durations[link.from])
   }
@@ -42,10 +38,8 @@ pub fn in_time_order(
   for at, link in reverse links {
     invariant after.size == run.size
       and every done in links[at..] { after[done.from] >= after[done.to] + durations[done.to] }
-    invariant every position, time in after { 0 <= time <= time_from(durations, position + 1) }
+    invariant every position, time in after { 0 <= time <= (run.size - position) * (1 << 72) }
 
-    proof later_is_shorter(durations, link.from)
-    proof later_is_shorter(durations, link.to)
     after[link.from] = max(after[link.from], after[link.to] + durations[link.to])
   }
 

@@ -89,6 +89,14 @@ pub fn finishes(steps: [Step], is_ordered: fn(Int, Int) -> Bool) -> List<Duratio
 
 pub fn latest(times: [Duration]) -> Duration { times.max() else 0s }
 
+// The samples' estimates are whole seconds, so a microsecond can stand for a moment.
+pub fn a_moment_longer(sample: Sample) -> Sample {
+  Sample {
+    ..sample,
+    steps: sample.steps.map(step => Step { ..step, duration: step.duration + 1us }),
+  }
+}
+
 // The steps' indexes as they're written, and in order of the middle of the time in which each could
 // run, of earliest finish and of latest start. Steps that tie stay as they're written.
 pub fn orders(sample: Sample) -> List<List<Int>> {

@@ -2,7 +2,7 @@
 
 import regroup { Step }
 import ./model
-import ./samples { Sample, random_sample, small_world, tangled_sample }
+import ./samples { Sample, random_sample, small_world, tangled_sample, tied_sample }
 
 fn expect_no_needless_order(sample: Sample) {
   pairs = model.ordered_pairs(regroup.plan(sample.steps, sample.barriers).root)
@@ -46,7 +46,7 @@ test "these small plans are the best that any blocks can do" {
 
 // The other tests' estimates are whole seconds, so they'd miss a search that rounded or clamped.
 test "a tangle gets the same blocks in microseconds, or in centuries" (seed: u64) {
-  steps = tangled_sample(seed, 12).steps
+  steps = each(tangled_sample(seed, 12), tied_sample(seed, 12)).steps
   unit = each(1us, 100 * 365 * 24h)
   scaled = steps.map(step => Step { ..step, duration: unit * step.duration.seconds() })
   expect regroup.plan(scaled).root == regroup.plan(steps).root

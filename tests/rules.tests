@@ -2,7 +2,7 @@
 
 import regroup { Block, Step }
 import ./model
-import ./samples { Sample, random_sample, small_world, tangled_sample }
+import ./samples { Sample, random_sample, small_world, tangled_sample, tied_sample }
 
 fn expect_rules_hold(sample: Sample) {
   steps = sample.steps
@@ -39,6 +39,7 @@ test "the rules hold however five steps depend on each other" {
 test "the rules hold for random steps and barriers" (seed: u64) {
   expect_rules_hold(random_sample(seed, 40))
   expect_rules_hold(tangled_sample(seed, 30))
+  expect_rules_hold(tied_sample(seed, 30))
 }
 
 test "names, and barriers that repeat or are at either end, don't change a plan" (seed: u64) {

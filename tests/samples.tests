@@ -61,6 +61,12 @@ pub fn tangled_sample(seed: u64, count: Int) -> Sample {
   Sample { steps }
 }
 
+// The same, but with estimates of 0, 1 or 2 s, so that many orders and cuts tie.
+pub fn tied_sample(seed: u64, count: Int) -> Sample {
+  steps = tangled_sample(seed, count).steps
+  Sample { steps: steps.map(step => Step { ..step, duration: step.duration.seconds() % 3 * 1s }) }
+}
+
 // Two chains whose second steps both need one short step.
 pub fn five_steps() -> List<Step> {
   [

@@ -118,7 +118,7 @@ test "a piece of a tangle is cut where that's free, even if an earlier cut is as
 }
 
 test "a tangle can have estimates of zero, or of thousands of years" {
-  expect shape(tangle([0, 0, 0, 0])) == "(0 ; ((1 ; 3) | 2))"
+  expect shape(tangle([0, 0, 0, 0])) == "((0 | 1) ; (2 | 3))"
   ages = 9_000 * 365 * 24 * 3600
   expect shape(tangle([ages, ages, ages, ages])) == "((0 | 1) ; (2 | 3))"
 }

@@ -2,7 +2,7 @@
 
 import regroup { Wait }
 import ./model
-import ./samples { Sample, random_sample, small_world, step, tangled_sample }
+import ./samples { Sample, random_sample, small_world, step, tangled_sample, tied_sample }
 
 test "a wait names the step, how long it waits and what for" {
   plan = regroup.plan([
@@ -66,4 +66,5 @@ test "the waits are exact however five steps depend on each other" {
 test "the waits are exact for random steps and barriers" (seed: u64) {
   expect_exact_waits(random_sample(seed, 40))
   expect_exact_waits(tangled_sample(seed, 30))
+  expect_exact_waits(tied_sample(seed, 30))
 }

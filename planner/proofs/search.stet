@@ -42,8 +42,10 @@ spec fn are_positions(neighbors: [List<Int>]) -> Bool {
   }
 }
 
-spec fn are_durations(times: [Int]) -> Bool {
-  every time in times { 0 <= time <= 1 << 60 }
+spec fn times_of<T: Time>(weights: [T]) -> [Int] { weights.map(weight => Int(weight.widened())) }
+
+spec fn are_durations<T: Time>(times: [T]) -> Bool {
+  every time in times { 0 <= time <= T.max_total }
 }
 
 // Whether the tables have their sizes, and no time in them is so long that a sum could overflow.
@@ -51,7 +53,7 @@ spec fn Durations.are_bounded(self, times: [Int]) -> Bool {
   @ending.size == times.size
     and @starting.size == times.size
     and (every first, row in @ending {
-      row.size == times.size - first and row[0] == times[first] and are_durations(row)
+      row.size == times.size - first and row[0].widened() == times[first] and are_durations(row)
     })
-    and every first, time in @starting { 0 <= time <= time_from(times, first) <= 1 << 60 }
+    and every first, time in @starting { 0 <= time.widened() <= time_from(times, first) }
 }

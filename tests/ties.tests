@@ -1,0 +1,52 @@
+// Which plan is taken where several are equally quick.
+
+import regroup { Block, Step }
+import ./model
+import ./samples { Sample, jobs, random_sample, tangled_sample, tied_sample }
+
+fn all_lasting(duration: Duration, steps: [Step]) -> List<Step> {
+  steps.map(step => Step { ..step, duration })
+}
+
+// How long blocks take, if the steps really last this long.
+fn real_time(root: Block, real: [Step]) -> Duration {
+  pairs = model.ordered_pairs(root)
+  model.latest(model.finishes(real, (a, b) => pairs.has((a, b))))
+}
+
+test "jobs whose estimates are all equal overlap, even if those are zero" {
+  estimate = each(0s, 1us)
+  steps = all_lasting(estimate, each(jobs(20), jobs(20).reversed()))
+  plan = regroup.plan(steps)
+  expect plan.duration == estimate * 2 and plan.critical_path == estimate * 2
+  expect plan.waits.is_empty()
+  expect real_time(plan.root, all_lasting(1s, steps)) == 2s
+}
+
+test "jobs overlap if only one step has an estimate" {
+  var steps = all_lasting(0s, jobs(20))
+  steps[0].duration = 5s
+  plan = regroup.plan(steps)
+  expect plan.duration == 5s and plan.critical_path == 5s
+  expect real_time(plan.root, all_lasting(1s, steps)) <= 3s
+}
+
+test "estimates of zero get the same blocks as any equal ones" (seed: u64) {
+  for sample in [random_sample(seed, 40), tangled_sample(seed, 30)] {
+    root = regroup.plan(all_lasting(0s, sample.steps), sample.barriers).root
+    for estimate in [1us, 7s, 900 * 365 * 24h] {
+      expect regroup.plan(all_lasting(estimate, sample.steps), sample.barriers).root == root
+    }
+  }
+}
+
+test "no way of cutting beats the plan if every step takes a moment longer" (seed: u64) {
+  sample = tied_sample(seed, 12)
+  longer = model.a_moment_longer(sample)
+  plan = regroup.plan(sample.steps)
+  time = real_time(plan.root, longer.steps)
+  for order in model.orders(sample) + model.orders(longer) {
+    expect plan.duration <= model.best_by_cutting(sample, order)
+    expect time <= model.best_by_cutting(longer, order)
+  }
+}
