@@ -1,4 +1,4 @@
-// Tangles that are only cut well in order of earliest finish or, written backward, of latest start.
+// Tangles that are only cut well in one of the orders by time.
 
 import regroup { Block, Step }
 import ./model
@@ -48,4 +48,27 @@ test "estimates that add up to nearly the limit are cut just as well" {
 test "each side of a barrier is cut just as well" {
   plan = regroup.plan(five_steps() + five_steps(), barriers: [5])
   expect plan.duration == 602s and plan.critical_path == 600s
+}
+
+// Steps that take these seconds. Each reads the results of the earlier ones that it lists.
+fn numbered(seconds: [Int], needs: [Str]) -> List<Step> {
+  List.filled_by(seconds.size, index => samples.step(seconds[index], needs[index], "{index}"))
+}
+
+// Random inputs hardly ever tell an order with moments from the same one without, so these were
+// found by a long search. Those that need earliest finish need latest start when they're reversed.
+test "a tangle is cut in order of its steps' middles, both with moments and without" {
+  with_moments =
+    numbered([3, 4, 7, 8, 8, 2, 9, 0, 8], ["", "", "", "", "1 2", "0 1", "1 5", "4 6", "0 4 5"])
+  without = numbered([3, 0, 1, 1, 0, 3, 0, 0], ["", "", "0 1", "", "0 1 3", "1 3", "1 4 5", "0"])
+  expect regroup.plan(either_way(with_moments)).duration == 23s
+  expect regroup.plan(either_way(without)).duration == 4s
+}
+
+test "a tangle is cut in order of earliest finish, both with moments and without" {
+  with_moments = numbered([2, 1, 0, 2, 0, 1, 0], ["", "", "", "1 2", "0 3", "0 2", "3 4"])
+  without =
+    numbered([1, 3, 1, 0, 2, 3, 1, 2, 2], ["", "", "0", "0", "", "2", "0 2 3 5", "0 1 3", "0 2 4"])
+  expect regroup.plan(either_way(with_moments)).duration == 3s
+  expect regroup.plan(either_way(without)).duration == 6s
 }
