@@ -1,14 +1,12 @@
-// Plans the most misleading input that's been found, which README.md mentions. It's too large for a
-// test that isn't optimized.
+// Plans the most misleading input that's been found, which README.md mentions, at a size that gets
+// every order and at one that doesn't. Both are too large for a test that isn't optimized.
 
 import regroup { Step }
-
-const job_seconds = 24
 
 // There's a job for each way to divide its time into two or three stages. An instant step prepares
 // each later stage, and another reports on each earlier one. Only those tie the jobs together, and
 // each thing is written before it's read.
-fn misleading_steps() -> List<Step> {
+fn misleading_steps(job_seconds: Int) -> List<Step> {
   var steps = List<Step>()
   for a in 1..job_seconds {
     for b in a..job_seconds {
@@ -38,8 +36,8 @@ fn misleading_steps() -> List<Step> {
   steps
 }
 
-fn main() {
-  steps = misleading_steps()
+fn check(job_seconds: Int, size: Int, planned_seconds: Int) {
+  steps = misleading_steps(job_seconds)
   planned = regroup.plan(steps).duration
 
   preparations = steps.filter(step => step.name == "prepare")
@@ -48,7 +46,12 @@ fn main() {
   best = regroup.plan(phased, barriers: [preparations.size, before_reports.size]).duration
 
   Console.print("{steps.size} steps take {planned} as written, and {best} in three phases")
-  if steps.size != 1863 or planned.seconds() != 50 or best.seconds() != 24 {
+  if steps.size != size or planned.seconds() != planned_seconds or best.seconds() != job_seconds {
     panic("README.md is out of date")
   }
+}
+
+fn main() {
+  check(job_seconds: 17, size: 904, planned_seconds: 34)
+  check(job_seconds: 24, size: 1863, planned_seconds: 50)
 }

@@ -1,15 +1,26 @@
 // The plans that README.md gives as examples of how far from the best a plan can be. If the planner
 // changes these, change README.md too.
 
-import regroup
-import ./samples { five_steps, step }
+import regroup { Step }
+import ./model
+import ./samples { Sample, five_steps, jobs, step }
 
 test "short steps of both kinds need moving both ways" {
   steps = five_steps()
   check = step(1, reads: "a b c")
-  expect regroup.plan(steps[..3] + [check] + steps[3..]).duration == 400s
+  sample = Sample { steps: steps[..3] + [check] + steps[3..] }
+  expect regroup.plan(sample.steps).duration == 400s and model.best_of_any_blocks(sample) == 302s
 
   shared_first = [steps[2], steps[0], steps[1]]
   expect regroup.plan(shared_first + [check] + steps[3..]).duration == 400s
   expect regroup.plan(shared_first + steps[3..] + [check]).duration == 302s
+}
+
+// The moments only count along the slowest path, so the written order ties, and is taken.
+test "instant steps can be left in sequence beside a long one" {
+  var steps = jobs(20).map(each_step => Step { ..each_step, duration: 0s })
+  steps[2].duration = 5s
+  pairs = model.ordered_pairs(regroup.plan(steps).root)
+  real = steps.map(each_step => Step { ..each_step, duration: 1s })
+  expect model.latest(model.finishes(real, (a, b) => pairs.has((a, b)))) == 21s
 }
