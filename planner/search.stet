@@ -67,6 +67,8 @@ pub fn Search.new(tangle: [Int], weights: [i128], links: [Link]) -> Search {
   claim never panics
   claim result.can_cut(tangle)
 
+  proof total_is_bounded(weights)
+
   // Ints are quicker and take half the memory. They only run out with moments, at 36 years.
   (duration, cuts) = if weights.sum() <= Int.max_total {
     best_cuts(weights.map(weight => Int(weight)), links)
@@ -164,8 +166,11 @@ fn best_cut<T: Time>(members: [Int], ending: [T], after: [T]) -> (T, Int) {
   claim 0 <= result.0 <= ending[0] + after[members.size - 1]
 
   first = members[0]
+  prove 0 <= ending[0] <= T.max_total and 0 <= after[members.size - 1] <= T.max_total
   var before = ending[0], best = (before + after[members.size - 1], 1)
   for cut in 2..members.size {
+    invariant 0 <= before <= T.max_total
+
     before = max(before, ending[members[cut - 1] - first])
     duration = before + after[members.size - cut]
     if duration < best.0 {

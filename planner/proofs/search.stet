@@ -44,6 +44,13 @@ spec fn are_positions(neighbors: [List<Int>]) -> Bool {
 
 spec fn times_of<T: Time>(weights: [T]) -> [Int] { weights.map(weight => Int(weight.widened())) }
 
+proof fn total_is_bounded(weights: [i128]) {
+  require are_weights(weights)
+  claim times_of(weights).sum() == weights.sum() and weights.sum() <= weights.size * (1 << 72)
+
+  if weights.size > 0 { total_is_bounded(weights[..weights.size - 1]) }
+}
+
 spec fn are_durations<T: Time>(times: [T]) -> Bool {
   every time in times { 0 <= time <= T.max_total }
 }
