@@ -2,6 +2,7 @@
 
 part proofs/arrange
 
+import hint
 import ./block { Block, runs_before, steps_in }
 import ./dependencies { Dependencies }
 import ./free_cuts { free_cuts }
@@ -134,6 +135,9 @@ fn untangle(steps: [Step], dependencies: Dependencies, run: [Int]) -> Block {
   proved require can_arrange(steps, dependencies, run) and run.size > 1
   claim is_permutation(steps_in(result), run) and meets_needs(result, dependencies, run)
   decreases (run.size, 1)
+
+  // Inlined, this would double the stack that each level of a nest takes, even with no tangle.
+  hint.no_inline()
 
   (order, search) = best_order(steps, dependencies, run)
   arrange(steps, dependencies, order, search)

@@ -1,0 +1,47 @@
+#!/bin/sh
+# Plans a nest of 4,000 levels on a C host's thread with 1 MiB of stack, which README.md says fits.
+# That depends on what the compiler inlines into the recursion, so only a real build shows it.
+set -eu
+mkdir -p tmp/depth
+
+cat > tmp/depth/nest.stet <<'END'
+import regroup { Step }
+
+// Each fetch feeds one link of a chain, so the blocks nest as deep as the steps are many.
+export fn plan(size: Int) -> Int {
+  steps = List.filled_by(size, index => Step {
+    name: "",
+    duration: 1us,
+    reads: if index % 2 == 1 { ["{index - 1}", "{index - 2}"] } else { [] },
+    writes: ["{index}"],
+  })
+
+  (regroup.plan(steps) catch _ { return -1 }).duration.micros()
+}
+END
+
+cat > tmp/depth/host.c <<'END'
+#include <pthread.h>
+#include "nest.h"
+
+static void *plan(void *micros) {
+  *(int64_t *)micros = nest_plan(4000);
+  return 0;
+}
+
+int main(void) {
+  int64_t micros = 0;
+  pthread_attr_t attributes;
+  pthread_t thread;
+  pthread_attr_init(&attributes);
+  pthread_attr_setstacksize(&attributes, 1 << 20);
+  if (pthread_create(&thread, &attributes, plan, &micros) != 0) return 1;
+  pthread_join(thread, 0);
+  return micros != 2001;
+}
+END
+
+stet build tmp/depth/nest.stet --lib c -o tmp/depth/lib
+cd tmp/depth
+cc -Ilib host.c lib/nest_rt.c lib/libnest.a -lpthread -lm -o host
+./host
