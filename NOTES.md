@@ -13,9 +13,10 @@
    are quicker, and the delay is never negative.
 8. Outside a tangle, two steps are only ordered if one depends on the other.
 9. Planning ends, and only panics if it runs out of stack or memory.
-10. A tangle's plan is at least as quick as the best cuts of its steps in written order, and in order
-    of the middle of the time in which each could run. If it has up to 1,000 steps, that also goes
-    for the orders of earliest finish and of latest start. Steps that tie keep their written order.
+10. A tangle's plan is at least as quick as the best cuts of its steps in written order, and in
+    order of the middle of the time in which each could run. If it has up to 1,000 steps, that also
+    goes for the orders of earliest finish and of latest start. In each order, steps that tie stay
+    as they're written.
 11. Breaking a tie never costs any time by the estimates, and never shows in a time that's reported.
 
 ## Other rules that a user would notice

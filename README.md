@@ -56,9 +56,9 @@ compile waits 2s for fetch pictures
 
 - **List everything that a step touches.** Things are compared by their exact spelling, so `out`,
   `./out` and `out/a.txt` are three unrelated things.
-- **If you have no estimates, give every step the same one, above zero.** With all zeros, any plan
-  looks as good as any other, and a tangle (see below) hardly overlaps. Sixty steps that really take
-  a second each then ran for 40 s, and not 2 s.
+- **Estimates may be zero.** A tangle (see below) of up to 1,000 steps then overlaps as much as it
+  would with any equal estimates. A larger one hardly overlaps, so give its steps estimates above
+  zero, even if they're all the same.
 - **A barrier is an index** from 0 to `steps.size`. All the steps before that index finish before
   any of the rest start. Barriers are optional, and may come in any order.
 - **It fails with a `PlanError`** for a negative estimate, a barrier outside the steps, or estimates
@@ -70,8 +70,16 @@ later steps depend on all the earlier ones anyway. If blocks can express the dep
 that's all it takes, and nothing waits needlessly.
 
 What's left is a *tangle*, where every cut orders some steps that needn't be. Dynamic programming
-finds the quickest cuts, both for the written order and for the order in which the steps would
-ideally happen, and the better result is kept.
+finds the quickest cuts for each of four orders, and the best result is kept. The orders are as
+written, by earliest finish, by latest start, and by the middle of the time in which each step could
+run.
+
+Where cuts are equally quick, it takes those that would be quickest if every step took a moment
+longer. No number of moments outweighs a microsecond, and they never show in a time that's reported.
+NOTES.md gives the rule for the ties that remain.
+
+**A tangle of more than 1,000 steps gets less:** it's only searched as written and by the middle,
+and without the moments.
 
 ### How far off a plan can be
 Other orders aren't tried, so **a tangle's plan can take more than twice as long as the best
@@ -80,24 +88,28 @@ ratio is proved.
 
 | Steps | The plan | Better blocks |
 |-|-|-|
-| 5: two chains whose second steps both need one short step | 400 s | 301 s |
-| 6: much the same | 50 s | 42 s |
-| 60: twenty jobs that share small headers | 40 s | 21 s |
-| 1,863, built to mislead it | 50 s | 24 s |
+| 6: two chains that need one short step, and are needed by another | 400 s | 302 s |
+| 904, built to mislead it | 34 s | 17 s |
+| 1,863, built the same way | 50 s | 24 s |
+| 1,001: jobs that share small headers, just too many for all four orders | 666 s | 334 s |
 
-Random inputs are kinder: of one draw of 300 with nine steps each, two missed, by under 3%.
+Random inputs are kinder: of one draw of 300 with nine steps each, none missed.
 
 To judge your own plan, look at `delay()`. No blocks can beat the plan by more than that, so if it's
 zero, the plan is the best. If it's large, try writing first the short steps that several chains
-need, and last the short steps that need several chains. That mends each of the first three cases,
-and each of them written backward, which misses by just as much.
+need, and last the short steps that need several chains. That mends the first case.
+
+The moments only count along the slowest path, so steps with estimates of zero can still be left in
+sequence beside a long one. Sixty steps, of which only the third had an estimate, got blocks that
+run 21 in a row where 2 would do.
 
 ### Size
 | Steps | Planning took |
 |-|-|
 | 1,000,000 that are independent, or in one chain | 0.3 s |
 | 8,000 or 70,000 that nest as deep as they are many (quadratic) | 0.5 s or 45 s |
-| 500, 2,000 or 4,000 in one tangle (cubic) | 0.1 s, 5 s or 60 s |
+| 500 or 1,000 in one tangle (cubic) | 0.2 s or 1 s |
+| 2,000 or 4,000 in one tangle, which gets fewer orders | 2.5 s or 30 s |
 
 No size is refused, but running out of memory or stack is a panic.
 - **A tangle's memory grows with the square of its size,** and one step can make a whole build a
@@ -134,9 +146,12 @@ For every input:
 - **`waits` is exact.** It lists, in written order, just the steps that start later than they're
   ready, with both times. The step that one is `behind` runs before it, finishes just as it starts,
   and isn't one that it depends on.
+- **No number of moments outweighs a microsecond.** Of two chains of up to 1,000 steps, the one
+  that's quicker by the estimates is still quicker with the moments added. That the search then
+  finds the quickest cuts is only tested.
 
-The claims are on `plan` in regroup.stet, and in proved.stet. Their terms are defined in planner/,
-in step.stet, block.stet, timing.stet, overlap.stet and waiting.stet.
+The claims are on `plan` in regroup.stet, in proved.stet, and in planner/weights.stet. Their terms
+are defined in planner/, in step.stet, block.stet, timing.stet, overlap.stet and waiting.stet.
 
 The proofs stop here:
 - **Within a tangle, nothing is proved to overlap.** Running its steps one after another would meet
@@ -146,11 +161,13 @@ The proofs stop here:
 - They take it that std and `graph` work as they say.
 
 ## What's only tested
-- **How well a tangle is cut.** No way of cutting the written order gives a quicker plan. That's
-  compared with a slow, plain model, on every way that five steps can depend on each other and on
-  random inputs. What the second order gains is only tested on fixed inputs.
-- Which of two equally quick plans is chosen, that a block has at least two parts and none of its
-  own kind, and that names and idle barriers don't change a plan.
+- **How well a tangle is cut.** No way of cutting any of the four orders gives a quicker plan.
+  That's compared with a slow, plain model, on every way that five steps can depend on each other
+  and on random inputs. Tangles of 1,000 steps and more are only tested on fixed inputs.
+- **Which of two equally quick plans is chosen.** That's compared with the same model on random
+  inputs, where estimates of zero also have to get the same blocks as any equal ones.
+- That a block has at least two parts and none of its own kind, and that names and idle barriers
+  don't change a plan.
 - Which `PlanError` an input with several faults gets, and each error's message.
 - That repeating a read, a write or a barrier doesn't change a plan, and only takes memory in
   proportion to the repeats.

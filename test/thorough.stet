@@ -51,8 +51,9 @@ fn main() {
 
   // With one step more, it's only searched in two orders. README.md gives this as a miss.
   larger = jobs(1ms) + [Step { name: "notes", duration: 1ms, reads: ["header0"] }]
-  missed = regroup.plan(larger).duration
-  if missed != 666s {
-    panic("1,001 steps take {missed}, so README.md is out of date")
+  planned = regroup.plan(larger).duration
+  best = regroup.plan(larger.sorted_by(step => step.name != "header"), barriers: [333]).duration
+  if planned != 666s or best != 334s + 1ms {
+    panic("1,001 steps take {planned} and not {best}, so README.md is out of date")
   }
 }

@@ -23,4 +23,8 @@ test "instant steps can be left in sequence beside a long one" {
   pairs = model.ordered_pairs(regroup.plan(steps).root)
   real = steps.map(each_step => Step { ..each_step, duration: 1s })
   expect model.latest(model.finishes(real, (a, b) => pairs.has((a, b)))) == 21s
+
+  // All the fetches and then all the builds would be just as quick by the estimates.
+  fetches_first = steps.sorted_by(each_step => each_step.writes.is_empty())
+  expect regroup.plan(fetches_first, barriers: [40]).duration == regroup.plan(steps).duration
 }
