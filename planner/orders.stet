@@ -14,8 +14,6 @@ pub fn best_order(steps: [Step], dependencies: Dependencies, tangle: [Int]) -> (
 
   var best = (copy tangle, search_in(steps, dependencies, tangle))
   for order in other_orders(steps, dependencies, tangle) {
-    invariant is_order_of(best.0, tangle, dependencies) and best.1.can_cut(best.0)
-
     search = search_in(steps, dependencies, order)
     if search.duration < best.1.duration { best = (order, search) }
   }

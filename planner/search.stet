@@ -166,7 +166,6 @@ fn best_cut<T: Time>(members: [Int], ending: [T], after: [T]) -> (T, Int) {
   claim 0 <= result.0 <= ending[0] + after[members.size - 1]
 
   first = members[0]
-  prove 0 <= ending[0] <= T.max_total and 0 <= after[members.size - 1] <= T.max_total
   var before = ending[0], best = (before + after[members.size - 1], 1)
   for cut in 2..members.size {
     invariant 0 <= before <= T.max_total

@@ -49,6 +49,7 @@ pub proof fn moments_only_break_ties(steps: [Step], a: [Int], b: [Int]) {
     == (time_of(steps, a) < time_of(steps, b)
       or (time_of(steps, a) == time_of(steps, b) and a.size < b.size))
 
+  // Each chain weighs its estimates, and a moment for each step.
   moments_add_up(weights_of_a, steps, a)
   moments_add_up(weights_of_b, steps, b)
 }
