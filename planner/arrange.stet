@@ -2,12 +2,11 @@
 
 part proofs/arrange
 
-import hint
 import ./block { Block, runs_before, steps_in }
 import ./dependencies { Dependencies }
 import ./free_cuts { free_cuts }
 import ./groups { independent_groups }
-import ./orders { best_order }
+import ./orders { is_order_of, other_orders, search_in }
 import ./overlap { overlaps_outside_tangles }
 import ./proofs/needless {
   all_steps_have_no_gaps, barriers_are_sparing, orders_by_groups, orders_by_pieces,
@@ -130,17 +129,27 @@ fn split(dependencies: Dependencies, take run: List<Int>, search: Search?) -> Sp
   :pieces(pieces)
 }
 
-// Searches a tangle in several orders, and arranges it in the best one.
+// Searches a tangle in several orders, and arranges it in the first of the quickest.
+//
+// If this were much shorter, it would be inlined into `arrange`, and each level of any nest would
+// take twice the stack. test/depth.sh checks for that.
 fn untangle(steps: [Step], dependencies: Dependencies, run: [Int]) -> Block {
   proved require can_arrange(steps, dependencies, run) and run.size > 1
   claim is_permutation(steps_in(result), run) and meets_needs(result, dependencies, run)
   decreases (run.size, 1)
 
-  // Inlined, this would double the stack that each level of a nest takes, even with no tangle.
-  hint.no_inline()
+  var best_order = copy run, best = search_in(steps, dependencies, run)
+  for order in other_orders(steps, dependencies, run) {
+    invariant is_order_of(best_order, run, dependencies) and best.can_cut(best_order)
 
-  (order, search) = best_order(steps, dependencies, run)
-  arrange(steps, dependencies, order, search)
+    search = search_in(steps, dependencies, order)
+    if search.duration < best.duration {
+      best_order = order
+      best = search
+    }
+  }
+
+  arrange(steps, dependencies, best_order, best)
 }
 
 fn arrange_together(

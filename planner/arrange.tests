@@ -1,5 +1,5 @@
 import ../tests/model
-import ../tests/samples { Sample, random_sample, small_world, tangled_sample }
+import ../tests/samples { Sample, random_sample, small_world, step, tangled_sample, tied_sample }
 import ./weights { weights_of }
 
 fn expect_best_cuts_of_written_order(sample: Sample) {
@@ -18,4 +18,20 @@ test "a search of five steps finds the best cuts of the order that it's given" {
 test "a search of random steps finds the best cuts of the order that it's given" (seed: u64) {
   expect_best_cuts_of_written_order(Sample { steps: random_sample(seed, 14).steps })
   expect_best_cuts_of_written_order(tangled_sample(seed, 12))
+}
+
+fn expect_first_of_the_quickest(tangle: [Step]) {
+  // A last step that needs all the others makes sure that they're connected, as a search expects.
+  steps = tangle + [Step { ..step(1), reads: tangle.flat_map(each_step => each_step.writes) }]
+  sample = Sample { steps }
+  longer = model.a_moment_longer(sample)
+  orders = model.orders(longer) + model.orders(sample)
+  best = orders.min_by(order => model.best_by_cutting(longer, order)) else panic("no orders")
+  dependencies = Dependencies.of(steps)
+  expect untangle(steps, dependencies, orders[0])
+    == arrange(steps, dependencies, best, search_in(steps, dependencies, best))
+}
+
+test "a tie that remains goes to the first order, as NOTES.md lists them" (seed: u64) {
+  expect_first_of_the_quickest(tied_sample(seed, 12).steps)
 }

@@ -1,4 +1,4 @@
-// Chooses the order in which a tangle is cut.
+// The orders in which a tangle is searched.
 
 import ./dependencies { Dependencies }
 import ./search { Search }
@@ -6,22 +6,8 @@ import ./step { Step, has_valid_estimates }
 import ./time_order { TimeOrder, in_time_order }
 import ./weights { Weighing, max_thorough_size, weights_of }
 
-// Searches a tangle in several orders, and returns the first of the quickest, with its search.
-pub fn best_order(steps: [Step], dependencies: Dependencies, tangle: [Int]) -> (List<Int>, Search) {
-  proved require dependencies.is_run(tangle) and tangle.size > 1
-  proved require dependencies.needs.size == steps.size and has_valid_estimates(steps)
-  claim is_order_of(result.0, tangle, dependencies) and result.1.can_cut(result.0)
-
-  var best = (copy tangle, search_in(steps, dependencies, tangle))
-  for order in other_orders(steps, dependencies, tangle) {
-    search = search_in(steps, dependencies, order)
-    if search.duration < best.1.duration { best = (order, search) }
-  }
-
-  best
-}
-
-fn search_in(steps: [Step], dependencies: Dependencies, order: [Int]) -> Search {
+// Searches a tangle in one order. The results for different orders are in the same unit.
+pub fn search_in(steps: [Step], dependencies: Dependencies, order: [Int]) -> Search {
   proved require dependencies.is_run(order) and order.size > 1
   proved require dependencies.needs.size == steps.size and has_valid_estimates(steps)
   claim result.can_cut(order)
@@ -35,7 +21,7 @@ fn search_in(steps: [Step], dependencies: Dependencies, order: [Int]) -> Search 
 // Moments settle which of two steps goes first where the estimates tie. Estimates of zero need
 // that, but it can also make the best cuts slower, so each order is then tried without them. Those
 // come last, since one may tie and yet leave instant steps in sequence beside a long one.
-fn other_orders(steps: [Step], dependencies: Dependencies, tangle: [Int]) -> List<List<Int>> {
+pub fn other_orders(steps: [Step], dependencies: Dependencies, tangle: [Int]) -> List<List<Int>> {
   proved require dependencies.is_run(tangle)
   proved require dependencies.needs.size == steps.size and has_valid_estimates(steps)
   claim every order in result { is_order_of(order, tangle, dependencies) }

@@ -8,7 +8,6 @@
 
 part proofs/search
 
-import hint
 import ./dependencies { Link, are_forward }
 import ./proofs/sums { later_is_shorter, time_from }
 import ./weights { are_weights }
@@ -17,7 +16,7 @@ pub type Search {
   pub readonly duration: i128,  // The best that the whole tangle can do, in the weights' unit.
   positions: Map<Int, Int>,     // Where each step is in the tangle.
 
-  // At [first][last - first], how far beyond `first` the last step before a span's best cut is.
+  // At [first][last - first], how far beyond `first` the last position before a span's best cut is.
   cuts: List<List<u32>>,
 }
   claim are_inside(@cuts, @cuts.size)
@@ -114,8 +113,8 @@ fn best_cuts<T: Time>(weights: [T], links: [Link]) -> (i128, List<List<u32>>) {
         // Most of a span is usually as it was, and so is what comes after the cuts in that part.
         after.truncate(unchanged + 1)
         extend_after(edit after, span.members, durations.starting)
-        (duration, cut) = best_cut(span.members, durations.ending[first], after)
-        cuts[first][last - first] = u32(span.members[cut - 1] - first)
+        (duration, after_cut) = best_cut(span.members, durations.ending[first], after)
+        cuts[first][last - first] = u32(after_cut - 1 - first)
         durations.ending[first][last - first] = duration
         durations.starting[first] = duration
       } else {
@@ -156,26 +155,25 @@ fn extend_after<T: Time>(edit after: List<T>, members: [Int], starting: [T]) {
   }
 }
 
-// Returns a span's best duration, and the earliest cut that gives it.
+// Returns a span's best duration, and the first member after the earliest cut that gives it.
 fn best_cut<T: Time>(members: [Int], ending: [T], after: [T]) -> (T, Int) {
   proved require 1 < members.size <= after.size and are_durations(ending) and are_durations(after)
   proved require every at in members { 0 <= members[0] <= at and at - members[0] < ending.size }
-  claim 0 < result.1 < members.size
+  claim any cut in 1..members.size { result.1 == members[cut] }
 
   // It's no slower than doing the first step on its own.
   claim 0 <= result.0 <= ending[0] + after[members.size - 1]
 
   first = members[0]
-  var before = ending[0], best = (before + after[members.size - 1], 1)
+  var before = ending[0], best = (before + after[members.size - 1], members[1])
   for cut in 2..members.size {
     invariant 0 <= before <= T.max_total
 
     before = max(before, ending[members[cut - 1] - first])
     duration = before + after[members.size - cut]
-    if duration < best.0 {
-      hint.cold_path()  // This makes the search of a large tangle about a fifth quicker.
-      best = (duration, cut)
-    }
+
+    // Looking the member up here keeps this a branch, which is much quicker for an i128.
+    if duration < best.0 { best = (duration, members[cut]) }
   }
 
   best
