@@ -1,29 +1,41 @@
 # Notes
 
 ## Rules that must always hold
+A *stretch* is the steps between two barriers. It's *crowded* if the blocks that it would get with no
+limit have a peak above the limit.
+
 1. Two steps that touch the same thing, with at least one writing, keep their written order, however
    wrong the estimates turn out to be.
 2. Every step is in the plan exactly once.
 3. Nothing crosses a barrier: every step before it has finished when the first one after it starts.
 4. The plan is never slower than running the steps one after another.
 5. The duration that a plan reports is what its blocks take, if the estimates are right.
-6. A plan reports every wait that its nesting forces, and no wait that a dependency or a barrier
-   explains.
-7. The critical path is what the steps take if each starts as soon as it's ready. So no valid blocks
-   are quicker, and the delay is never negative.
-8. Outside a tangle, two steps are only ordered if one depends on the other.
+6. A plan reports every wait that its blocks force, and no wait that a dependency or a barrier
+   explains. A wait is *for slots* just if, at every instant of it, the steps then running leave too
+   few slots free for the step.
+7. The critical path is what the steps take if each starts as soon as it's ready. The floor is the
+   greater of that and the work divided by the limit, rounded up to a microsecond. So no valid
+   blocks within the limit beat the floor, and the delay, which is the duration less the floor, is
+   never negative.
+8. Outside a tangle or a crowded stretch, two steps are only ordered if one depends on the other.
 9. Planning ends, and only panics if it runs out of stack or memory.
 10. A tangle's plan is at least as quick as the best cuts of its steps in written order, and in
     order of the middle of the time in which each could run. If it has up to 1,000 steps, that also
     goes for the orders of earliest finish and of latest start. In each order, steps that tie stay
-    as they're written.
+    as they're written. This doesn't hold in a crowded stretch.
 11. Breaking a tie never costs any time by the estimates, and never shows in a time that's reported.
+12. The running steps never hold more slots than the plan's peak, however wrong the estimates are,
+    and the peak is never above the limit.
+13. A stretch that isn't crowded gets the blocks that it would with no limit. With no limit, slots
+    don't affect the blocks.
+14. A crowded stretch whose steps hold one slot each is never slower than waves.
+15. Estimates that are all zero get the same blocks as any equal estimates above zero, with or
+    without a limit, unless a tangle has over 1,000 steps.
 
 ## Other rules that a user would notice
 - Where ways of cutting a tangle of up to 1,000 steps are equally quick, the plan takes the one that
   would be quickest if every step took a moment longer. No number of moments outweighs a
-  microsecond. The three orders by time in rule 10 are also tried with those moments added, so
-  estimates that are all zero get the same blocks as any equal estimates above zero.
+  microsecond. The three orders by time in rule 10 are also tried with those moments added.
 - A tie that remains goes to the first of these orders: as written; by middle, earliest finish and
   latest start, with the moments added; and by the same three without them. Within an order, it goes
   to a cut that forces no waiting, and then to the earliest cut. A larger tangle gets no moments, so
@@ -36,5 +48,9 @@
 - Steps' names don't affect the plan, and needn't be different.
 - A barrier at either end, or one that's repeated, is accepted and changes nothing.
 - `waits` is in written order.
-- An input with several faults is refused for the first, taking the steps before the barriers.
+- An input with several faults is refused for the first, taking the estimates, then the barriers,
+  then the limit, and then the steps' slots. A step whose slots are both out of range and above the
+  limit is refused as out of range.
+- A step holds its slots from its start until just before its finish. So one with an estimate of
+  zero counts toward the peak, but never makes another's wait one for slots.
 - `outline` writes a control character in a name as an escape, so each step stays on one line.
