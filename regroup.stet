@@ -10,7 +10,8 @@ import ./planner/dependencies { Dependencies }
 import ./planner/overlap { overlaps_outside_tangles }
 import ./planner/proofs/ordering
 import ./planner/proofs/times { takes_at_least_the_ideal }
-import ./planner/step { conflict, total_time }
+import ./planner/slots { peak, peak_of }
+import ./planner/step { conflict, has_valid_slots, max_slots, total_time }
 import ./planner/timing { ideal_time }
 import ./planner/waiting
 
@@ -25,6 +26,7 @@ pub data Plan {
   // How long the steps would take if they only waited for dependencies and barriers.
   critical_path: Duration,
 
+  peak: Int,  // The most slots that the root could hold at once, however long each step takes.
   waits: List<Wait>,  // Each step that the nesting holds up, in written order.
 }
 
@@ -32,9 +34,10 @@ pub data Plan {
 pub fn Plan.delay(self) -> Duration { @duration - @critical_path }
 
 pub type PlanError =
-  | negative_duration(Int)  // The step with this index has an estimate below zero.
-  | too_long                // The estimates add up to more than a Duration can hold.
-  | misplaced_barrier(Int)  // This barrier isn't in 0..=steps.size.
+  | negative_duration(Int)   // The step with this index has an estimate below zero.
+  | too_long                 // The estimates add up to more than a Duration can hold.
+  | misplaced_barrier(Int)   // This barrier isn't in 0..=steps.size.
+  | slots_out_of_range(Int)  // The step with this index has under 1 slot, or over 1,000,000.
 
 PlanError is Shown {
   fn text(self) -> Text {
@@ -42,6 +45,7 @@ PlanError is Shown {
       :negative_duration(index) => "step {index} has a negative duration"
       :too_long => "the steps' durations add up to more than 36,000 years"
       :misplaced_barrier(at) => "the barrier at {at} is outside the steps"
+      :slots_out_of_range(index) => "step {index} has to hold from 1 to 1,000,000 slots"
     }
   }
 }
@@ -52,7 +56,7 @@ pub fn plan(steps: [Step], barriers: [Int] = []) -> Plan fails PlanError {
   claim terminates
   claim never panics except ["deep recursion"]
 
-  // It fails only for a negative estimate, a total that's too long or a misplaced barrier.
+  // It fails only for the faults that PlanError lists.
   claim succeeds == is_valid_input(steps, barriers)
 
   // An error names something that really is wrong.
@@ -63,6 +67,10 @@ pub fn plan(steps: [Step], barriers: [Int] = []) -> Plan fails PlanError {
   claim if fails :misplaced_barrier(at) { barriers.has(at) and not 0 <= at <= steps.size }
   claim if fails :too_long {
     any count in 0..=steps.size { total_time(steps[..count]) > 1 << 60 }
+  }
+
+  claim if fails :slots_out_of_range(index) {
+    0 <= index < steps.size and not 1 <= steps[index].slots <= max_slots
   }
 
   // Every step is in the plan exactly once, and nothing else is.
@@ -97,6 +105,8 @@ pub fn plan(steps: [Step], barriers: [Int] = []) -> Plan fails PlanError {
     result.duration.micros() <= steps.sum(each_step => each_step.duration.micros())
   }
 
+  claim if succeeds { result.peak == peak(result.root, steps) }
+
   // The critical path is what the steps take if each starts as soon as it's ready.
   claim if succeeds { result.critical_path.micros() == ideal_time(steps, barriers) }
   claim if succeeds { 0s <= result.critical_path <= result.duration }
@@ -118,6 +128,7 @@ pub fn plan(steps: [Step], barriers: [Int] = []) -> Plan fails PlanError {
   Plan {
     duration: block.duration_of(root, steps),
     critical_path: waiting.critical_path(steps, dependencies, barriers),
+    peak: peak_of(root, steps),
     waits: waiting.waits_in(root, steps, dependencies, barriers),
     root,
   }
@@ -126,7 +137,8 @@ pub fn plan(steps: [Step], barriers: [Int] = []) -> Plan fails PlanError {
 pub spec fn is_valid_input(steps: [Step], barriers: [Int]) -> Bool {
   (every each_step in steps { each_step.duration >= 0s })
     and steps.sum(each_step => each_step.duration.micros()) <= 1 << 60
-    and every at in barriers { 0 <= at <= steps.size }
+    and (every at in barriers { 0 <= at <= steps.size })
+    and has_valid_slots(steps)
 }
 
 fn check_input(steps: [Step], barriers: [Int]) fails PlanError {
@@ -142,6 +154,10 @@ fn check_input(steps: [Step], barriers: [Int]) fails PlanError {
 
   for at in barriers {
     if not 0 <= at <= steps.size { fail :misplaced_barrier(at) }
+  }
+
+  for index, each_step in steps {
+    if not 1 <= each_step.slots <= max_slots { fail :slots_out_of_range(index) }
   }
 }
 

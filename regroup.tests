@@ -2,7 +2,7 @@ fn lasting(duration: Duration) -> Step { Step { name: "a", duration, writes: ["x
 
 test "no steps make an empty plan" {
   planned = plan([], barriers: [0])
-  expect planned.root == :in_order([]) and planned.duration == 0s
+  expect planned.root == :in_order([]) and planned.duration == 0s and planned.peak == 0
 }
 
 test "one step needs no block around it" {
@@ -31,18 +31,29 @@ test "a barrier outside the steps is refused" {
   expect plan([lasting(1s)], barriers: [-1]) fails :misplaced_barrier(-1)
 }
 
+fn holding(slots: Int) -> Step { Step { ..lasting(1s), slots } }
+
+test "a step may hold from 1 to 1,000,000 slots" {
+  expect plan([holding(1), holding(1_000_000)]).peak == 1_000_000
+  slots = each(0, -1, 1_000_001, Int.min_value(), Int.max_value())
+  expect plan([holding(1), holding(slots), holding(0)]) fails :slots_out_of_range(1)
+}
+
 test "an input with several faults is refused for the first" {
   longest = lasting((1 << 60) * 1us)
   expect plan([lasting(-1s), lasting(-1s)], barriers: [9]) fails :negative_duration(0)
   expect plan([lasting(-1s), longest, longest]) fails :negative_duration(0)
   expect plan([longest, longest, lasting(-1s)], barriers: [9]) fails :too_long
   expect plan([lasting(1s)], barriers: [9, -1, 0]) fails :misplaced_barrier(9)
+  expect plan([holding(0), lasting(-1s)]) fails :negative_duration(1)
+  expect plan([holding(0)], barriers: [9]) fails :misplaced_barrier(9)
 }
 
 test "each refusal says what's wrong" {
   expect "{PlanError.negative_duration(4)}" == "step 4 has a negative duration"
   expect "{PlanError.too_long}" == "the steps' durations add up to more than 36,000 years"
   expect "{PlanError.misplaced_barrier(9)}" == "the barrier at 9 is outside the steps"
+  expect "{PlanError.slots_out_of_range(2)}" == "step 2 has to hold from 1 to 1,000,000 slots"
 }
 
 test "an outline indents each block's parts" {

@@ -7,6 +7,14 @@ pub data Step {
   // The things that the step touches. Two are the same thing only if they're spelled the same.
   reads: List<Text> = [],
   writes: List<Text> = [],
+
+  slots: Int = 1,  // How many of the runner's slots it holds while it runs, from 1 to 1,000,000.
+}
+
+pub const max_slots = 1_000_000
+
+pub spec fn has_valid_slots(steps: [Step]) -> Bool {
+  every step in steps { 1 <= step.slots <= max_slots }
 }
 
 // Whether two steps touch the same thing, and at least one of them writes it.

@@ -181,3 +181,16 @@ pub fn best_of_any_blocks(sample: Sample) -> Duration {
 
   best[best.size - 1]
 }
+
+// The most slots of any steps that the blocks leave unordered, found by trying every set of them.
+pub fn most_at_once(root: Block, steps: [Step]) -> Int {
+  most_among(steps_in(root), ordered_pairs(root), steps)
+}
+
+fn most_among(indexes: [Int], pairs: Set<(Int, Int)>, steps: [Step]) -> Int {
+  first = indexes.first() else return 0
+  beside = indexes.filter(other => are_free(pairs, first, other))
+  with_first = steps[first].slots + most_among(beside, pairs, steps)
+  if beside.size == indexes.size - 1 { return with_first }
+  max(with_first, most_among(indexes[1..], pairs, steps))
+}

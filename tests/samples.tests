@@ -101,3 +101,9 @@ pub fn jobs(count: Int) -> List<Step> {
     ])
     .flat_map(job => job)
 }
+
+// The same steps, each holding from 1 to `most` slots.
+pub fn with_slots(sample: Sample, most: Int, seed: u64) -> Sample {
+  var rng = random.new(seed +% 2)
+  Sample { ..sample, steps: sample.steps.map(step => Step { ..step, slots: 1 + rng.below(most) }) }
+}
