@@ -4,14 +4,14 @@
 pub module
 
 import error
-import ./planner/arrange { arrange_all }
 import ./planner/block { runs_before, steps_in, time_taken }
 import ./planner/dependencies { Dependencies }
 import ./planner/overlap { overlaps_outside_tangles }
 import ./planner/proofs/ordering
 import ./planner/proofs/times { takes_at_least_the_ideal }
-import ./planner/slots { peak, peak_of }
+import ./planner/slots { is_within, peak, peak_of }
 import ./planner/step { conflict, has_valid_slots, max_slots, total_time }
+import ./planner/stretches { arrange_all }
 import ./planner/timing { ideal_time }
 import ./planner/waiting
 
@@ -38,6 +38,8 @@ pub type PlanError =
   | too_long                 // The estimates add up to more than a Duration can hold.
   | misplaced_barrier(Int)   // This barrier isn't in 0..=steps.size.
   | slots_out_of_range(Int)  // The step with this index has under 1 slot, or over 1,000,000.
+  | limit_too_low(Int)       // This limit is below 1.
+  | too_many_slots(Int)      // The step with this index needs more slots than the limit.
 
 PlanError is Shown {
   fn text(self) -> Text {
@@ -46,18 +48,20 @@ PlanError is Shown {
       :too_long => "the steps' durations add up to more than 36,000 years"
       :misplaced_barrier(at) => "the barrier at {at} is outside the steps"
       :slots_out_of_range(index) => "step {index} has to hold from 1 to 1,000,000 slots"
+      :limit_too_low(limit) => "the limit of {limit} slots is below 1"
+      :too_many_slots(index) => "step {index} needs more slots than the limit"
     }
   }
 }
 
 // Plans the steps. A barrier is an index: everything in steps[..at] finishes before anything in
-// steps[at..] starts.
-pub fn plan(steps: [Step], barriers: [Int] = []) -> Plan fails PlanError {
+// steps[at..] starts. The limit is how many slots the runner has.
+pub fn plan(steps: [Step], barriers: [Int] = [], limit: Int? = none) -> Plan fails PlanError {
   claim terminates
   claim never panics except ["deep recursion"]
 
   // It fails only for the faults that PlanError lists.
-  claim succeeds == is_valid_input(steps, barriers)
+  claim succeeds == (is_valid_input(steps, barriers) and is_valid_limit(limit, steps))
 
   // An error names something that really is wrong.
   claim if fails :negative_duration(index) {
@@ -71,6 +75,11 @@ pub fn plan(steps: [Step], barriers: [Int] = []) -> Plan fails PlanError {
 
   claim if fails :slots_out_of_range(index) {
     0 <= index < steps.size and not 1 <= steps[index].slots <= max_slots
+  }
+
+  claim if fails :limit_too_low(slots) { limit == slots and slots < 1 }
+  claim if fails :too_many_slots(index) {
+    0 <= index < steps.size and not is_within(steps[index].slots, limit)
   }
 
   // Every step is in the plan exactly once, and nothing else is.
@@ -96,8 +105,8 @@ pub fn plan(steps: [Step], barriers: [Int] = []) -> Plan fails PlanError {
     }
   }
 
-  // Two steps are only ordered if one depends on the other, or if both are in one tangle.
-  claim if succeeds { overlaps_outside_tangles(result.root, steps, barriers) }
+  // With no limit, two steps are only ordered if one depends on the other, or both are in a tangle.
+  claim if succeeds and limit is none { overlaps_outside_tangles(result.root, steps, barriers) }
 
   // The duration is what the blocks take, and is never more than the steps take in sequence.
   claim if succeeds { result.duration.micros() == time_taken(result.root, steps) }
@@ -105,7 +114,10 @@ pub fn plan(steps: [Step], barriers: [Int] = []) -> Plan fails PlanError {
     result.duration.micros() <= steps.sum(each_step => each_step.duration.micros())
   }
 
-  claim if succeeds { result.peak == peak(result.root, steps) }
+  // The peak is the most slots that the blocks could hold, and is within the limit.
+  claim if succeeds {
+    result.peak == peak(result.root, steps) and is_within(result.peak, limit)
+  }
 
   // The critical path is what the steps take if each starts as soon as it's ready.
   claim if succeeds { result.critical_path.micros() == ideal_time(steps, barriers) }
@@ -116,10 +128,10 @@ pub fn plan(steps: [Step], barriers: [Int] = []) -> Plan fails PlanError {
     waiting.are_exact(result.waits, result.root, steps, barriers)
   }
 
-  check_input(steps, barriers)
+  check_input(steps, barriers, limit)
 
   dependencies = Dependencies.of(steps)
-  root = arrange_all(steps, dependencies, barriers)
+  root = arrange_all(steps, dependencies, barriers, limit)
   proof ordering.needs_order_conflicts(root, steps, dependencies)
   proof takes_at_least_the_ideal(root, steps, barriers)
   proof block.takes_at_most_its_work(root, steps)
@@ -141,8 +153,12 @@ pub spec fn is_valid_input(steps: [Step], barriers: [Int]) -> Bool {
     and has_valid_slots(steps)
 }
 
-fn check_input(steps: [Step], barriers: [Int]) fails PlanError {
-  claim succeeds == is_valid_input(steps, barriers)
+pub spec fn is_valid_limit(limit: Int?, steps: [Step]) -> Bool {
+  is_within(1, limit) and every each_step in steps { is_within(each_step.slots, limit) }
+}
+
+fn check_input(steps: [Step], barriers: [Int], limit: Int?) fails PlanError {
+  claim succeeds == (is_valid_input(steps, barriers) and is_valid_limit(limit, steps))
 
   // Sums of Durations are clamped, so a total that didn't fit would be reported as too short.
   var total = 0s
@@ -156,8 +172,10 @@ fn check_input(steps: [Step], barriers: [Int]) fails PlanError {
     if not 0 <= at <= steps.size { fail :misplaced_barrier(at) }
   }
 
+  if limit is some(slots) and slots < 1 { fail :limit_too_low(slots) }
   for index, each_step in steps {
     if not 1 <= each_step.slots <= max_slots { fail :slots_out_of_range(index) }
+    if limit is some(slots) and each_step.slots > slots { fail :too_many_slots(index) }
   }
 }
 

@@ -39,6 +39,16 @@ test "a step may hold from 1 to 1,000,000 slots" {
   expect plan([holding(1), holding(slots), holding(0)]) fails :slots_out_of_range(1)
 }
 
+test "a limit below 1 is refused, even with no steps" {
+  limit = each(0, -1, Int.min_value())
+  expect plan([], limit: limit) fails :limit_too_low(refused) and refused == limit
+}
+
+test "a step may need as many slots as the limit, and no more" {
+  expect plan([holding(1), holding(3)], limit: 3).peak == 3
+  expect plan([holding(1), holding(4)], limit: 3) fails :too_many_slots(1)
+}
+
 test "an input with several faults is refused for the first" {
   longest = lasting((1 << 60) * 1us)
   expect plan([lasting(-1s), lasting(-1s)], barriers: [9]) fails :negative_duration(0)
@@ -47,6 +57,11 @@ test "an input with several faults is refused for the first" {
   expect plan([lasting(1s)], barriers: [9, -1, 0]) fails :misplaced_barrier(9)
   expect plan([holding(0), lasting(-1s)]) fails :negative_duration(1)
   expect plan([holding(0)], barriers: [9]) fails :misplaced_barrier(9)
+  expect plan([holding(0)], barriers: [9], limit: 0) fails :misplaced_barrier(9)
+  expect plan([holding(0)], limit: 0) fails :limit_too_low(0)
+  expect plan([holding(0), holding(4)], limit: 3) fails :slots_out_of_range(0)
+  expect plan([holding(4), holding(0)], limit: 3) fails :too_many_slots(0)
+  expect plan([holding(1_000_001)], limit: 3) fails :slots_out_of_range(0)
 }
 
 test "each refusal says what's wrong" {
@@ -54,6 +69,8 @@ test "each refusal says what's wrong" {
   expect "{PlanError.too_long}" == "the steps' durations add up to more than 36,000 years"
   expect "{PlanError.misplaced_barrier(9)}" == "the barrier at 9 is outside the steps"
   expect "{PlanError.slots_out_of_range(2)}" == "step 2 has to hold from 1 to 1,000,000 slots"
+  expect "{PlanError.limit_too_low(0)}" == "the limit of 0 slots is below 1"
+  expect "{PlanError.too_many_slots(3)}" == "step 3 needs more slots than the limit"
 }
 
 test "an outline indents each block's parts" {

@@ -20,28 +20,9 @@ import ./runs { cut_at, joined, largest_size }
 import ./search { Search }
 import ./step { Step, has_valid_estimates }
 
-// Arranges all the steps.
-pub fn arrange_all(steps: [Step], dependencies: Dependencies, barriers: [Int]) -> Block {
-  proved require can_arrange(steps, dependencies, range_list(0, steps.size))
-  proved require dependencies.are_of(steps) and every at in barriers { 0 <= at <= steps.size }
-  claim overlaps_outside_tangles(result, steps, barriers)
-  claim is_permutation(steps_in(result), range_list(0, steps.size))
-  claim meets_needs(result, dependencies, range_list(0, steps.size))
-  claim every barrier in barriers {
-    every a in 0..barrier {
-      every b in barrier..steps.size { runs_before(result, a, b) }
-    }
-  }
-
-  run = List.filled_by(steps.size, index => index)
-  cuts = barriers.sorted()
-  pieces = cut_at(run, cuts)
-  spec all_pieces = pieces
-  proof all_steps_have_no_gaps(dependencies, steps.size)
-  proof pieces_have_no_gaps(dependencies, run, cuts, pieces)
-  root = arrange_in_order(steps, dependencies, pieces, none)
-  proof barriers_are_sparing(root, steps, dependencies, barriers, cuts, all_pieces)
-  root
+// Arranges the steps between two barriers, for a runner that has no limit.
+pub fn arrange_stretch(steps: [Step], dependencies: Dependencies, stretch: [Int]) -> Block {
+  arrange(steps, dependencies, stretch, none)
 }
 
 // If the run is part of a tangle, `search` is that tangle's.

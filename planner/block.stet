@@ -89,6 +89,18 @@ pub fn in_order(take first: Block, take second: Block) -> Block {
   if parts.size == 1 { parts.remove(0) } else { :in_order(parts) }
 }
 
+// Runs each of the blocks after the one before it.
+pub fn all_in_order(take parts: List<Block>) -> Block {
+  var whole = empty()
+  for part in take parts { whole = in_order(whole, part) }
+  whole
+}
+
+// Runs the blocks at once. A single one needs no block around it.
+pub fn together(take parts: List<Block>) -> Block {
+  if parts.size == 1 { parts.remove(0) } else { :together(parts) }
+}
+
 fn stages(take block: Block) -> List<Block> {
   claim result.flat_map(part => steps_in(part)) == steps_in(old block)
   claim every a: Int {
@@ -127,4 +139,16 @@ pub fn duration_of(block: Block, steps: [Step]) -> Duration {
   }
 
   total
+}
+
+// The most steps that a block runs one after another.
+pub fn longest_sequence(block: Block) -> Int {
+  var count = 0
+  match block {
+    :step(_) => count = 1
+    :in_order(parts) => for part in parts { count += longest_sequence(part) }
+    :together(parts) => for part in parts { count = max(count, longest_sequence(part)) }
+  }
+
+  count
 }

@@ -16,6 +16,10 @@ pub spec fn slots_of(steps: [Step], index: Int) -> Int {
   if 0 <= index < steps.size { steps[index].slots } else { 0 }
 }
 
+pub spec fn is_within(slots: Int, limit: Int?) -> Bool {
+  if limit is some(most) { slots <= most }
+}
+
 pub fn peak_of(block: Block, steps: [Step]) -> Int {
   claim result == peak(block, steps)
 

@@ -1,5 +1,5 @@
-// The numbers that stand for steps' durations while a tangle's cuts are chosen. They never reach a
-// plan, whose times are all worked out from the estimates.
+// The numbers that stand for steps' durations while blocks are chosen. They never reach a plan,
+// whose times are all worked out from the estimates.
 
 import ./block { estimate }
 import ./step { Step }
@@ -26,13 +26,16 @@ pub fn weights_of(steps: [Step], run: [Int], weighing: Weighing) -> List<i128> {
   claim result.size == run.size and are_weights(result)
   claim if weighing is :a_moment_longer { have_moments(result, steps, run) }
 
-  run.map(index => {
-    micros = i128(steps[index].duration.micros())
-    match weighing {
-      :as_estimated => micros
-      :a_moment_longer => micros * moments_per_microsecond + 1
-    }
-  })
+  run.map(index => weigh(steps[index].duration, 1, weighing))
+}
+
+// The weight of this many steps in a row, which take this long in all.
+pub fn weigh(duration: Duration, count: Int, weighing: Weighing) -> i128 {
+  micros = i128(duration.micros())
+  match weighing {
+    :as_estimated => micros
+    :a_moment_longer => micros * moments_per_microsecond + count
+  }
 }
 
 // No number of moments outweighs a microsecond. Of two chains of steps, the one that's quicker by

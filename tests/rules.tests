@@ -2,11 +2,12 @@
 
 import regroup { Block, Step }
 import ./model
-import ./samples { Sample, random_sample, small_world, tangled_sample, tied_sample }
+import ./samples { Sample, limited_sample, random_sample, small_world, tangled_sample, tied_sample }
 
 fn expect_rules_hold(sample: Sample) {
   steps = sample.steps
-  plan = regroup.plan(steps, sample.barriers)
+  plan = regroup.plan(steps, sample.barriers, sample.limit)
+  if sample.limit is some(limit) { expect plan.peak <= limit }
   expect model.steps_in(plan.root).sorted() == List.filled_by(steps.size, index => index)
   expect is_tidy(plan.root)
 
@@ -40,6 +41,14 @@ test "the rules hold for random steps and barriers" (seed: u64) {
   expect_rules_hold(random_sample(seed, 40))
   expect_rules_hold(tangled_sample(seed, 30))
   expect_rules_hold(tied_sample(seed, 30))
+}
+
+test "the rules hold for five steps with two slots, however they depend on each other" {
+  for sample in small_world() { expect_rules_hold(Sample { ..sample, limit: 2 }) }
+}
+
+test "the rules hold for random steps with a limit" (seed: u64) {
+  expect_rules_hold(limited_sample(seed, 30))
 }
 
 test "names, and barriers that repeat or are at either end, don't change a plan" (seed: u64) {

@@ -4,7 +4,7 @@ import random
 import regroup { Block }
 import tasks
 import ./model
-import ./samples { random_sample }
+import ./samples { limited_sample, random_sample }
 
 type Event = started(Int) | finished(Int)
 type Events { events: List<Event> = [] }
@@ -39,5 +39,24 @@ test "no step starts too soon, however wrong the estimates are" (seed: u64)
     for a in 0..b {
       if model.must_precede(sample, a, b) { expect events[..start].has(:finished(a)) }
     }
+  }
+}
+
+test "the running steps keep the limit, however wrong the estimates are" (seed: u64)
+    with Journal = Events {} {
+  sample = limited_sample(seed, 20)
+  plan = regroup.plan(sample.steps, sample.barriers, sample.limit)
+  var rng = random.new(seed +% 1), held = 0
+  run(plan.root, sample.steps.map(_ => rng.below(50) * 1s))
+
+  events = Journal.all_so_far()
+  expect events.size == 2 * sample.steps.size
+  for event in events {
+    match event {
+      :started(index) => held += sample.steps[index].slots
+      :finished(index) => held -= sample.steps[index].slots
+    }
+
+    expect sample.limit is some(limit) and held <= plan.peak <= limit
   }
 }

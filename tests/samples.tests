@@ -3,7 +3,7 @@
 import random
 import regroup { Step }
 
-pub data Sample { steps: List<Step>, barriers: List<Int> = [] }
+pub data Sample { steps: List<Step>, barriers: List<Int> = [], limit: Int? = none }
 
 // A step whose reads and writes are given as words.
 pub fn step(seconds: Int, reads: Str = "", writes: Str = "") -> Step {
@@ -106,4 +106,17 @@ pub fn jobs(count: Int) -> List<Step> {
 pub fn with_slots(sample: Sample, most: Int, seed: u64) -> Sample {
   var rng = random.new(seed +% 2)
   Sample { ..sample, steps: sample.steps.map(step => Step { ..step, slots: 1 + rng.below(most) }) }
+}
+
+// Steps of one slot or of several, with a limit that's often too low for their usual blocks.
+pub fn limited_sample(seed: u64, max_steps: Int) -> Sample {
+  var rng = random.new(seed +% 3)
+  sample = match rng.below(3) {
+    0 => random_sample(seed, max_steps)
+    1 => tangled_sample(seed, max_steps)
+    else => tied_sample(seed, max_steps)
+  }
+
+  most = if rng.below(2) == 0 { 1 } else { 2 + rng.below(4) }
+  Sample { ..with_slots(sample, most, seed), limit: most + rng.below(4 * most) }
 }

@@ -2,7 +2,7 @@
 
 import regroup { Block, Step }
 import ./model
-import ./samples { Sample, jobs, random_sample, tangled_sample, tied_sample }
+import ./samples { Sample, jobs, limited_sample, random_sample, tangled_sample, tied_sample }
 
 fn all_lasting(duration: Duration, steps: [Step]) -> List<Step> {
   steps.map(step => Step { ..step, duration })
@@ -37,6 +37,15 @@ test "estimates of zero get the same blocks as any equal ones" (seed: u64) {
     for estimate in [1us, 7s, 900 * 365 * 24h] {
       expect regroup.plan(all_lasting(estimate, sample.steps), sample.barriers).root == root
     }
+  }
+}
+
+test "estimates of zero get the same blocks as any equal ones with a limit too" (seed: u64) {
+  sample = limited_sample(seed, 30)
+  root = regroup.plan(all_lasting(0s, sample.steps), sample.barriers, sample.limit).root
+  for estimate in [1us, 7s, 900 * 365 * 24h] {
+    steps = all_lasting(estimate, sample.steps)
+    expect regroup.plan(steps, sample.barriers, sample.limit).root == root
   }
 }
 
