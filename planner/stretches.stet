@@ -18,8 +18,10 @@ pub fn arrange_all(
   stretches = cut_at(List.filled_by(steps.size, index => index), barriers.sorted())
   var blocks = stretches.map(stretch => arrange_stretch(steps, dependencies, stretch))
   if limit is some(slots) {
-    for at in 0..blocks.size {
-      if peak_of(blocks[at], steps) > slots { blocks[at] = fit(steps, blocks[at], slots) }
+    for at, stretch in stretches {
+      if peak_of(blocks[at], steps) > slots {
+        blocks[at] = fit(steps, dependencies, stretch, blocks[at], slots)
+      }
     }
   }
 

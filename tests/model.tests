@@ -194,3 +194,22 @@ fn most_among(indexes: [Int], pairs: Set<(Int, Int)>, steps: [Step]) -> Int {
   if beside.size == indexes.size - 1 { return with_first }
   max(with_first, most_among(indexes[1..], pairs, steps))
 }
+
+// How long waves take, for steps of one slot each and no barriers.
+pub fn time_of_waves(steps: [Step], limit: Int) -> Duration {
+  var left = List.filled_by(steps.size, index => index), total = 0s
+  while not left.is_empty() {
+    wave = left.filter(b => not left.any(a => a < b and clash(steps[a], steps[b])))
+    left.retain(index => not wave.has(index))
+
+    var slots = List.filled(limit, 0s)
+    for duration in wave.map(index => steps[index].duration).sorted().reversed() {
+      slots.sort()
+      slots[0] += duration
+    }
+
+    total += latest(slots)
+  }
+
+  total
+}
