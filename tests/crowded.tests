@@ -2,7 +2,7 @@
 
 import regroup { Step }
 import ./model
-import ./samples { random_sample, small_world, tangled_sample, tied_sample }
+import ./samples { packages, random_sample, small_world, step, tangled_sample, tied_sample }
 
 fn expect_no_slower_than_waves(steps: [Step], limit: Int) {
   if regroup.plan(steps).peak <= limit { return }
@@ -29,4 +29,33 @@ test "moments don't make a plan slower than waves" {
   micros = [5, 4, 3, 3, 1] + List.filled(4_500, 0)
   steps = micros.map(count => Step { name: "", duration: count * 1us })
   expect regroup.plan(steps, limit: 2).duration == 8us
+}
+
+test "twelve jobs of three steps each run two to a slot" {
+  steps = List.filled_by(36, at => {
+    job = at / 3
+    step(if at % 3 == job % 3 { 10 } else { 1 }, writes: "{job}")
+  })
+
+  plan = regroup.plan(steps, limit: 6)
+  expect plan.duration == 24s
+  expect model.time_of_waves(steps, 6) == 30s
+}
+
+test "a build of a hundred packages does clearly better than waves" {
+  (limit, at_most, waves) = each((8, 915s, 975s), (16, 540s, 598s))
+  plan = regroup.plan(packages(100), limit: limit)
+  expect plan.duration <= at_most and plan.critical_path == 305s and plan.peak <= limit
+  expect model.time_of_waves(packages(100), limit) == waves
+}
+
+test "that build does well if each test takes two slots" {
+  plan = regroup.plan(packages(100, test_slots: 2), limit: 8)
+  expect plan.duration <= 1_400s and plan.critical_path == 305s and plan.peak <= 8
+}
+
+test "that build keeps its usual blocks with 200 slots, and is as quick with one fewer" {
+  plan = regroup.plan(packages(100), limit: 200)
+  expect plan.root == regroup.plan(packages(100)).root and plan.duration == 312s
+  expect regroup.plan(packages(100), limit: 199).duration == 312s
 }

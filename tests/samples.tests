@@ -120,3 +120,19 @@ pub fn limited_sample(seed: u64, max_steps: Int) -> Sample {
   most = if rng.below(2) == 0 { 1 } else { 2 + rng.below(4) }
   Sample { ..with_slots(sample, most, seed), limit: most + rng.below(4 * most) }
 }
+
+// Each package is fetched, compiled against two earlier ones, linted and tested. A last step reads
+// all the tests' reports.
+pub fn packages(count: Int, test_slots: Int = 1) -> List<Step> {
+  var steps = List<Step>(), reports = ""
+  for p in 0..count {
+    libraries = if p == 0 { "" } else { "library{p / 2} library{p / 3}" }
+    steps.push(step(1 + p % 3, writes: "source{p}"))
+    steps.push(step(10 + 7 * p % 31, reads: "source{p} {libraries}", writes: "library{p}"))
+    steps.push(step(3 + p % 11, reads: "source{p}"))
+    steps.push(Step { ..step(5 + 13 * p % 61, "library{p}", "report{p}"), slots: test_slots })
+    reports.add("report{p} ")
+  }
+
+  steps + [step(10, reads: reports)]
+}
