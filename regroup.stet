@@ -6,6 +6,7 @@ pub module
 import error
 import ./planner/block { runs_before, steps_in, time_taken }
 import ./planner/dependencies { Dependencies }
+import ./planner/floor { busy_time, floor_of }
 import ./planner/overlap { overlaps_outside_tangles }
 import ./planner/proofs/ordering
 import ./planner/proofs/times { takes_at_least_the_ideal }
@@ -26,12 +27,16 @@ pub data Plan {
   // How long the steps would take if they only waited for dependencies and barriers.
   critical_path: Duration,
 
+  // No valid blocks within the limit are quicker than this. It's the greater of the critical path
+  // and the time that the steps would take if they kept every slot busy.
+  floor: Duration,
+
   peak: Int,  // The most slots that the root could hold at once, however long each step takes.
   waits: List<Wait>,  // Each step that the nesting holds up, in written order.
 }
 
-// How much later the plan finishes because its runner only understands nested blocks.
-pub fn Plan.delay(self) -> Duration { @duration - @critical_path }
+// How much later the plan finishes than its floor.
+pub fn Plan.delay(self) -> Duration { @duration - @floor }
 
 pub type PlanError =
   | negative_duration(Int)   // The step with this index has an estimate below zero.
@@ -121,7 +126,15 @@ pub fn plan(steps: [Step], barriers: [Int] = [], limit: Int? = none) -> Plan fai
 
   // The critical path is what the steps take if each starts as soon as it's ready.
   claim if succeeds { result.critical_path.micros() == ideal_time(steps, barriers) }
-  claim if succeeds { 0s <= result.critical_path <= result.duration }
+
+  // The floor is that, or the work divided by the limit if that's greater.
+  claim if succeeds {
+    result.floor.micros() == max(ideal_time(steps, barriers), busy_time(steps, limit))
+  }
+
+  claim if succeeds {
+    0s <= result.critical_path <= result.floor <= result.duration
+  }
 
   // The waits are just the steps that start later than they're ready, and each tells the truth.
   claim if succeeds {
@@ -137,9 +150,11 @@ pub fn plan(steps: [Step], barriers: [Int] = [], limit: Int? = none) -> Plan fai
   proof block.takes_at_most_its_work(root, steps)
   prove range_list(0, steps.size).sum(index => block.estimate(steps, index))
     == steps.sum(each_step => each_step.duration.micros())
+  critical_path = waiting.critical_path(steps, dependencies, barriers)
   Plan {
     duration: block.duration_of(root, steps),
-    critical_path: waiting.critical_path(steps, dependencies, barriers),
+    critical_path,
+    floor: floor_of(steps, critical_path, limit),
     peak: peak_of(root, steps),
     waits: waiting.waits_in(root, steps, dependencies, barriers),
     root,

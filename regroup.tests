@@ -5,6 +5,11 @@ test "no steps make an empty plan" {
   expect planned.root == :in_order([]) and planned.duration == 0s and planned.peak == 0
 }
 
+test "no steps need no time and no slots, with a limit too" {
+  planned = plan([], limit: 1)
+  expect planned.duration == 0s and planned.floor == 0s and planned.peak == 0
+}
+
 test "one step needs no block around it" {
   planned = plan([lasting(3s)])
   expect planned.root == :step(0) and planned.duration == 3s

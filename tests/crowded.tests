@@ -38,20 +38,22 @@ test "twelve jobs of three steps each run two to a slot" {
   })
 
   plan = regroup.plan(steps, limit: 6)
-  expect plan.duration == 24s
+  expect plan.duration == 24s and plan.floor == 24s
   expect model.time_of_waves(steps, 6) == 30s
 }
 
 test "a build of a hundred packages does clearly better than waves" {
-  (limit, at_most, waves) = each((8, 915s, 975s), (16, 540s, 598s))
+  (limit, floor, at_most, waves) = each((8, 871s, 915s, 975s), (16, 435.5s, 540s, 598s))
   plan = regroup.plan(packages(100), limit: limit)
-  expect plan.duration <= at_most and plan.critical_path == 305s and plan.peak <= limit
+  expect plan.duration <= at_most and plan.peak <= limit
+  expect plan.floor == floor and plan.critical_path == 305s
   expect model.time_of_waves(packages(100), limit) == waves
 }
 
 test "that build does well if each test takes two slots" {
   plan = regroup.plan(packages(100, test_slots: 2), limit: 8)
-  expect plan.duration <= 1_400s and plan.critical_path == 305s and plan.peak <= 8
+  expect plan.duration <= 1_400s and plan.peak <= 8
+  expect plan.floor == 1_306.5s and plan.critical_path == 305s
 }
 
 test "that build keeps its usual blocks with 200 slots, and is as quick with one fewer" {

@@ -1,0 +1,21 @@
+// How quick any blocks could be, if they can only hold so many slots.
+
+import ./step { Step }
+
+// The sum of each estimate, in microseconds, times its slots.
+pub spec fn total_work(steps: [Step]) -> Int {
+  steps.sum(step => step.duration.micros() * step.slots)
+}
+
+// The microseconds that the steps would take if they kept every slot busy, or zero with no limit.
+pub spec fn busy_time(steps: [Step], limit: Int?) -> Int {
+  if limit is some(slots) and slots > 0 { total_work(steps).ceil_div(slots) } else { 0 }
+}
+
+pub fn floor_of(steps: [Step], critical_path: Duration, limit: Int?) -> Duration {
+  claim result.micros() == max(critical_path.micros(), busy_time(steps, limit))
+
+  slots = limit else return critical_path
+  work = steps.sum(step => i128(step.duration.micros()) * step.slots)
+  max(critical_path, Int((work + slots - 1) / slots) * 1us)
+}
