@@ -32,7 +32,7 @@ pub data Plan {
   floor: Duration,
 
   peak: Int,  // The most slots that the root could hold at once, however long each step takes.
-  waits: List<Wait>,  // Each step that the nesting holds up, in written order.
+  waits: List<Wait>,  // Each step that the blocks hold up, in written order.
 }
 
 // How much later the plan finishes than its floor.
@@ -156,7 +156,7 @@ pub fn plan(steps: [Step], barriers: [Int] = [], limit: Int? = none) -> Plan fai
     critical_path,
     floor: floor_of(steps, critical_path, limit),
     peak: peak_of(root, steps),
-    waits: waiting.waits_in(root, steps, dependencies, barriers),
+    waits: waiting.waits_in(root, steps, dependencies, barriers, limit),
     root,
   }
 }

@@ -9,13 +9,18 @@ import ./timing {
   finish_of, finishes_in, ideal_finishes, ideal_time, is_valid_plan, ready_in, start_of,
 }
 import ./turns { Turn, is_turn_of, turns_in }
+import ./usage { Usage }
 
-// A step that's held up by the nesting alone. Times are from the start of the plan.
+// A step that's held up by its blocks alone. Times are from the start of the plan.
 pub data Wait {
   step: Int,
   ready: Duration,  // When all that it really has to wait for has finished, in this plan.
   start: Duration,  // When its blocks let it start, which is later.
   behind: Int,      // A step that it doesn't need, but that it waits for until then.
+
+  // Whether the running steps leave too few slots free for it, all the time that it waits.
+  // Otherwise the nesting is to blame.
+  is_for_slots: Bool = false,
 }
 
 // How long the steps would take if each started as soon as it was ready.
@@ -64,6 +69,7 @@ pub fn waits_in(
   steps: [Step],
   dependencies: Dependencies,
   barriers: [Int],
+  limit: Int?,
 ) -> List<Wait> {
   proved require has_valid_estimates(steps) and dependencies.are_of(steps)
   proved require is_valid_plan(root, steps, barriers)
@@ -72,6 +78,7 @@ pub fn waits_in(
 
   proof keeps_its_times(root, steps, barriers)
   turns = turns_in(root, steps)
+  usage = limit.map(_ => Usage(steps, turns))
   var waits = List<Wait>(), replay = Replay(barriers)
   for step, turn in turns {
     invariant replay.follows(steps, barriers, finishes_in(root, steps, step))
@@ -85,7 +92,10 @@ pub fn waits_in(
     prove is_turn_of(turn, root, steps, Turn {}, step)
     if turn.start > ready and turn.behind is some(behind) {
       proof waits_for_upstream(root, steps, barriers, behind, step)
-      waits.push(Wait { step, ready, start: turn.start, behind })
+      is_for_slots = limit is some(slots)
+        and usage is some(held)
+        and held.stays_above(i128(slots) - steps[step].slots, ready, turn.start)
+      waits.push(Wait { step, ready, start: turn.start, behind, is_for_slots })
     }
 
     prove finishes_in(root, steps, step + 1) == earlier + [finish_of(root, steps, step)]
