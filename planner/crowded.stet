@@ -40,7 +40,7 @@ fn fit_by(
   if longest_sequence(usual) == 1 { return narrowed }
 
   urgent_first = by_urgency(steps, dependencies, stretch, limit, weighing)
-  waves = narrow(in_waves(dependencies, stretch), steps, limit, weighing)
+  waves = in_waves(steps, dependencies, stretch, limit, weighing)
   quicker(quicker(narrowed, urgent_first, steps), waves, steps)
 }
 

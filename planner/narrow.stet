@@ -11,24 +11,28 @@ import ./weights { Weighing, weigh }
 pub fn narrow(wide: Block, steps: [Step], limit: Int, weighing: Weighing) -> Block {
   slots = peak_of(wide, steps)
   if slots <= limit { return wide }
+  (:in_order(parts) | :together(parts)) = wide else return wide
 
-  // allow(deep-input): this goes as deep as the blocks nest. README.md says how deep fits.
-  match wide {
-    :step(_) => wide
-    :in_order(parts) => block.all_in_order(parts.map(part => narrow(part, steps, limit, weighing)))
-    :together(parts) => {
-      // Each part gives up the same share of its slots.
-      narrowed = parts.map(part => {
-        narrow(part, steps, Int(i128(peak_of(part, steps)) * limit / slots), weighing)
-      })
+  var narrowed = List<Block>()
+  for part in parts {
+    // Parts that run together each give up the same share of their slots.
+    share = if wide is :together(_) { share_of(limit, peak_of(part, steps), slots) } else { limit }
 
-      pack(narrowed, steps, limit, weighing)
-    }
+    // allow(deep-input): this goes as deep as the blocks nest. README.md says how deep fits.
+    narrowed.push(narrow(part, steps, share, weighing))
   }
+
+  if wide is :together(_) { return pack(narrowed, steps, limit, weighing) }
+  block.all_in_order(narrowed)
 }
 
+fn share_of(limit: Int, part: Int, whole: Int) -> Int { Int(i128(limit) * part / whole) }
+
 // Lays out blocks that don't depend on each other, longest first.
-fn pack(take parts: List<Block>, steps: [Step], limit: Int, weighing: Weighing) -> Block {
+//
+// If `narrow` were its only caller, this would be inlined there, and each level of a nest would
+// take half as much stack again. test/depth.sh checks for that.
+pub fn pack(take parts: List<Block>, steps: [Step], limit: Int, weighing: Weighing) -> Block {
   var weighed = List<(Job, Block)>()
   for part in take parts {
     weight = weigh(duration_of(part, steps), longest_sequence(part), weighing)
@@ -60,7 +64,7 @@ pub fn assemble(take blocks: List<Block>, layout: Layout) -> Block {
 }
 
 // Runs the rounds in order, and each one's blocks together.
-pub fn in_rounds(take rounds: List<List<Block>>) -> Block {
+fn in_rounds(take rounds: List<List<Block>>) -> Block {
   var blocks = List<Block>()
   for round in take rounds { blocks.push(block.together(round)) }
   block.all_in_order(blocks)

@@ -1,6 +1,7 @@
 #!/bin/sh
-# Plans a nest of 4,000 levels on a C host's thread with 1 MiB of stack, which README.md says fits.
-# That depends on what the compiler inlines into the recursion, so only a real build shows it.
+# Plans a nest of 4,000 levels on a C host's thread with 1 MiB of stack, with a limit and without,
+# which README.md says fits. That depends on what the compiler inlines into the recursions, so only
+# a real build shows it.
 set -eu
 mkdir -p tmp/depth
 
@@ -8,7 +9,7 @@ cat > tmp/depth/nest.stet <<'END'
 import regroup { Step }
 
 // Each fetch feeds one link of a chain, so the blocks nest as deep as the steps are many.
-export fn plan(size: Int) -> Int {
+export fn plan(size: Int, slots: Int) -> Int {
   steps = List.filled_by(size, index => Step {
     name: "",
     duration: 1us,
@@ -16,7 +17,8 @@ export fn plan(size: Int) -> Int {
     writes: ["{index}"],
   })
 
-  (regroup.plan(steps) catch _ { return -1 }).duration.micros()
+  limit = if slots > 0 { slots } else { none }
+  (regroup.plan(steps, limit: limit) catch _ { return -1 }).duration.micros()
 }
 END
 
@@ -25,19 +27,20 @@ cat > tmp/depth/host.c <<'END'
 #include "nest.h"
 
 static void *plan(void *micros) {
-  *(int64_t *)micros = nest_plan(4000);
+  ((int64_t *)micros)[0] = nest_plan(4000, 0);
+  ((int64_t *)micros)[1] = nest_plan(4000, 1999);
   return 0;
 }
 
 int main(void) {
-  int64_t micros = 0;
+  int64_t micros[2] = {0, 0};
   pthread_attr_t attributes;
   pthread_t thread;
   pthread_attr_init(&attributes);
   pthread_attr_setstacksize(&attributes, 1 << 20);
-  if (pthread_create(&thread, &attributes, plan, &micros) != 0) return 1;
+  if (pthread_create(&thread, &attributes, plan, micros) != 0) return 1;
   pthread_join(thread, 0);
-  return micros != 2001;
+  return micros[0] != 2001 || micros[1] != 2001;
 }
 END
 
