@@ -3,20 +3,27 @@
 
 import ./planner/block { Block, runs_before, time_taken }
 import ./planner/overlap { is_exact, is_self_contained }
+import ./planner/proofs/holding { peak_ignores_durations, stays_within_its_peak }
 import ./planner/proofs/ordering { orders_its_own }
 import ./planner/proofs/tangles { is_exact_too, sides_stay_apart }
 import ./planner/proofs/times { finishes_first, no_wait_means_no_delay, takes_at_least_the_ideal }
+import ./planner/proofs/work { takes_at_least_the_busy_time }
+import ./planner/slots { is_within, peak }
 import ./planner/step { Step, Subset, barrier_between, conflict }
-import ./planner/timing { finish_of, is_valid_plan, start_of }
+import ./planner/timing { finish_of, held_at, is_valid_plan, start_of }
 import ./regroup { Plan }
+
+pub spec fn is_valid(steps: [Step], barriers: [Int], limit: Int?) -> Bool {
+  regroup.is_valid_input(steps, barriers) and regroup.is_valid_limit(limit, steps)
+}
 
 // Whatever the steps really take, none starts while an earlier one that it mustn't overlap is still
 // to finish.
 //
 // Plans with the estimates in `steps`, and is then timed with the durations in `real`.
-pub fn plan_then_time(steps: [Step], barriers: [Int], real: [Step]) -> Block {
+pub fn plan_then_time(steps: [Step], barriers: [Int], limit: Int?, real: [Step]) -> Block {
   proved require every step in real { step.duration >= 0s }
-  claim succeeds == regroup.is_valid_input(steps, barriers)
+  claim succeeds == is_valid(steps, barriers, limit)
   claim if succeeds {
     every b in 0..steps.size {
       every a in 0..b {
@@ -27,7 +34,7 @@ pub fn plan_then_time(steps: [Step], barriers: [Int], real: [Step]) -> Block {
     }
   }
 
-  root = regroup.plan(steps, barriers).root
+  root = regroup.plan(steps, barriers, limit).root
   prove every b in 0..steps.size {
     every a in 0..b {
       if runs_before(root, a, b) { finish_of(root, real, a) <= start_of(root, real, b) }
@@ -39,25 +46,56 @@ pub fn plan_then_time(steps: [Step], barriers: [Int], real: [Step]) -> Block {
   root
 }
 
-// The delay is never negative, and no rival's valid blocks beat the plan by more than that.
-pub fn plan_against(steps: [Step], barriers: [Int], rival: Block) -> Plan {
-  claim succeeds == regroup.is_valid_input(steps, barriers)
+// Whatever the steps really take, those that are running never hold more slots than the limit.
+pub fn plan_then_count(steps: [Step], barriers: [Int], limit: Int, real: [Step]) -> Plan {
+  proved require real.size == steps.size
+    and every index, step in real { step.duration >= 0s and step.slots == steps[index].slots }
+
+  claim succeeds == is_valid(steps, barriers, limit)
   claim if succeeds {
-    result.delay() >= 0s and result.critical_path + result.delay() == result.duration
+    every time: Int { held_at(result.root, real, time) <= result.peak <= limit }
   }
 
-  claim if succeeds and is_valid_plan(rival, steps, barriers) {
+  plan = regroup.plan(steps, barriers, limit)
+  proof peak_ignores_durations(plan.root, steps, real)
+  prove every time: Int { held_at(plan.root, real, time) <= peak(plan.root, real) } by {
+    stays_within_its_peak(plan.root, real, time)
+  }
+
+  plan
+}
+
+// The delay is never negative, and no rival's valid blocks within the limit beat the plan by more
+// than that.
+pub fn plan_against(steps: [Step], barriers: [Int], limit: Int?, rival: Block) -> Plan {
+  claim succeeds == is_valid(steps, barriers, limit)
+  claim if succeeds {
+    result.delay() >= 0s and result.floor + result.delay() == result.duration
+  }
+
+  claim if succeeds and limit is none { result.floor == result.critical_path }
+
+  spec is_fair = is_valid_plan(rival, steps, barriers) and is_within(peak(rival, steps), limit)
+  claim if succeeds and is_fair {
     result.duration.micros() - time_taken(rival, steps) <= result.delay().micros()
   }
 
-  plan = regroup.plan(steps, barriers)
-  prove if is_valid_plan(rival, steps, barriers) {
-    plan.critical_path.micros() <= time_taken(rival, steps)
-  } by {
+  plan = regroup.plan(steps, barriers, limit)
+  prove if is_fair { plan.floor.micros() <= time_taken(rival, steps) } by {
+    takes_at_least_the_busy_time(rival, steps, limit)
     takes_at_least_the_ideal(rival, steps, barriers)
   }
 
   plan
+}
+
+// A limit that the plan would keep anyway doesn't change its blocks. So the next two, which have no
+// limit, hold with such a limit too.
+pub fn plan_with_room(steps: [Step], barriers: [Int], limit: Int) -> (Plan, Plan) {
+  claim succeeds == is_valid(steps, barriers, limit)
+  claim if succeeds and result.0.peak <= limit { result.1.root == result.0.root }
+
+  (regroup.plan(steps, barriers), regroup.plan(steps, barriers, limit))
 }
 
 // If some steps have no conflict with the rest, then only a barrier makes one wait for the other.

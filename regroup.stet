@@ -7,12 +7,13 @@ import error
 import ./planner/block { runs_before, steps_in, time_taken }
 import ./planner/dependencies { Dependencies }
 import ./planner/floor { busy_time, floor_of }
-import ./planner/overlap { overlaps_outside_tangles }
+import ./planner/overlap { overlaps_outside_tangles, overlaps_unless_crowded }
 import ./planner/proofs/ordering
 import ./planner/proofs/times { takes_at_least_the_ideal }
-import ./planner/slots { is_within, peak, peak_of }
+import ./planner/proofs/work { takes_at_least_the_busy_time }
+import ./planner/slots { highest_peak, is_within, peak, peak_of }
 import ./planner/step { conflict, has_valid_slots, max_slots, total_time }
-import ./planner/stretches { arrange_all }
+import ./planner/stretches { arrange_all, keeps_usual_order, usual_blocks }
 import ./planner/timing { ideal_time }
 import ./planner/waiting
 
@@ -113,6 +114,19 @@ pub fn plan(steps: [Step], barriers: [Int] = [], limit: Int? = none) -> Plan fai
   // With no limit, two steps are only ordered if one depends on the other, or both are in a tangle.
   claim if succeeds and limit is none { overlaps_outside_tangles(result.root, steps, barriers) }
 
+  // A limit only changes that within a stretch whose usual blocks are over it. All other steps are
+  // ordered just as they usually are, and if there's no such stretch, the blocks are the same.
+  spec usual = usual_blocks(steps, Dependencies.of(steps), barriers)
+  claim if succeeds {
+    overlaps_unless_crowded(result.root, usual, steps, barriers, limit)
+  }
+
+  claim if succeeds { keeps_usual_order(result.root, usual, steps, limit) }
+  claim if succeeds and limit is none { result.peak == highest_peak(usual, steps) }
+  claim if succeeds and is_within(highest_peak(usual, steps), limit) {
+    result.root == block.all_in_order(usual)
+  }
+
   // The duration is what the blocks take, and is never more than the steps take in sequence.
   claim if succeeds { result.duration.micros() == time_taken(result.root, steps) }
   claim if succeeds {
@@ -141,12 +155,17 @@ pub fn plan(steps: [Step], barriers: [Int] = [], limit: Int? = none) -> Plan fai
     waiting.are_exact(result.waits, result.root, steps, barriers)
   }
 
+  claim if succeeds {
+    every wait in result.waits { waiting.has_true_cause(wait, result.root, steps, limit) }
+  }
+
   check_input(steps, barriers, limit)
 
   dependencies = Dependencies.of(steps)
   root = arrange_all(steps, dependencies, barriers, limit)
   proof ordering.needs_order_conflicts(root, steps, dependencies)
   proof takes_at_least_the_ideal(root, steps, barriers)
+  proof takes_at_least_the_busy_time(root, steps, limit)
   proof block.takes_at_most_its_work(root, steps)
   prove range_list(0, steps.size).sum(index => block.estimate(steps, index))
     == steps.sum(each_step => each_step.duration.micros())

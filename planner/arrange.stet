@@ -7,11 +7,7 @@ import ./dependencies { Dependencies }
 import ./free_cuts { free_cuts }
 import ./groups { independent_groups }
 import ./orders { is_order_of, other_orders, search_in }
-import ./overlap { overlaps_outside_tangles }
-import ./proofs/needless {
-  all_steps_have_no_gaps, barriers_are_sparing, orders_by_groups, orders_by_pieces,
-  orders_sparingly,
-}
+import ./proofs/needless { orders_by_groups, orders_by_pieces, orders_sparingly }
 import ./proofs/splits {
   are_apart, follow_each_other, free_pieces_follow, groups_have_no_gaps, has_no_gaps, is_knot,
   pieces_have_no_gaps, unsplit_run_is_knot,
@@ -22,6 +18,10 @@ import ./step { Step, has_valid_estimates }
 
 // Arranges the steps between two barriers, for a runner that has no limit.
 pub fn arrange_stretch(steps: [Step], dependencies: Dependencies, stretch: [Int]) -> Block {
+  proved require can_arrange(steps, dependencies, stretch)
+  claim is_plan_of(result, dependencies, stretch) and stretch.size < 1 << 32
+  claim if has_no_gaps(dependencies, stretch) { orders_sparingly(result, dependencies, stretch) }
+
   arrange(steps, dependencies, stretch, none)
 }
 
@@ -41,6 +41,7 @@ fn arrange(
     orders_sparingly(result, dependencies, old run)
   }
 
+  claim (old run).size < 1 << 32
   claim terminates
 
   // Each group or piece is shorter than its run, and a tangle comes back just once, with the search
@@ -65,6 +66,7 @@ type Split =
 
 fn split(dependencies: Dependencies, take run: List<Int>, search: Search?) -> Split {
   proved require dependencies.is_run(run) and run.size > 1 and is_search_for(search, run)
+  claim (old run).size < 1 << 32
   claim if result is :groups(parts) | :pieces(parts) {
     every part in parts { part.size < (old run).size and is_search_for(search, part) }
   }
@@ -202,6 +204,11 @@ fn arrange_in_order(
 
 pub spec fn can_arrange(steps: [Step], dependencies: Dependencies, run: [Int]) -> Bool {
   dependencies.is_run(run) and dependencies.needs.size == steps.size and has_valid_estimates(steps)
+}
+
+// Whether a block runs just the steps of a run, each once and after those that it needs.
+pub spec fn is_plan_of(root: Block, dependencies: Dependencies, run: [Int]) -> Bool {
+  is_permutation(steps_in(root), run) and meets_needs(root, dependencies, run)
 }
 
 // Whether a block runs each step of a run after the others in that run that it needs.

@@ -2,7 +2,8 @@
 
 part proofs/block
 
-import ./step { Step }
+import ./slots { highest_peak, peak, total_peak }
+import ./step { Step, has_valid_slots }
 
 pub type Block =
   | step(Int)              // Run the step that has this index.
@@ -17,6 +18,8 @@ pub spec fn steps_in(block: Block) -> [Int] {
   }
 }
 
+pub spec fn steps_of_all(parts: [Block]) -> [Int] { parts.flat_map(part => steps_in(part)) }
+
 // Whether a runner has to finish step a before it starts step b, however long any step takes.
 pub spec fn runs_before(block: Block, a: Int, b: Int) -> Bool {
   match block {
@@ -30,6 +33,22 @@ pub spec fn runs_before(block: Block, a: Int, b: Int) -> Bool {
 pub spec fn in_earlier_part(parts: [Block], a: Int, b: Int) -> Bool {
   any i in 0..parts.size {
     any j in i + 1..parts.size { steps_in(parts[i]).has(a) and steps_in(parts[j]).has(b) }
+  }
+}
+
+// Whether one block orders all that another does.
+pub spec fn keeps_order_of(outer: Block, inner: Block) -> Bool {
+  every a: Int {
+    every b: Int {
+      if runs_before(inner, a, b) { runs_before(outer, a, b) }
+    }
+  }
+}
+
+// Whether a block finishes all of the first steps before it starts any of the second.
+pub spec fn runs_all_before(block: Block, first: [Int], second: [Int]) -> Bool {
+  every a in first {
+    every b in second { runs_before(block, a, b) }
   }
 }
 
@@ -57,6 +76,21 @@ pub spec fn estimate(steps: [Step], index: Int) -> Int {
 // The block that does nothing.
 pub fn empty() -> Block { :in_order([]) }
 
+// A block for each of the steps.
+pub fn each_step(indexes: [Int]) -> List<Block> {
+  claim steps_of_all(result) == indexes and result.size == indexes.size
+  claim every at, part in result { part is :step(index) and index == indexes[at] }
+
+  var parts = List<Block>()
+  for at, index in indexes {
+    invariant steps_of_all(parts) == indexes[..at]
+
+    parts.push(:step(index))
+  }
+
+  parts
+}
+
 // Runs one block and then the other. It never puts one in_order directly inside another.
 pub fn in_order(take first: Block, take second: Block) -> Block {
   claim steps_in(result) == steps_in(old first) + steps_in(old second)
@@ -81,6 +115,12 @@ pub fn in_order(take first: Block, take second: Block) -> Block {
     }
   }
 
+  claim every steps: List<Step> {
+    if has_valid_slots(steps) {
+      peak(result, steps) == max(peak(old first, steps), peak(old second, steps))
+    }
+  }
+
   var parts = stages(first)
   later = stages(second)
   proof join_stages(parts, later)
@@ -91,13 +131,60 @@ pub fn in_order(take first: Block, take second: Block) -> Block {
 
 // Runs each of the blocks after the one before it.
 pub fn all_in_order(take parts: List<Block>) -> Block {
+  claim steps_in(result) == steps_of_all(old parts)
+  claim every a: Int {
+    every b: Int { runs_before(result, a, b) == stages_order(old parts, a, b) }
+  }
+
+  claim every part in old parts { keeps_order_of(result, part) }
+  claim every j in 0..(old parts).size {
+    every i in 0..j {
+      runs_all_before(result, steps_in((old parts)[i]), steps_in((old parts)[j]))
+    }
+  }
+
+  claim every steps: List<Step> {
+    if has_valid_slots(steps) { peak(result, steps) == highest_peak(old parts, steps) }
+  }
+
   var whole = empty()
-  for part in take parts { whole = in_order(whole, part) }
+  for at, part in take parts {
+    invariant steps_in(whole) == steps_of_all((old parts)[..at])
+    invariant every a: Int {
+      every b: Int {
+        runs_before(whole, a, b) == stages_order((old parts)[..at], a, b)
+      }
+    }
+
+    invariant every steps: List<Step> {
+      if has_valid_slots(steps) { peak(whole, steps) == highest_peak((old parts)[..at], steps) }
+    }
+
+    proof one_more_stage(old parts, at)
+    whole = in_order(whole, part)
+  }
+
+  prove every j in 0..(old parts).size {
+    every i in 0..j {
+      every a in steps_in((old parts)[i]) {
+        every b in steps_in((old parts)[j]) { runs_before(whole, a, b) }
+      }
+    }
+  } by {
+    steps_are_ints((old parts)[i])
+    steps_are_ints((old parts)[j])
+    prove in_earlier_part(old parts, a, b)
+  }
+
   whole
 }
 
 // Runs the blocks at once. A single one needs no block around it.
 pub fn together(take parts: List<Block>) -> Block {
+  claim steps_in(result) == steps_of_all(old parts)
+  claim every part in old parts { keeps_order_of(result, part) }
+  claim every steps: List<Step> { peak(result, steps) == total_peak(old parts, steps) }
+
   if parts.size == 1 { parts.remove(0) } else { :together(parts) }
 }
 
@@ -105,6 +192,10 @@ fn stages(take block: Block) -> List<Block> {
   claim result.flat_map(part => steps_in(part)) == steps_in(old block)
   claim every a: Int {
     every b: Int { runs_before(old block, a, b) == stages_order(result, a, b) }
+  }
+
+  claim every steps: List<Step> {
+    if has_valid_slots(steps) { highest_peak(result, steps) == peak(old block, steps) }
   }
 
   match take block {
@@ -143,11 +234,24 @@ pub fn duration_of(block: Block, steps: [Step]) -> Duration {
 
 // The most steps that a block runs one after another.
 pub fn longest_sequence(block: Block) -> Int {
+  proved require steps_in(block).size < 1 << 32
+  claim 0 <= result <= steps_in(block).size
+
   var count = 0
   match block {
     :step(_) => count = 1
-    :in_order(parts) => for part in parts { count += longest_sequence(part) }
-    :together(parts) => for part in parts { count = max(count, longest_sequence(part)) }
+    :in_order(parts) => for at, part in parts {
+      invariant 0 <= count <= steps_of_all(parts[..at]).size
+
+      proof next_steps(parts, at)
+      count += longest_sequence(part)
+    }
+    :together(parts) => for at, part in parts {
+      invariant 0 <= count <= steps_in(block).size
+
+      proof next_steps(parts, at)
+      count = max(count, longest_sequence(part))
+    }
   }
 
   count

@@ -1,6 +1,7 @@
 // How quick any blocks could be, if they can only hold so many slots.
 
-import ./step { Step }
+import ./slots { is_within }
+import ./step { Step, are_valid, max_slots, total_time }
 
 // The sum of each estimate, in microseconds, times its slots.
 pub spec fn total_work(steps: [Step]) -> Int {
@@ -13,9 +14,19 @@ pub spec fn busy_time(steps: [Step], limit: Int?) -> Int {
 }
 
 pub fn floor_of(steps: [Step], critical_path: Duration, limit: Int?) -> Duration {
+  proved require are_valid(steps) and critical_path >= 0s
+  proved require is_within(1, limit) and every step in steps { is_within(step.slots, limit) }
   claim result.micros() == max(critical_path.micros(), busy_time(steps, limit))
 
   slots = limit else return critical_path
-  work = steps.sum(step => i128(step.duration.micros()) * step.slots)
+  var work = i128(0)
+  for at, step in steps {
+    invariant work == total_work(steps[..at])
+    invariant 0 <= work <= total_time(steps[..at]) * min(slots, max_slots)
+
+    prove total_time(steps[..at + 1]) <= total_time(steps)
+    work += i128(step.duration.micros()) * step.slots
+  }
+
   max(critical_path, Int((work + slots - 1) / slots) * 1us)
 }

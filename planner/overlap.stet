@@ -1,6 +1,7 @@
 // What the claims mean by a plan that overlaps its steps. Nothing here is compiled.
 
 import ./block { Block, runs_before, steps_in }
+import ./slots { is_within, peak }
 import ./step { Step, Subset, conflict, is_upstream }
 
 // Whether blocks only order two steps if one depends on the other, or both are in one tangle.
@@ -11,6 +12,38 @@ pub spec fn overlaps_outside_tangles(root: Block, steps: [Step], barriers: [Int]
         is_upstream(steps, barriers, a, b) or share_a_tangle(steps, barriers, a, b)
       }
     }
+  }
+}
+
+// The same, apart from two steps of a crowded stretch.
+pub spec fn overlaps_unless_crowded(
+  root: Block,
+  usual: [Block],
+  steps: [Step],
+  barriers: [Int],
+  limit: Int?,
+) -> Bool {
+  every a in 0..steps.size {
+    every b in 0..steps.size {
+      if runs_before(root, a, b) and not share_a_crowded_stretch(usual, steps, limit, a, b) {
+        is_upstream(steps, barriers, a, b) or share_a_tangle(steps, barriers, a, b)
+      }
+    }
+  }
+}
+
+// `usual` has the blocks that each stretch gets with no limit.
+pub spec fn share_a_crowded_stretch(
+  usual: [Block],
+  steps: [Step],
+  limit: Int?,
+  a: Int,
+  b: Int,
+) -> Bool {
+  any stretch in usual {
+    not is_within(peak(stretch, steps), limit)
+      and steps_in(stretch).has(a)
+      and steps_in(stretch).has(b)
   }
 }
 

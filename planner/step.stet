@@ -50,6 +50,10 @@ pub spec fn has_valid_estimates(steps: [Step]) -> Bool {
   (every step in steps { step.duration >= 0s }) and total_time(steps) <= 1 << 60
 }
 
+pub spec fn are_valid(steps: [Step]) -> Bool {
+  has_valid_estimates(steps) and has_valid_slots(steps)
+}
+
 // Any set of steps, by their indexes.
 pub spec data Subset { members: List<Int> }
 

@@ -2,6 +2,7 @@
 // microseconds. Nothing here is compiled.
 
 import ./block { Block, estimate, longest, runs_before, steps_in, time_taken }
+import ./slots { slots_of }
 import ./step { Step, must_precede }
 
 // When a runner starts one of a block's steps, in microseconds after it starts the block.
@@ -18,6 +19,16 @@ pub spec fn start_of(block: Block, real: [Step], index: Int) -> Int {
 
 pub spec fn finish_of(block: Block, real: [Step], index: Int) -> Int {
   start_of(block, real, index) + estimate(real, index)
+}
+
+// The slots that the running steps hold at an instant.
+pub spec fn held_at(root: Block, real: [Step], time: Int) -> Int {
+  range_list(0, real.size).sum(index => held_by(root, real, index, time))
+}
+
+pub spec fn held_by(block: Block, real: [Step], index: Int, time: Int) -> Int {
+  is_running = start_of(block, real, index) <= time < finish_of(block, real, index)
+  if is_running { slots_of(real, index) } else { 0 }
 }
 
 pub spec fn time_of_all(parts: [Block], real: [Step]) -> Int {

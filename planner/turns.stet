@@ -2,7 +2,7 @@
 
 part proofs/turns
 
-import ./block { Block, in_earlier_part, runs_before, steps_in, time_taken }
+import ./block { Block, in_earlier_part, runs_before, steps_in, steps_of_all, time_taken }
 import ./proofs/ordering { in_one_part, orders_its_own }
 import ./proofs/times { start_of_part, starts_after, starts_in_its_part }
 import ./step { Step }

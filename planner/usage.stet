@@ -1,41 +1,113 @@
 // How many slots the running steps hold as time goes by, if the estimates are right.
 
+part proofs/usage
+
+import ./block { Block }
 import ./minimums { Minimums }
-import ./step { Step }
+import ./step { Step, has_valid_slots, max_slots }
+import ./timing { held_at, held_by, start_of }
 import ./turns { Turn }
 
 pub type Usage {
   times: List<Duration>,  // Zero, and each later time at which a step starts or finishes.
   held: Minimums,         // The slots that are held from each of those times until the next.
+  changes: ProofOnly<List<Change>>,
 }
+  claim is_profile(@times, @held.numbers(), @changes)
 
 data Change { time: Duration, slots: Int }
 
+// The slots that are held at an instant, in microseconds.
+pub spec fn Usage.at(self, time: Int) -> Int { total_by(@changes, time) }
+
+// Whether this is the usage of these blocks.
+pub spec fn Usage.is_of(self, root: Block, steps: [Step]) -> Bool {
+  every time in 0..=1 << 60 { @at(time) == held_at(root, steps, time) }
+}
+
 pub fn Usage.new(steps: [Step], turns: [Turn]) -> Usage {
+  proved require has_valid_slots(steps) and can_time(steps, turns)
+  claim every root: Block {
+    if are_starts_in(turns, root, steps) { result.is_of(root, steps) }
+  }
+
   var changes = List<Change>()
   for index, step in steps {
+    invariant are_valid(changes)
+    invariant every time: Int {
+      total_by(changes, time) == held_in(steps, turns, index, time)
+    }
+
     changes.push(Change { time: turns[index].start, slots: step.slots })
     changes.push(Change { time: turns[index].start + step.duration, slots: -step.slots })
   }
 
   changes.sort_by(change => change.time)
+  prove every time: Int {
+    total_by(changes, time) == held_in(steps, turns, steps.size, time)
+  }
+
+  proof turns_are_enough(steps, turns)
+  add_up(changes)
+}
+
+fn add_up(changes: [Change]) -> Usage {
+  proved require are_valid(changes) and are_in_order(changes)
+  claim result.changes == changes
 
   var times: List<Duration> = [0s], held: List<i128> = [0]
-  for change in changes {
+  for at, change in changes {
+    invariant is_profile(times, held, changes[..at])
+    invariant times[times.size - 1] == if at == 0 { 0s } else { changes[at - 1].time }
+    invariant -at * max_slots <= held[held.size - 1] <= at * max_slots
+
+    prove every time: Int {
+      total_by(changes[..at + 1], time) == total_by(changes[..at], time) + made_by(change, time)
+    }
+
     if change.time > times[times.size - 1] {
       times.push(change.time)
       held.push(held[held.size - 1])
     }
 
+    prove is_profile(times, held, changes[..at])
     held[held.size - 1] += change.slots
   }
 
-  Usage { times, held: Minimums(held) }
+  Usage { times, held: Minimums(held), changes: proof_only(changes) }
 }
 
 // Whether more than this many slots are held at every instant from one time until a later one.
 pub fn Usage.stays_above(self, slots: i128, from: Duration, until: Duration) -> Bool {
+  proved require 0s <= from < until
+  claim result == every time in from.micros()..until.micros() { @at(time) > slots }
+
   start = @times.partition_point(time => time <= from) - 1
   end = @times.partition_point(time => time < until)
+
+  // Each instant is in one of those periods, and each of those has one of the instants.
+  prove every time in from.micros()..until.micros() {
+    any at in start..end { @at(time) == @held.numbers()[at] }
+  } by {
+    is_in_a_period(@times, start, end, time)
+  }
+
+  prove every at in start..end {
+    @held.numbers()[at] == @at(max(from.micros(), @times[at].micros()))
+  }
+
   @held.are_above(start, end, slots)
+}
+
+// Whether each step starts and finishes at times that a Duration can hold.
+pub spec fn can_time(steps: [Step], turns: [Turn]) -> Bool {
+  turns.size == steps.size and every index, step in steps {
+    turns[index].start >= 0s
+      and step.duration >= 0s
+      and turns[index].start.micros() + step.duration.micros() <= 1 << 60
+  }
+}
+
+pub spec fn are_starts_in(turns: [Turn], root: Block, steps: [Step]) -> Bool {
+  every index, turn in turns { turn.start.micros() == start_of(root, steps, index) }
 }

@@ -4,12 +4,13 @@ import ./block { Block, runs_before, time_taken }
 import ./dependencies { Dependencies }
 import ./proofs/times { keeps_its_times, waits_for_upstream }
 import ./replay { Replay, needs_are_enough }
-import ./step { Step, has_valid_estimates, is_upstream, total_time }
+import ./slots { slots_of }
+import ./step { Step, has_valid_estimates, has_valid_slots, is_upstream, total_time }
 import ./timing {
-  finish_of, finishes_in, ideal_finishes, ideal_time, is_valid_plan, ready_in, start_of,
+  finish_of, finishes_in, held_at, ideal_finishes, ideal_time, is_valid_plan, ready_in, start_of,
 }
 import ./turns { Turn, is_turn_of, turns_in }
-import ./usage { Usage }
+import ./usage { Usage, are_starts_in, can_time }
 
 // A step that's held up by its blocks alone. Times are from the start of the plan.
 pub data Wait {
@@ -50,6 +51,15 @@ pub spec fn are_exact(waits: [Wait], root: Block, steps: [Step], barriers: [Int]
     and every wait in waits { is_true(wait, root, steps, barriers) }
 }
 
+// Whether a wait is said to be for slots just if, at every instant of it, the steps then running
+// leave too few slots free for its step.
+pub spec fn has_true_cause(wait: Wait, root: Block, steps: [Step], limit: Int?) -> Bool {
+  wait.is_for_slots
+    == (limit is some(slots) and every time in wait.ready.micros()..wait.start.micros() {
+      slots - held_at(root, steps, time) < slots_of(steps, wait.step)
+    })
+}
+
 pub spec fn is_held_up(root: Block, steps: [Step], barriers: [Int], step: Int) -> Bool {
   ready_in(root, steps, barriers, step) < start_of(root, steps, step)
 }
@@ -74,17 +84,22 @@ pub fn waits_in(
   proved require has_valid_estimates(steps) and dependencies.are_of(steps)
   proved require is_valid_plan(root, steps, barriers)
     and time_taken(root, steps) <= total_time(steps)
+  proved require has_valid_slots(steps)
   claim are_exact(result, root, steps, barriers)
+  claim every wait in result { has_true_cause(wait, root, steps, limit) }
 
   proof keeps_its_times(root, steps, barriers)
   turns = turns_in(root, steps)
-  usage = limit.map(_ => Usage(steps, turns))
+  prove are_starts_in(turns, root, steps) and can_time(steps, turns)
+  usage = if limit is none { none } else { Usage(steps, turns) }
+  prove if usage is some(held) { held.is_of(root, steps) }
   var waits = List<Wait>(), replay = Replay(barriers)
   for step, turn in turns {
     invariant replay.follows(steps, barriers, finishes_in(root, steps, step))
     invariant waits.map(wait => wait.step)
       == range_list(0, step).filter(done => is_held_up(root, steps, barriers, done))
     invariant every wait in waits { is_true(wait, root, steps, barriers) }
+    invariant every wait in waits { has_true_cause(wait, root, steps, limit) }
 
     spec earlier = finishes_in(root, steps, step)
     ready = replay.next_ready(dependencies)

@@ -31,6 +31,8 @@ pub fn weights_of(steps: [Step], run: [Int], weighing: Weighing) -> List<i128> {
 
 // The weight of this many steps in a row, which take this long in all.
 pub fn weigh(duration: Duration, count: Int, weighing: Weighing) -> i128 {
+  claim if duration >= 0s and count >= 0 { 0 <= result <= 1 << 72 }
+
   micros = i128(duration.micros())
   match weighing {
     :as_estimated => micros

@@ -11,7 +11,7 @@ spec fn holds_cut(root: Block, run: [Int], cut: Int) -> Bool {
   }
 }
 
-proof fn next_piece(dependencies: Dependencies, pieces: [List<Int>], at: Int) {
+pub proof fn next_piece(dependencies: Dependencies, pieces: [List<Int>], at: Int) {
   require 0 <= at < pieces.size and dependencies.is_run(joined(pieces))
   claim dependencies.is_run(pieces[at])
   claim every a in joined(pieces[..at]) {

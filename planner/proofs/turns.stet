@@ -2,8 +2,6 @@
 
 part of turns
 
-spec fn steps_of_all(parts: [Block]) -> [Int] { parts.flat_map(part => steps_in(part)) }
-
 // Whether a block has each of its steps once, and finishes at a time that a Duration can hold.
 spec fn can_schedule(block: Block, steps: [Step], turn: Turn) -> Bool {
   (every step in steps { step.duration >= 0s })
