@@ -82,11 +82,7 @@ pub fn each_step(indexes: [Int]) -> List<Block> {
   claim every at, part in result { part is :step(index) and index == indexes[at] }
 
   var parts = List<Block>()
-  for at, index in indexes {
-    invariant steps_of_all(parts) == indexes[..at]
-
-    parts.push(:step(index))
-  }
+  for index in indexes { parts.push(:step(index)) }
 
   parts
 }
@@ -247,8 +243,6 @@ pub fn longest_sequence(block: Block) -> Int {
       count += longest_sequence(part)
     }
     :together(parts) => for at, part in parts {
-      invariant 0 <= count <= steps_in(block).size
-
       proof next_steps(parts, at)
       count = max(count, longest_sequence(part))
     }

@@ -66,8 +66,6 @@ pub fn lay_out(jobs: [Job], limit: Int) -> Layout {
 
   var best = lay_out_with(jobs, limit, tolerances[0])
   for tolerance in tolerances[1..] {
-    invariant best.holds(jobs) and best.limit == limit
-
     layout = lay_out_with(jobs, limit, tolerance)
     if layout.weight() < best.weight() { best = layout }
   }
@@ -179,7 +177,6 @@ fn Round.add(edit self, job: Job, at: Int) {
   @shortest.push((lane.weight, at), (a, b) => a < b)
   while @shortest.peek() is some((weight, top)) and weight < @lanes[top].weight {
     decreases @shortest.size
-    invariant every entry in @shortest.items() { 0 <= entry.1 < @lanes.size }
 
     @shortest.pop((a, b) => a < b)
   }

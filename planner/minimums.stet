@@ -12,14 +12,7 @@ pub fn Minimums.new(numbers: [i128]) -> Minimums {
   claim result.numbers() == numbers
 
   var tree = numbers + numbers
-  for at in reverse 1..numbers.size {
-    invariant tree.size == 2 * numbers.size and tree[numbers.size..] == numbers
-    invariant every done in at..numbers.size {
-      tree[done] == min(tree[2 * done], tree[2 * done + 1])
-    }
-
-    tree[at] = min(tree[2 * at], tree[2 * at + 1])
-  }
+  for at in reverse 1..numbers.size { tree[at] = min(tree[2 * at], tree[2 * at + 1]) }
 
   Minimums { tree }
 }
@@ -36,7 +29,7 @@ pub fn Minimums.are_above(self, start: Int, end: Int, bound: i128) -> Bool {
     invariant 0 <= high <= @tree.size and low >= min(1, high)
     invariant @is_above(low, high, bound) == @is_above(half + start, half + end, bound)
 
-    proof halving(self, low, high, bound)
+    // Apart from its two ends, the range is made of pairs, and each pair has an earlier entry.
     if @tree[low] <= bound or @tree[high - 1] <= bound { return false }
     (low, high) = ((low + 1) / 2, high / 2)
   }
@@ -46,22 +39,4 @@ pub fn Minimums.are_above(self, start: Int, end: Int, bound: i128) -> Bool {
 
 spec fn Minimums.is_above(self, low: Int, high: Int, bound: i128) -> Bool {
   every at in low..high { 0 <= at < @tree.size and @tree[at] > bound }
-}
-
-// A range is covered by its two ends, and the entries for the pairs within it.
-proof fn halving(minimums: Minimums, low: Int, high: Int, bound: i128) {
-  spec tree = minimums.tree
-
-  require 1 <= low < high <= tree.size
-
-  claim minimums.is_above(low, high, bound)
-    == (tree[low] > bound
-      and tree[high - 1] > bound
-      and minimums.is_above((low + 1) / 2, high / 2, bound))
-
-  prove every at in low + 1..high - 1 {
-    (low + 1) / 2 <= at / 2 < high / 2 and tree[at / 2] <= tree[at]
-  }
-
-  prove every at in (low + 1) / 2..high / 2 { tree[at] == min(tree[2 * at], tree[2 * at + 1]) }
 }

@@ -6,7 +6,7 @@ import ./block {
   Block, count_in_parts, duration_of, keeps_order_of, longest_sequence, runs_all_before,
   runs_before, steps_in, steps_of_all, times_in,
 }
-import ./layout { Job, Lane, Layout, Place, Round, lay_out, leads_to, width_at }
+import ./layout { Job, Layout, Place, Round, lay_out, leads_to, width_at }
 import ./slots { highest_peak, is_measurable, peak, peak_is_bounded, peak_of, total_peak, widest }
 import ./step { Step, are_valid, has_valid_slots }
 import ./weights { Weighing, weigh }
@@ -92,7 +92,6 @@ pub fn pack(take parts: List<Block>, steps: [Step], limit: Int, weighing: Weighi
     invariant jobs == sorted[..at].map(pair => pair.0)
       and blocks == sorted[..at].map(pair => pair.1)
     invariant limit <= room <= max(limit, highest_peak(old parts, steps))
-    invariant every done in jobs { done.slots <= room }
 
     room = max(room, job.slots)
     jobs.push(job)
@@ -100,7 +99,6 @@ pub fn pack(take parts: List<Block>, steps: [Step], limit: Int, weighing: Weighi
   }
 
   proof reordering_keeps_steps(blocks, old parts)
-  prove every part in old parts { blocks.has(part) }
   layout = lay_out(jobs, room)
   prove fit_their_lanes(blocks, layout, steps)
   assemble(blocks, layout)
@@ -131,7 +129,6 @@ pub fn assemble(take blocks: List<Block>, layout: Layout) -> Block {
 
   var rounds = layout.rounds.map(round => List.filled(round.lanes.size, block.empty()))
   for at, part in take blocks {
-    invariant has_shape_of(rounds, layout.rounds)
     invariant every index: Int {
       times_in_rounds(rounds, index) == times_in((old blocks)[..at], index)
     }

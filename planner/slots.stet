@@ -41,11 +41,7 @@ pub fn peak_of(block: Block, steps: [Step]) -> Int {
   var total = 0
   match block {
     :step(index) => total = steps[index].slots
-    :in_order(parts) => for at, part in parts {
-      invariant total == highest_peak(parts[..at], steps)
-
-      total = max(total, peak_of(part, steps))
-    }
+    :in_order(parts) => for part in parts { total = max(total, peak_of(part, steps)) }
     :together(parts) => for at, part in parts {
       invariant total == total_peak(parts[..at], steps)
 

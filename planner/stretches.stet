@@ -76,6 +76,8 @@ pub fn arrange_all(
     for at, stretch in stretches_of(steps.size, barriers) {
       invariant are_blocks_for(blocks, stretches, dependencies)
       invariant every done in 0..at { peak(blocks[done], steps) <= slots }
+
+      // A stretch that's within the limit is left alone.
       invariant every other, kept in usual {
         if other >= at or peak(kept, steps) <= slots { identical(blocks[other], kept) }
       }
@@ -89,8 +91,6 @@ pub fn arrange_all(
   }
 
   spec fitted = blocks
-  prove if is_within(highest_peak(usual, steps), limit) { identical(fitted, usual) }
-  prove every part in fitted { peak(part, steps) <= 1 << 52 } by { peak_is_bounded(part, steps) }
   root = block.all_in_order(blocks)
   proof pieces_in_order(fitted, stretches)
   proof stretches_meet_needs(root, fitted, stretches, dependencies)

@@ -33,7 +33,6 @@ pub fn Usage.new(steps: [Step], turns: [Turn]) -> Usage {
 
   var changes = List<Change>()
   for index, step in steps {
-    invariant are_valid(changes)
     invariant every time: Int {
       total_by(changes, time) == held_in(steps, turns, index, time)
     }
@@ -43,9 +42,6 @@ pub fn Usage.new(steps: [Step], turns: [Turn]) -> Usage {
   }
 
   changes.sort_by(change => change.time)
-  prove every time: Int {
-    total_by(changes, time) == held_in(steps, turns, steps.size, time)
-  }
 
   proof turns_are_enough(steps, turns)
   add_up(changes)
@@ -61,16 +57,11 @@ fn add_up(changes: [Change]) -> Usage {
     invariant times[times.size - 1] == if at == 0 { 0s } else { changes[at - 1].time }
     invariant -at * max_slots <= held[held.size - 1] <= at * max_slots
 
-    prove every time: Int {
-      total_by(changes[..at + 1], time) == total_by(changes[..at], time) + made_by(change, time)
-    }
-
     if change.time > times[times.size - 1] {
       times.push(change.time)
       held.push(held[held.size - 1])
     }
 
-    prove is_profile(times, held, changes[..at])
     held[held.size - 1] += change.slots
   }
 

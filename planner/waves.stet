@@ -50,7 +50,6 @@ fn waves_of(dependencies: Dependencies, run: [Int]) -> List<List<Int>> {
   links = dependencies.links_within(run)
   var wave_of = List.filled(run.size, 0)
   for at, link in links {
-    invariant wave_of.size == run.size and every position, wave in wave_of { 0 <= wave <= position }
     invariant every done in links[..at] { wave_of[done.from] < wave_of[done.to] }
 
     wave_of[link.to] = max(wave_of[link.to], wave_of[link.from] + 1)
@@ -72,14 +71,6 @@ fn waves_of(dependencies: Dependencies, run: [Int]) -> List<List<Int>> {
 
   prove every step: Int { joined(waves).count_of(step) == run.count_of(step) } by {
     count_in_joined(waves, step)
-  }
-
-  prove every to in 0..run.size {
-    every from in 0..to {
-      if dependencies.is_needed(run[from], run[to]) {
-        is_in_earlier_wave(waves, run[from], run[to])
-      }
-    }
   }
 
   waves

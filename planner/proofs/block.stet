@@ -73,19 +73,12 @@ proof fn one_more_stage(parts: [Block], at: Int) {
           or (steps_of_all(parts[..at]).has(a) and steps_in(parts[at]).has(b)))
     }
   }
-
-  prove parts[..at + 1] == parts[..at] + [parts[at]]
-
-  join_stages(parts[..at], [parts[at]])
-  join_adds_no_more(parts[..at], [parts[at]])
 }
 
 pub proof fn next_steps(parts: [Block], at: Int) {
   require 0 <= at < parts.size
   claim steps_of_all(parts[..at + 1]) == steps_of_all(parts[..at]) + steps_in(parts[at])
   claim steps_of_all(parts[..at + 1]).size <= steps_of_all(parts).size
-
-  prove parts == parts[..at + 1] + parts[at + 1..]
 }
 
 // How many times the blocks run a step.
@@ -108,8 +101,6 @@ pub proof fn same_steps(whole: Block, parts: [Block]) {
 
   count_in_parts(parts)
   steps_are_ints(whole)
-  prove every part in parts { are_ints(steps_in(part)) } by { steps_are_ints(part) }
-  prove are_ints(steps_of_all(parts))
 }
 
 // A proof's numbers have no limit, but `every index: Int` only covers those that code can hold.

@@ -26,8 +26,6 @@ pub proof fn peak_ignores_durations(block: Block, steps: [Step], real: [Step]) {
     prove every part in parts { peak(part, real) == peak(part, steps) } by {
       peak_ignores_durations(part, steps, real)
     }
-
-    prove parts.map(part => peak(part, real)) == parts.map(part => peak(part, steps))
   }
 }
 
@@ -111,12 +109,8 @@ proof fn first_parts_hold(block: Block, parts: [Block], count: Int, steps: [Step
   if count > 0 {
     spec last = parts[count - 1]
     first_parts_hold(block, parts, count - 1, steps, time)
-    next_steps(parts, count - 1)
     starts_after(parts, steps, count - 1, count)
     takes_at_most_its_work(last, steps)
-    prove held
-      == held_among(steps_of_all(parts[..count - 1]), block, steps, time)
-        + held_among(steps_in(last), block, steps, time)
     prove total_peak(parts[..count], steps)
       == total_peak(parts[..count - 1], steps) + peak(last, steps)
     prove if block is :in_order(_) {

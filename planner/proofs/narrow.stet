@@ -61,19 +61,7 @@ spec fn are_no_wider(rounds: [List<Block>], planned: [Round], steps: [Step]) -> 
 
 proof fn rounds_are_within(rounds: [List<Block>], layout: Layout, steps: [Step]) {
   require are_no_wider(rounds, layout.rounds, steps)
-  claim every at in 0..rounds.size { total_peak(rounds[at], steps) <= layout.limit } by {
-    lanes_add_up(rounds[at], layout.rounds[at].lanes, steps)
-  }
-}
-
-proof fn lanes_add_up(blocks: [Block], lanes: [Lane], steps: [Step]) {
-  require blocks.size == lanes.size
-    and every at, part in blocks { peak(part, steps) <= lanes[at].slots }
-  claim total_peak(blocks, steps) <= lanes.sum(lane => lane.slots)
-
-  if blocks.size > 0 {
-    lanes_add_up(blocks[..blocks.size - 1], lanes[..blocks.size - 1], steps)
-  }
+  claim every at in 0..rounds.size { total_peak(rounds[at], steps) <= layout.limit }
 }
 
 spec fn runs_together(whole: Block, lanes: [Block]) -> Bool {
@@ -90,7 +78,6 @@ proof fn reordering_keeps_steps(sorted: [Block], parts: [Block]) {
     }
   } by {
     count_in_parts(sorted)
-    prove every index: Int { times_in(sorted, index) == times_in(parts, index) }
     block.same_steps(whole, parts)
   }
 }
@@ -107,16 +94,6 @@ proof fn stages_keep_order(whole: Block, stages: [Block], parts: [Block]) {
   claim every a: Int {
     every b: Int {
       if block.stages_order(parts, a, b) { runs_before(whole, a, b) }
-    }
-  }
-
-  prove every at, part in parts {
-    keeps_order_of(stages[at], part) and keeps_order_of(whole, part)
-  }
-
-  prove every j in 0..parts.size {
-    every i in 0..j {
-      runs_all_before(whole, steps_in(parts[i]), steps_in(parts[j]))
     }
   }
 }

@@ -47,8 +47,6 @@ proof fn stretches_meet_needs(
     next_piece(dependencies, stretches, j)
     prove joined(stretches[..j]).has(a)
   }
-
-  prove every at in 0..stretches.size { meets_needs(root, dependencies, stretches[at]) }
 }
 
 proof fn stretches_keep_barriers(

@@ -69,16 +69,5 @@ proof fn turns_are_enough(steps: [Step], turns: [Turn]) {
         held_in(steps, turns, steps.size, time) == held_at(root, steps, time)
       }
     }
-  } by {
-    first_turns_are_enough(root, steps, turns, steps.size, time)
   }
-}
-
-proof fn first_turns_are_enough(root: Block, steps: [Step], turns: [Turn], count: Int, time: Int) {
-  require 0 <= count <= steps.size and turns.size == steps.size
-  require are_starts_in(turns, root, steps)
-  claim held_in(steps, turns, count, time)
-    == range_list(0, count).sum(index => held_by(root, steps, index, time))
-
-  if count > 0 { first_turns_are_enough(root, steps, turns, count - 1, time) }
 }

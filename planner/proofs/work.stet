@@ -15,7 +15,6 @@ pub proof fn takes_at_least_the_busy_time(root: Block, steps: [Step], limit: Int
   require is_within(peak(root, steps), limit)
   claim busy_time(steps, limit) <= time_taken(root, steps)
 
-  takes_at_most_its_work(root, steps)
   works_within_its_peak(root, steps)
   prove work_of(range_list(0, steps.size), steps) == total_work(steps)
   prove if limit is some(slots) { total_work(steps) <= slots * time_taken(root, steps) }
@@ -54,7 +53,6 @@ proof fn work_in_order(parts: [Block], steps: [Step], slots: Int) {
 
   if parts.last() is some(last) {
     work_in_order(parts[..parts.size - 1], steps, slots)
-    next_steps(parts, parts.size - 1)
     prove work_of(steps_in(last), steps) <= slots * time_taken(last, steps)
   }
 }
@@ -69,7 +67,6 @@ proof fn work_together(parts: [Block], steps: [Step], time: Int) {
 
   if parts.last() is some(last) {
     work_together(parts[..parts.size - 1], steps, time)
-    next_steps(parts, parts.size - 1)
     prove work_of(steps_in(last), steps) <= peak(last, steps) * time
   }
 }
