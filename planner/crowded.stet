@@ -7,7 +7,7 @@ import ./layout { Job, can_lay_out, lay_out }
 import ./narrow { assemble, narrow }
 import ./slots { is_measurable, peak, widest }
 import ./step { Step, are_valid }
-import ./time_order { in_time_order }
+import ./time_order { TimeOrder, in_time_order }
 import ./waves { in_waves }
 import ./weights { Weighing, weights_of }
 
@@ -42,31 +42,35 @@ fn fit_by(
     and is_plan_of(usual, dependencies, stretch)
   claim is_plan_of(result, dependencies, stretch) and peak(result, steps) <= limit
 
-  // The first suits a limit near the usual peak, and the second a low one. Both can miss, so waves
-  // are tried too.
-  narrowed = narrow(usual, steps, limit, weighing)
+  // This suits a limit near the usual peak. For unrelated steps, it's also just what waves do.
+  var best = narrow(usual, steps, limit, weighing)
+  if longest_sequence(usual) == 1 { return best }
 
-  // Unrelated steps get the same from all three.
-  if longest_sequence(usual) == 1 { return narrowed }
+  // Latest start puts the most urgent steps first, and usually wins. But it can put a long step in
+  // a round before the short ones that other long ones need, which the other orders don't.
+  weights = weights_of(steps, stretch, weighing)
+  for kind in TimeOrder.all {
+    invariant is_plan_of(best, dependencies, stretch) and peak(best, steps) <= limit
 
-  urgent_first = by_urgency(steps, dependencies, stretch, limit, weighing)
-  waves = in_waves(steps, dependencies, stretch, limit, weighing)
-  quicker(quicker(narrowed, urgent_first, steps), waves, steps)
+    order = in_time_order(dependencies, stretch, weights, kind)
+    best = quicker(best, lay_out_steps(steps, dependencies, order, limit, weighing), steps)
+  }
+
+  quicker(best, in_waves(steps, dependencies, stretch, limit, weighing), steps)
 }
 
-// Lays the steps out afresh, starting with those that have the longest chains ahead of them. The
-// rest then fill the gaps that those leave.
-fn by_urgency(
+// Lays the steps out afresh in this order, so that later ones fill the gaps that earlier ones
+// leave.
+fn lay_out_steps(
   steps: [Step],
   dependencies: Dependencies,
-  stretch: [Int],
+  order: [Int],
   limit: Int,
   weighing: Weighing,
 ) -> Block {
-  proved require can_fit(steps, dependencies, stretch, limit)
-  claim is_plan_of(result, dependencies, stretch) and peak(result, steps) <= limit
+  proved require can_fit(steps, dependencies, order, limit)
+  claim is_plan_of(result, dependencies, order) and peak(result, steps) <= limit
 
-  order = in_time_order(dependencies, stretch, weights_of(steps, stretch, weighing), :latest_start)
   weights = weights_of(steps, order, weighing)
   var jobs =
     List.filled_by(order.size, at => Job { weight: weights[at], slots: steps[order[at]].slots })

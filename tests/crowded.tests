@@ -2,7 +2,9 @@
 
 import regroup { Step }
 import ./model
-import ./samples { packages, random_sample, small_world, step, tangled_sample, tied_sample }
+import ./samples {
+  limited_sample, packages, random_sample, small_world, step, tangled_sample, tied_sample,
+}
 
 fn expect_no_slower_than_waves(steps: [Step], limit: Int) {
   if regroup.plan(steps).peak <= limit { return }
@@ -60,4 +62,25 @@ test "that build keeps its usual blocks with 200 slots, and is as quick with one
   plan = regroup.plan(packages(100), limit: 200)
   expect plan.root == regroup.plan(packages(100)).root and plan.duration == 312s
   expect regroup.plan(packages(100), limit: 199).duration == 312s
+}
+
+test "a long step runs beside others that need short ones first" {
+  steps: List<Step> = [
+    step(1),
+    step(1, writes: "a"),
+    step(1, reads: "a", writes: "b"),
+    step(16, reads: "b"),
+    step(16, reads: "b"),
+    step(18),
+  ]
+
+  expect regroup.plan(steps, limit: 3).duration <= 20s
+  expect model.time_of_waves(steps, 3) == 35s
+}
+
+test "no blocks within the limit beat the floor, and the plan is one of those blocks" (seed: u64) {
+  sample = limited_sample(seed, 7)
+  limit = sample.limit else panic("no limit")
+  plan = regroup.plan(sample.steps, sample.barriers, limit)
+  expect plan.floor <= model.best_within(sample, limit) <= plan.duration
 }

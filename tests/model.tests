@@ -182,6 +182,49 @@ pub fn best_of_any_blocks(sample: Sample) -> Duration {
   best[best.size - 1]
 }
 
+// The same within a limit. At [set][slots], `best` has the time that a set of steps takes if it may
+// hold that many slots, or none if they're too few.
+pub fn best_within(sample: Sample, limit: Int) -> Duration {
+  count = sample.steps.size
+  needs = List.filled_by(count, b => {
+    List.filled_by(count, a => if must_precede(sample, a, b) { 1 << a } else { 0 }).sum()
+  })
+
+  var needed_by_set = List.filled(1 << count, 0)
+  var best = List.filled(1 << count, List<Duration?>.filled(limit + 1, none))
+  for newest, step in sample.steps {
+    for slots in step.slots..=limit { best[1 << newest][slots] = step.duration }
+    for others in 0..(1 << newest) {
+      set = (1 << newest) + others
+      needed_by_set[set] = needed_by_set[others] | needs[newest]
+
+      var first = set
+      loop {
+        first = (first - 1) & set
+        if first == 0 { break }
+        second = set - first
+        if (needed_by_set[first] & second) != 0 { continue }
+        for slots in 1..=limit {
+          if best[first][slots] is some(a) and best[second][slots] is some(b) {
+            best[set][slots] = lesser(best[set][slots], a + b)
+          }
+
+          if (needed_by_set[second] & first) != 0 { continue }
+          for share in 1..slots {
+            if best[first][share] is some(a) and best[second][slots - share] is some(b) {
+              best[set][slots] = lesser(best[set][slots], max(a, b))
+            }
+          }
+        }
+      }
+    }
+  }
+
+  best[best.size - 1][limit] else panic("a step is over the limit")
+}
+
+fn lesser(known: Duration?, found: Duration) -> Duration { min(known else found, found) }
+
 // The most slots of any steps that the blocks leave unordered, found by trying every set of them.
 pub fn most_at_once(root: Block, steps: [Step]) -> Int {
   most_among(steps_in(root), ordered_pairs(root), steps)
