@@ -17,10 +17,16 @@ import ./search { Search }
 import ./step { Step, has_valid_estimates }
 
 // Arranges the steps between two barriers, for a runner that has no limit.
-pub fn arrange_stretch(steps: [Step], dependencies: Dependencies, stretch: [Int]) -> Block {
+pub fn arrange_stretch(
+  steps: [Step],
+  dependencies: Dependencies,
+  take stretch: List<Int>,
+) -> Block {
   proved require can_arrange(steps, dependencies, stretch)
-  claim is_plan_of(result, dependencies, stretch) and stretch.size < 1 << 32
-  claim if has_no_gaps(dependencies, stretch) { orders_sparingly(result, dependencies, stretch) }
+  claim is_plan_of(result, dependencies, old stretch) and (old stretch).size < 1 << 32
+  claim if has_no_gaps(dependencies, old stretch) {
+    orders_sparingly(result, dependencies, old stretch)
+  }
 
   arrange(steps, dependencies, stretch, none)
 }

@@ -23,12 +23,13 @@ pub fn usual_blocks(steps: [Step], dependencies: Dependencies, barriers: [Int]) 
   claim are_blocks_for(result, stretches_of(steps.size, barriers), dependencies)
   claim overlaps_outside_tangles(:in_order(result), steps, barriers)
 
-  stretches = stretches_of(steps.size, barriers)
+  pieces = stretches_of(steps.size, barriers)
+  spec stretches = pieces
   proof all_steps_have_no_gaps(dependencies, steps.size)
   proof pieces_have_no_gaps(dependencies, range_list(0, steps.size), barriers.sorted(), stretches)
 
   var blocks = List<Block>()
-  for at, stretch in stretches {
+  for at, stretch in take pieces {
     invariant are_blocks_for(blocks, stretches[..at], dependencies)
     invariant every done, usual in blocks { orders_sparingly(usual, dependencies, stretches[done]) }
 
