@@ -3,7 +3,7 @@
 
 import regroup { Step }
 import ./model
-import ./samples { Sample, five_steps, jobs, step }
+import ./samples { Sample, five_steps, jobs, step, tangled_sample }
 
 test "short steps of both kinds need moving both ways" {
   steps = five_steps()
@@ -27,4 +27,50 @@ test "instant steps can be left in sequence beside a long one" {
   // All the fetches and then all the builds would be just as quick by the estimates.
   fetches_first = steps.sorted_by(each_step => each_step.writes.is_empty())
   expect regroup.plan(fetches_first, barriers: [40]).duration == regroup.plan(steps).duration
+}
+
+test "with a limit, a long step can get a round to itself" {
+  steps: List<Step> = [
+    step(3, writes: "a"),
+    step(2),
+    step(7, writes: "c"),
+    step(11, reads: "a"),
+    step(18),
+    step(10, reads: "a c"),
+  ]
+
+  expect regroup.plan(steps, limit: 3).duration == 28s
+  expect model.best_within(Sample { steps }, 3) == 18s
+}
+
+test "with a limit, wide steps can keep a long one from overlapping" {
+  shapes = [
+    (13, 1, ""),
+    (4, 2, ""),
+    (1, 8, ""),
+    (4, 2, ""),
+    (3, 5, "2"),
+    (4, 7, "1 2"),
+    (5, 2, "4 5"),
+  ]
+  steps = List.filled_by(shapes.size, index => {
+    (seconds, slots, reads) = shapes[index]
+    Step { ..step(seconds, reads, "{index}"), slots }
+  })
+
+  expect regroup.plan(steps, limit: 8).duration == 25s
+  expect model.best_within(Sample { steps }, 8) == 14s
+}
+
+test "with a limit, most plans in one random draw are the best" {
+  var misses = 0, worst_percent = 0
+  for seed in 0..300 {
+    sample = tangled_sample(u64(seed), 7)
+    planned = regroup.plan(sample.steps, limit: 2).duration
+    best = model.best_within(sample, 2)
+    if planned > best { misses += 1 }
+    worst_percent = max(worst_percent, 100 * (planned - best).seconds() / best.seconds())
+  }
+
+  expect misses == 17 and worst_percent == 26
 }
