@@ -48,3 +48,19 @@ stet build tmp/depth/nest.stet --lib c -o tmp/depth/lib
 cd tmp/depth
 cc -Ilib host.c lib/nest_rt.c lib/libnest.a -lpthread -lm -o host
 ./host
+cd ../..
+
+# JavaScript and Wasm builds have less room.
+cat > tmp/depth/main.stet <<'END'
+import ./nest
+
+fn main() {
+  size = Env.args()[0].to_int() else panic("no size")
+  for slots in [0, size / 2 - 1] {
+    if nest.plan(size, slots) != size / 2 + 1 { panic("the plan is wrong") }
+  }
+}
+END
+
+stet run tmp/depth/main.stet --js -- 2000
+stet run tmp/depth/main.stet --wasm -- 1000
