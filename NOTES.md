@@ -1,8 +1,13 @@
 # Notes
 
+## Open questions
+- Is it all right that two kinds of caller do need a change for slots? One that matches on every
+  `PlanError` has three new cases to handle, and one that builds a `Plan` by hand has to give its
+  `floor` and `peak`. Calls to `plan`, and code that builds a `Step` or a `Wait`, work as they are.
+
 ## Rules that must always hold
-A *stretch* is the steps between two barriers. It's *crowded* if the blocks that it would get with no
-limit have a peak above the limit.
+A *stretch* is the steps between two barriers. It's *crowded* if the blocks that it would get with
+no limit have a peak above the limit.
 
 1. Two steps that touch the same thing, with at least one writing, keep their written order, however
    wrong the estimates turn out to be.
@@ -40,6 +45,10 @@ limit have a peak above the limit.
   latest start, with the moments added; and by the same three without them. Within an order, it goes
   to a cut that forces no waiting, and then to the earliest cut. A larger tangle gets no moments, so
   all its ties go by this rule.
+- A crowded stretch is planned with the moments and without, and only takes the second plan if it's
+  quicker by the estimates. Within each, a tie goes to the blocks that run fewer steps in a row.
+- A crowded stretch's unrelated steps may run in any order, and tend to run longest first.
+- A higher limit usually gives a quicker plan, but that isn't promised.
 - Waits aren't minimized. Of two equally quick plans, the one chosen may have more.
 - A block has at least two parts, and none of its own kind. So one step's plan is just that step.
   The exception is the plan for no steps, which is an empty `:in_order`.

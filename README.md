@@ -2,7 +2,8 @@
 People write fetches and build steps one after another, even when many could overlap. This package
 takes those steps, with what each reads and writes and how long it should take, and regroups them
 into nested *in order* and *together* blocks. It also says how long the plan takes, and what waiting
-the nesting forces beyond the real dependencies.
+the nesting forces beyond the real dependencies. If your runner has only so many slots, the blocks
+can keep that limit by themselves.
 
 Add it to a project with `stet add PATH/TO/regroup tools/regroup`.
 
@@ -43,16 +44,45 @@ compile waits 2s for fetch pictures
 [demo/main.stet](demo/main.stet) also runs its plan, with a runner of seven lines. Build it with
 `stet build demo/main.stet -o tmp/demo`.
 
+### With a limit
+Say that the runner has two slots, and that compiling holds both. The runner needn't count anything.
+
+```stet
+steps[1].slots = 2  // This needs `var steps`. A step holds one slot unless it says otherwise.
+plan = regroup.plan(steps, barriers: [4], limit: 2)
+Console.print(regroup.outline(plan.root, steps))
+Console.print("takes {plan.duration} in {plan.peak} slots, and the floor is {plan.floor}")
+for wait in plan.waits {
+  cause = if wait.is_for_slots { "slots" } else { "the nesting" }
+  Console.print("{steps[wait.step].name} waits {wait.start - wait.ready} because of {cause}")
+}
+```
+```text
+in order
+  together
+    fetch code (5s)
+    fetch pictures (7s)
+  compile (6s)
+  build manual (4s)
+  announce (1s)
+
+takes 18s in 2 slots, and the floor is 14.5s
+compile waits 2s because of slots
+build manual waits 6s because of slots
+```
+
 ## Using it
-`plan(steps, barriers)` returns a `Plan`:
+`plan(steps, barriers, limit)` returns a `Plan`:
 
 | | |
 |-|-|
 | `root` | A `Block`, which is `:step(index)`, `:in_order(parts)` or `:together(parts)`. The index is into your list. |
-| `duration` | How long the blocks take, if the estimates are right and any number of steps can run at once. |
+| `duration` | How long the blocks take, if the estimates are right. |
 | `critical_path` | How long the steps would take if they only waited for dependencies and barriers. |
-| `delay()` | The difference between those two. |
-| `waits` | Each step that the nesting holds up: when it's `ready` in this plan, when it gets to `start`, and an unrelated step that it's stuck `behind`. A wait doesn't always delay the end. |
+| `floor` | A time that no valid blocks within the limit can beat. It's the critical path, or the work divided by the limit and rounded up to a microsecond, if that's greater. The work is the sum of each estimate times its slots. |
+| `delay()` | The duration less the floor. |
+| `peak` | The most slots that the blocks could hold at once, however long each step really takes. |
+| `waits` | Each step that the blocks hold up: when it's `ready` in this plan, when it gets to `start`, and an unrelated step that it's stuck `behind`. It `is_for_slots` if the running steps leave too few slots free for it all that time, and otherwise the nesting is to blame. A wait doesn't always delay the end. |
 
 - **List everything that a step touches.** Things are compared by their exact spelling, so `out`,
   `./out` and `out/a.txt` are three unrelated things.
@@ -61,8 +91,10 @@ compile waits 2s for fetch pictures
   zero, even if they're all the same.
 - **A barrier is an index** from 0 to `steps.size`. All the steps before that index finish before
   any of the rest start. Barriers are optional, and may come in any order.
-- **It fails with a `PlanError`** for a negative estimate, a barrier outside the steps, or estimates
-  that add up to more than a `Duration` holds (about 36,000 years).
+- **The limit is optional.** Without one, slots only affect the peak.
+- **It fails with a `PlanError`** for a negative estimate, estimates that add up to more than a
+  `Duration` holds (about 36,000 years), a barrier outside the steps, a limit below 1, a step whose
+  slots aren't from 1 to 1,000,000, or a step that needs more slots than the limit.
 
 ## How it plans
 Between barriers, it splits off groups that don't depend on each other, and cuts wherever all the
@@ -80,6 +112,17 @@ NOTES.md gives the rule for the ties that remain.
 
 **A tangle of more than 1,000 steps gets less:** it's only searched as written and by the middle,
 and without the moments.
+
+### A crowded stretch
+Those are a stretch's *usual* blocks, and it keeps them if their peak is within the limit. Otherwise
+the stretch is *crowded*, and gets the quickest of these:
+- **The usual blocks, narrowed.** Parts that run together share out the slots, and take turns.
+- **Rounds of lanes.** Rounds run in order, a round's lanes run together, and a lane's steps run in
+  order. Each step goes where it adds the least time, or starts a new round. That's tried in each of
+  the three orders by time.
+- **Waves.** The first has the steps that depend on none in the stretch, the second those that
+  depend only on the first, and so on. So steps of one slot each are never slower than waves that
+  are dealt out longest first.
 
 ### How far off a plan can be
 Other orders aren't tried, so **a tangle's plan can take more than twice as long as the best
@@ -103,6 +146,27 @@ The moments only count along the slowest path, so steps with estimates of zero c
 sequence beside a long one. Sixty steps, of which only the third had an estimate, got blocks that
 run 21 in a row where 2 would do.
 
+**With a limit, a plan can take nearly twice as long as the best blocks,** even for a few steps.
+Again, worse cases may exist.
+
+| Steps | Limit | The plan | Better blocks |
+|-|-|-|-|
+| 6 of one slot each | 3 | 28 s | 18 s |
+| 7 of up to eight slots each | 8 | 25 s | 14 s |
+
+Of one draw of 300 random inputs with seven steps and a limit of 2, 17 missed, by under 27%. Large
+builds tend to come close to the floor if the limit is low. This one has 401 steps, which fetch,
+compile, lint and test a hundred packages:
+
+| Limit | The floor | The plan | Waves |
+|-|-|-|-|
+| 8 | 871 s | 876 s | 975 s |
+| 16 | 435.5 s | 530 s | 598 s |
+| 200, which its usual blocks keep | 305 s | 312 s | |
+
+No blocks within the limit beat a plan by more than its `delay()`. But the floor can't always be
+reached, since it takes no account of slots that a barrier or a dependency leaves idle.
+
 ### Size
 | Steps | Planning took |
 |-|-|
@@ -111,13 +175,22 @@ run 21 in a row where 2 would do.
 | 500 or 1,000 in one tangle (cubic) | 0.2 s or 1 s |
 | 2,000 or 4,000 in one tangle, which gets fewer orders | 2.5 s or 30 s |
 
+A limit adds about 1 s for 100,000 unrelated steps, and 11 s for 1,000,000. For 4,000 steps it adds
+under 1 s, or 1.5 s if each depends on nearly all the earlier ones.
+
 No size is refused, but running out of memory or stack is a panic.
 - **A tangle's memory grows with the square of its size,** and one step can make a whole build a
   tangle. 12,000 steps that all read two fetches, but for one that only read the first, took 60 s
   and 1.2 GB to plan.
 - **Each level of nesting uses some stack.** 300,000 levels did fit on a Stet program's stack, and
-  took about 20 minutes. In a JavaScript build, or on a host's thread with 1 MiB of stack, 4,000
-  fit and 6,000 didn't.
+  took about 20 minutes. Other builds have much less room, and a caller's own stack counts too.
+  test/depth.sh checks the depths that fit, with a limit and without.
+
+  | Build | Fits | Overflows at about |
+  |-|-|-|
+  | Native, on a host's thread with 1 MiB of stack | 4,000 | 4,850, or 4,150 if the nest is over the limit |
+  | JavaScript | 2,000 | 2,100 to 2,300 |
+  | Wasm | 1,000 | 1,250 |
 
 A barrier in the middle of a huge tangle or nest makes it much cheaper to plan. If other people
 write the steps, call `plan` inside `tasks.isolated`, with limits on its time and memory.
@@ -126,46 +199,56 @@ write the steps, call `plan` inside `tasks.isolated`, with limits on its time an
 A step *depends on* an earlier one if they touch the same thing and at least one writes it, if
 there's a barrier between them, or if a chain of such pairs leads from one to the other.
 
-For every input:
+For every input, with a limit or without:
 - **`plan` ends, and doesn't panic** unless it runs out of stack or memory. It fails only for the
-  three reasons above, and never accepts such input. The step or barrier that an error names really
+  reasons above, and never accepts such input. The step, barrier or limit that an error names really
   is at fault.
 - **Nothing starts too soon.** Two steps that touch the same thing, with at least one writing, keep
   their written order, and nothing crosses a barrier. The earlier step finishes before the later one
   starts, however wrong the estimates are.
 - **Every step is in the plan exactly once.**
+- **The running steps never hold more slots than `peak`,** however wrong the estimates are. `peak`
+  is exact, and is within the limit.
+- **A limit only reorders a crowded stretch.** Any two other steps are ordered just as they are with
+  no limit. If the plan with no limit is within the limit, the blocks are the same.
 - **Steps overlap.** The plan only orders two steps if one depends on the other, or if both are in a
-  tangle. That's a set of steps that can't be divided in two, so that the parts are unrelated or all
-  of one depends on all of the other. It follows that:
+  crowded stretch or a tangle. A tangle is a set of steps that can't be divided in two, so that the
+  parts are unrelated or all of one depends on all of the other. With no crowded stretch, it follows
+  that:
   - If some steps have no conflict with the rest, only a barrier makes one side wait for the other.
-  - If any blocks can express the dependencies exactly, the plan's do. It then has no waits and no
-    delay.
+  - If any blocks can express the dependencies exactly, the plan's do. It then has no waits, and
+    takes just the critical path.
 - **`duration` is what the blocks take,** and is never more than the steps take in sequence.
-- **`critical_path` is exact.** `delay()` is never negative, and no valid blocks beat the plan by
-  more than that.
+- **`critical_path` and `floor` are exact.** `delay()` is never negative, and no valid blocks within
+  the limit beat the plan by more than that.
 - **`waits` is exact.** It lists, in written order, just the steps that start later than they're
   ready, with both times. The step that one is `behind` runs before it, finishes just as it starts,
-  and isn't one that it depends on.
+  and isn't one that it depends on. It `is_for_slots` just if too few are free at every instant.
 - **No number of moments outweighs a microsecond.** Of two chains of up to 1,000 steps, the one
   that's quicker by the estimates is still quicker with the moments added. That the search then
   finds the quickest cuts is only tested.
 
 The claims are on `plan` in regroup.stet, in proved.stet, and in planner/weights.stet. Their terms
-are defined in planner/, in step.stet, block.stet, timing.stet, overlap.stet and waiting.stet.
+are defined in planner/, in step.stet, block.stet, slots.stet, timing.stet, floor.stet,
+overlap.stet, stretches.stet and waiting.stet.
 
 The proofs stop here:
-- **Within a tangle, nothing is proved to overlap.** Running its steps one after another would meet
-  every claim.
+- **Within a tangle or a crowded stretch, nothing is proved to overlap.** Running its steps one
+  after another would meet every claim.
 - They don't say how long planning takes, or how much stack or memory it uses.
-- The times are those of a runner that has no overhead, and can run any number of steps at once.
+- The times are those of a runner that has no overhead, and starts a together block's parts at once.
 - They take it that std and `graph` work as they say.
 
 ## What's only tested
 - **How well a tangle is cut.** No way of cutting any of the four orders gives a quicker plan.
   That's compared with a slow, plain model, on every way that five steps can depend on each other
   and on random inputs. Tangles of 1,000 steps and more are only tested on fixed inputs.
-- **Which of two equally quick plans is chosen.** That's compared with the same model on random
-  inputs, where estimates of zero also have to get the same blocks as any equal ones.
+- **Which of two equally quick plans is chosen** for a tangle. That's compared with the same model
+  on random inputs.
+- **How quick a crowded stretch is.** It's compared with a plain model of waves, on every way that
+  five steps can depend on each other and on random inputs.
+- That estimates of zero get the same blocks as any equal ones, and that slots don't affect the
+  blocks if there's no limit.
 - That a block has at least two parts and none of its own kind, and that names and idle barriers
   don't change a plan.
 - Which `PlanError` an input with several faults gets, and each error's message.
@@ -174,5 +257,5 @@ The proofs stop here:
 - `outline`. Its indexes are checked at run time, so it panics if a block names a step that isn't in
   the list.
 
-The tests also check the order, the times and the waits against their own models, in case a claim's
-terms are wrong.
+The tests also check the order, the slots, the times and the waits against their own models, in case
+a claim's terms are wrong.

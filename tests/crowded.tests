@@ -45,10 +45,12 @@ test "twelve jobs of three steps each run two to a slot" {
 }
 
 test "a build of a hundred packages does clearly better than waves" {
-  (limit, floor, at_most, waves) = each((8, 871s, 915s, 975s), (16, 435.5s, 540s, 598s))
+  (limit, floor, recorded, at_most, waves) =
+    each((8, 871s, 876s, 915s, 975s), (16, 435.5s, 530s, 540s, 598s))
   plan = regroup.plan(packages(100), limit: limit)
   expect plan.duration <= at_most and plan.peak <= limit
   expect plan.floor == floor and plan.critical_path == 305s
+  expect plan.duration == recorded  // README.md gives this.
   expect model.time_of_waves(packages(100), limit) == waves
 }
 

@@ -64,6 +64,18 @@ test "with one slot, every wait is for it, and nothing is delayed" {
   expect not plan.waits.is_empty() and plan.waits.all(wait => wait.is_for_slots)
 }
 
+test "a wait is for slots if too few are free, even if one is" {
+  var steps = steps_in_readme()
+  steps[1].slots = 2
+  plan = regroup.plan(steps, barriers: [4], limit: 2)
+  expect plan.root == :in_order([:together([:step(0), :step(2)]), :step(1), :step(3), :step(4)])
+  expect plan.duration == 18s and plan.floor == 14.5s and plan.peak == 2
+  expect plan.waits == [
+    Wait { step: 1, ready: 5s, start: 7s, behind: 2, is_for_slots: true },
+    Wait { step: 3, ready: 7s, start: 13s, behind: 1, is_for_slots: true },
+  ]
+}
+
 // The samples' estimates are whole seconds, so nothing changes between one second and the next.
 fn is_for_slots(wait: Wait, sample: Sample, finishes: [Duration]) -> Bool {
   limit = sample.limit else return false
