@@ -1,13 +1,17 @@
 # Notes
 
 ## Open questions
-- Is it all right that two kinds of caller do need a change for slots? One that matches on every
-  `PlanError` has three new cases to handle, and one that builds a `Plan` by hand has to give its
-  `floor` and `peak`. Calls to `plan`, and code that builds a `Step` or a `Wait`, work as they are.
+- Is it right that earlier blocks which would break rule 1, 2, 3 or 12 aren't kept, however quick
+  they are? The request to keep them only speaks of their time. But since they were planned, a step
+  may have come or gone, or gained a dependency or slots, a barrier may have been added, or the
+  limit lowered. Those rules win, and the plan has the fresh blocks. It isn't an error.
 
 ## Rules that must always hold
 A *stretch* is the steps between two barriers. It's *crowded* if the blocks that it would get with
-no limit have a peak above the limit.
+no limit have a peak above the limit. The *earlier blocks* are those that a caller passes from last
+time's plan, and the *fresh blocks* are those that the same call would get without them.
+
+Rules 8, 10, 11, 13, 14 and 15 are about fresh blocks. The others hold for kept blocks too.
 
 1. Two steps that touch the same thing, with at least one writing, keep their written order, however
    wrong the estimates turn out to be.
@@ -36,8 +40,16 @@ no limit have a peak above the limit.
 14. A crowded stretch whose steps hold one slot each is never slower than waves.
 15. Estimates that are all zero get the same blocks as any equal estimates above zero, with or
     without a limit, unless a tangle has over 1,000 steps.
+16. The earlier blocks are kept just if they meet rules 1 to 3, have a peak within the limit, and by
+    the new estimates take at most 5% longer than the fresh ones, with no rounding. They're kept
+    whole and unchanged. Otherwise the plan has the fresh blocks. So a plan never takes more than 5%
+    longer than the fresh blocks would.
+17. All that a plan reports, including whether it kept the earlier blocks, is true of the blocks
+    that it returns. Earlier blocks never change the critical path, the floor or a refusal.
 
 ## Other rules that a user would notice
+The rules here on ties and on the order of steps and parts are about fresh blocks.
+
 - Where ways of cutting a tangle of up to 1,000 steps are equally quick, the plan takes the one that
   would be quickest if every step took a moment longer. No number of moments outweighs a
   microsecond. The three orders by time in rule 10 are also tried with those moments added.
@@ -50,8 +62,10 @@ no limit have a peak above the limit.
 - A crowded stretch's unrelated steps may run in any order, and tend to run longest first.
 - A higher limit usually gives a quicker plan, but that isn't promised.
 - Waits aren't minimized. Of two equally quick plans, the one chosen may have more.
-- A block has at least two parts, and none of its own kind. So one step's plan is just that step.
-  The exception is the plan for no steps, which is an empty `:in_order`.
+- A fresh block has at least two parts, and none of its own kind. So one step's plan is just that
+  step. The exception is the plan for no steps, which is an empty `:in_order`.
+- Earlier blocks needn't come from a plan. Ones that were written by hand are judged by rule 16 too,
+  and are kept as they are, even if a block has under two parts or one of its own kind.
 - The parts of a `:together` aren't always in written order, but the same input gives the same plan.
 - A step that reads and writes the same thing counts as writing it.
 - Steps' names don't affect the plan, and needn't be different.
