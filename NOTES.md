@@ -1,6 +1,10 @@
 # Notes
 
 ## Open questions
+- Should a wait be for slots if one is free for just part of it? Case 5 of the request to keep
+  earlier blocks has steps of 5 and 3 s in order, beside ones of 5.1, 3 and 1 s, with a limit of 2.
+  It says that all three waits are for slots. But the 1 s step waits until 8.1 s, and a slot is free
+  from 8 s. Rule 6 wins, so the plan reports that wait as not for slots.
 - Is it right that earlier blocks which would break rule 1, 2, 3 or 12 aren't kept, however quick
   they are? The request to keep them only speaks of their time. But since they were planned, a step
   may have come or gone, or gained a dependency or slots, a barrier may have been added, or the

@@ -6,6 +6,7 @@ pub module
 import error
 import ./planner/block { runs_before, steps_in, time_taken }
 import ./planner/dependencies { Dependencies }
+import ./planner/earlier { should_keep }
 import ./planner/floor { busy_time, floor_of }
 import ./planner/overlap { overlaps_outside_tangles, overlaps_unless_crowded }
 import ./planner/proofs/ordering
@@ -14,7 +15,7 @@ import ./planner/proofs/work { takes_at_least_the_busy_time }
 import ./planner/slots { highest_peak, is_within, peak, peak_of }
 import ./planner/step { conflict, has_valid_slots, max_slots, total_time }
 import ./planner/stretches { arrange_all, keeps_usual_order, usual_blocks }
-import ./planner/timing { ideal_time }
+import ./planner/timing { ideal_time, is_valid_plan }
 import ./planner/waiting
 
 pub type Step = step.Step
@@ -34,6 +35,8 @@ pub data Plan {
 
   peak: Int,  // The most slots that the root could hold at once, however long each step takes.
   waits: List<Wait>,  // Each step that the blocks hold up, in written order.
+
+  is_kept: Bool = false,  // Whether the root is the earlier blocks, and not fresh ones.
 }
 
 // How much later the plan finishes than its floor.
@@ -62,7 +65,12 @@ PlanError is Shown {
 
 // Plans the steps. A barrier is an index: everything in steps[..at] finishes before anything in
 // steps[at..] starts. The limit is how many slots the runner has.
-pub fn plan(steps: [Step], barriers: [Int] = [], limit: Int? = none) -> Plan fails PlanError {
+//
+// `earlier` is the root of last time's plan. It's kept if it's still valid and within the limit,
+// and takes at most 5% longer than the fresh blocks, which are those that the call would get
+// without it.
+pub fn plan(steps: [Step], barriers: [Int] = [], limit: Int? = none, earlier: Block? = none) -> Plan
+    fails PlanError {
   claim terminates
   claim never panics except ["deep recursion"]
 
@@ -111,19 +119,39 @@ pub fn plan(steps: [Step], barriers: [Int] = [], limit: Int? = none) -> Plan fai
     }
   }
 
-  // With no limit, two steps are only ordered if one depends on the other, or both are in a tangle.
-  claim if succeeds and limit is none { overlaps_outside_tangles(result.root, steps, barriers) }
+  // The earlier blocks are kept just if they're still valid, within the limit and nearly as quick.
+  spec fresh = arrange_all(steps, Dependencies.of(steps), barriers, limit)
+  claim if succeeds {
+    result.is_kept
+      == (earlier is some(blocks)
+        and is_valid_plan(blocks, steps, barriers)
+        and is_within(peak(blocks, steps), limit)
+        and 100 * time_taken(blocks, steps) <= 105 * time_taken(fresh, steps))
+  }
+
+  claim if succeeds {
+    if result.is_kept { earlier == result.root } else { result.root == fresh }
+  }
+
+  // With no limit, fresh blocks only order two steps if one depends on the other, or both are in a
+  // tangle.
+  claim if succeeds and not result.is_kept and limit is none {
+    overlaps_outside_tangles(result.root, steps, barriers)
+  }
 
   // A limit only changes that within a stretch whose usual blocks are over it. All other steps are
   // ordered just as they usually are, and if there's no such stretch, the blocks are the same.
   spec usual = usual_blocks(steps, Dependencies.of(steps), barriers)
-  claim if succeeds {
+  claim if succeeds and not result.is_kept {
     overlaps_unless_crowded(result.root, usual, steps, barriers, limit)
   }
 
-  claim if succeeds { keeps_usual_order(result.root, usual, steps, limit) }
-  claim if succeeds and limit is none { result.peak == highest_peak(usual, steps) }
-  claim if succeeds and is_within(highest_peak(usual, steps), limit) {
+  claim if succeeds and not result.is_kept { keeps_usual_order(result.root, usual, steps, limit) }
+  claim if succeeds and not result.is_kept and limit is none {
+    result.peak == highest_peak(usual, steps)
+  }
+
+  claim if succeeds and not result.is_kept and is_within(highest_peak(usual, steps), limit) {
     result.root == block.all_in_order(usual)
   }
 
@@ -162,8 +190,13 @@ pub fn plan(steps: [Step], barriers: [Int] = [], limit: Int? = none) -> Plan fai
   check_input(steps, barriers, limit)
 
   dependencies = Dependencies.of(steps)
-  root = arrange_all(steps, dependencies, barriers, limit)
+  var root = arrange_all(steps, dependencies, barriers, limit), is_kept = false
   proof ordering.needs_order_conflicts(root, steps, dependencies)
+  if earlier is some(blocks) and should_keep(blocks, root, steps, dependencies, barriers, limit) {
+    root = blocks
+    is_kept = true
+  }
+
   proof takes_at_least_the_ideal(root, steps, barriers)
   proof takes_at_least_the_busy_time(root, steps, limit)
   proof block.takes_at_most_its_work(root, steps)
@@ -177,6 +210,7 @@ pub fn plan(steps: [Step], barriers: [Int] = [], limit: Int? = none) -> Plan fai
     peak: peak_of(root, steps),
     waits: waiting.waits_in(root, steps, dependencies, barriers, limit),
     root,
+    is_kept,
   }
 }
 

@@ -67,6 +67,17 @@ pub fn tied_sample(seed: u64, count: Int) -> Sample {
   Sample { steps: steps.map(step => Step { ..step, duration: step.duration.seconds() % 3 * 1s }) }
 }
 
+// The last of these follows a barrier.
+pub fn steps_in_readme() -> List<Step> {
+  [
+    step(5, writes: "code"),
+    step(6, reads: "code"),
+    step(7, writes: "pictures"),
+    step(4, reads: "code pictures"),
+    step(1),
+  ]
+}
+
 // Two chains whose second steps both need one short step.
 pub fn five_steps() -> List<Step> {
   [

@@ -3,7 +3,8 @@
 import regroup { Step, Wait }
 import ./model
 import ./samples {
-  Sample, limited_sample, random_sample, small_world, step, tangled_sample, tied_sample,
+  Sample, limited_sample, random_sample, small_world, step, steps_in_readme, tangled_sample,
+  tied_sample,
 }
 
 test "a wait names the step, how long it waits and what for" {
@@ -38,16 +39,6 @@ test "waiting at a barrier isn't blamed on the nesting" {
 test "with one slot, all but one of five unrelated steps wait for it" {
   waits = regroup.plan([step(5), step(4), step(3), step(3), step(1)], limit: 1).waits
   expect waits.size == 4 and waits.all(wait => wait.is_for_slots)
-}
-
-fn steps_in_readme() -> List<Step> {
-  [
-    step(5, writes: "code"),
-    step(6, reads: "code"),
-    step(7, writes: "pictures"),
-    step(4, reads: "code pictures"),
-    step(1),
-  ]
 }
 
 test "a wait isn't for slots if one is free" {
