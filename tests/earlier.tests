@@ -1,7 +1,11 @@
 // When a plan keeps the blocks from last time's.
 
+import random
 import regroup { Block, Plan, Step, Wait }
-import ./samples { packages, step, steps_in_readme }
+import ./model
+import ./samples {
+  Sample, limited_sample, packages, replanned_sample, small_world, step, steps_in_readme,
+}
 
 fn blocks_in_readme() -> Block {
   :in_order([:together([:step(0), :step(2)]), :together([:step(1), :step(3)]), :step(4)])
@@ -157,4 +161,62 @@ test "earlier blocks don't change a refusal" {
   expect regroup.plan([step(-1)], earlier: earlier) fails :negative_duration(0)
   expect regroup.plan([step(1)], barriers: [2], earlier: earlier) fails :misplaced_barrier(2)
   expect regroup.plan([step(1)], limit: 0, earlier: earlier) fails :limit_too_low(0)
+}
+
+test "a plan's own blocks are kept if nothing has changed" (seed: u64) {
+  sample = limited_sample(seed, 30)
+  first = regroup.plan(sample.steps, sample.barriers, sample.limit)
+  expect regroup.plan(sample.steps, sample.barriers, sample.limit, first.root)
+    == Plan { ..first, is_kept: true }
+}
+
+// Returns whether the earlier blocks are kept.
+fn expect_as_modeled(sample: Sample) -> Bool {
+  earlier = sample.earlier else panic("no earlier blocks")
+  fresh = regroup.plan(sample.steps, sample.barriers, sample.limit)
+  if not model.is_usable(earlier, sample)
+      or model.time_of(earlier, sample.steps) * 100 > fresh.duration * 105 {
+    _ = expect_fresh(earlier, sample.steps, sample.barriers, sample.limit)
+    return false
+  }
+
+  plan = expect_kept(earlier, sample.steps, sample.barriers, sample.limit)
+  expect plan.duration == model.time_of(earlier, sample.steps)
+  expect plan.peak == model.most_at_once(earlier, sample.steps)
+  expect plan.critical_path == fresh.critical_path and plan.floor == fresh.floor
+  true
+}
+
+test "blocks are kept just when a plain model says so, whatever has changed" (seed: u64) {
+  _ = expect_as_modeled(replanned_sample(seed, 12))
+}
+
+// Any blocks that run each of these steps once, in this order or together.
+fn random_blocks(indexes: [Int], edit rng: random.Rng) -> Block {
+  if indexes is [only] { return :step(only) }
+  cut = 1 + rng.below(indexes.size - 1)
+  parts: List<Block> = [
+    random_blocks(indexes[..cut], edit rng),
+    random_blocks(indexes[cut..], edit rng),
+  ]
+  if rng.below(3) == 0 { :together(parts) } else { :in_order(parts) }
+}
+
+// With estimates of zero, all blocks are quick enough, and no time shows which order they keep.
+test "random blocks are kept just if they're valid, however five steps depend on each other" {
+  var rng = random.new(1), kept = 0
+  for sample in small_world() {
+    steps = sample.steps.map(each_step => Step { ..each_step, duration: 0s })
+    for _ in 0..4 {
+      var order: List<Int> = [0, 1, 2, 3, 4]
+      order.swap(rng.below(5), rng.below(5))
+      earlier = random_blocks(order, edit rng)
+      barriers = List.filled_by(rng.below(2), _ => rng.below(6))
+      if expect_as_modeled(Sample { steps, barriers, limit: 1 + rng.below(5), earlier }) {
+        kept += 1
+      }
+    }
+  }
+
+  expect 400 < kept < 3_600  // Both answers are common.
 }

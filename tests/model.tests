@@ -69,6 +69,18 @@ pub fn ordered_pairs(block: Block) -> Set<(Int, Int)> {
   pairs
 }
 
+// Whether blocks run each step once, keep every order that's required, and are within the limit.
+pub fn is_usable(root: Block, sample: Sample) -> Bool {
+  steps_in(root).sorted() == List.filled_by(sample.steps.size, index => index)
+    and ordered_pairs(root).has_all(required_pairs(sample))
+    and not (sample.limit is some(limit) and most_at_once(root, sample.steps) > limit)
+}
+
+pub fn time_of(root: Block, steps: [Step]) -> Duration {
+  pairs = ordered_pairs(root)
+  latest(finishes(steps, (a, b) => pairs.has((a, b))))
+}
+
 // When each step finishes, if it starts as soon as all that are ordered before it have finished.
 pub fn finishes(steps: [Step], is_ordered: fn(Int, Int) -> Bool) -> List<Duration> {
   var times = steps.map(step => step.duration), has_changed = true

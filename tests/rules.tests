@@ -2,11 +2,13 @@
 
 import regroup { Block, Step }
 import ./model
-import ./samples { Sample, limited_sample, random_sample, small_world, tangled_sample, tied_sample }
+import ./samples {
+  Sample, limited_sample, random_sample, replanned_sample, small_world, tangled_sample, tied_sample,
+}
 
 fn expect_rules_hold(sample: Sample) {
   steps = sample.steps
-  plan = regroup.plan(steps, sample.barriers, sample.limit)
+  plan = regroup.plan(steps, sample.barriers, sample.limit, sample.earlier)
   if sample.limit is some(limit) { expect plan.peak <= limit }
   expect model.steps_in(plan.root).sorted() == List.filled_by(steps.size, index => index)
   expect is_tidy(plan.root)
@@ -49,6 +51,10 @@ test "the rules hold for five steps with two slots, however they depend on each 
 
 test "the rules hold for random steps with a limit" (seed: u64) {
   expect_rules_hold(limited_sample(seed, 30))
+}
+
+test "the rules hold with earlier blocks, whatever has changed since" (seed: u64) {
+  expect_rules_hold(replanned_sample(seed, 30))
 }
 
 test "names, and barriers that repeat or are at either end, don't change a plan" (seed: u64) {

@@ -1,9 +1,14 @@
 // Inputs for the other tests.
 
 import random
-import regroup { Step }
+import regroup { Block, Step }
 
-pub data Sample { steps: List<Step>, barriers: List<Int> = [], limit: Int? = none }
+pub data Sample {
+  steps: List<Step>,
+  barriers: List<Int> = [],
+  limit: Int? = none,
+  earlier: Block? = none,
+}
 
 // A step whose reads and writes are given as words.
 pub fn step(seconds: Int, reads: Str = "", writes: Str = "") -> Step {
@@ -130,6 +135,33 @@ pub fn limited_sample(seed: u64, max_steps: Int) -> Sample {
 
   most = if rng.below(2) == 0 { 1 } else { 2 + rng.below(4) }
   Sample { ..with_slots(sample, most, seed), limit: most + rng.below(4 * most) }
+}
+
+// A sample that was planned, and has then changed a little. Its earlier blocks are often still
+// nearly as quick, whether or not they're still valid.
+pub fn replanned_sample(seed: u64, max_steps: Int) -> Sample {
+  var rng = random.new(seed +% 4), sample = limited_sample(seed, max_steps)
+  if rng.below(3) == 0 { sample.limit = none }
+  sample.earlier = regroup.plan(sample.steps, sample.barriers, sample.limit).root
+
+  for edit changed in sample.steps {
+    if rng.below(3) == 0 { changed.duration += rng.below(4) * 1s }
+  }
+
+  a = rng.below(sample.steps.size)
+  b = rng.below(sample.steps.size)
+  match rng.below(10) {
+    0 => sample.steps[a].reads += sample.steps[b].writes
+    1 => sample.steps[a].reads = []
+    2 => sample.steps.swap(a, b)
+    3 => sample.steps.push(step(0))
+    4 => sample.barriers.push(a)
+    5 => sample.steps[a].slots = sample.limit else 9
+    6 => sample.limit = sample.steps.map(each_step => each_step.slots).max()
+    else => {}
+  }
+
+  sample
 }
 
 // Each package is fetched, compiled against two earlier ones, linted and tested. A last step reads

@@ -3,8 +3,8 @@
 import regroup { Step, Wait }
 import ./model
 import ./samples {
-  Sample, limited_sample, random_sample, small_world, step, steps_in_readme, tangled_sample,
-  tied_sample,
+  Sample, limited_sample, random_sample, replanned_sample, small_world, step, steps_in_readme,
+  tangled_sample, tied_sample,
 }
 
 test "a wait names the step, how long it waits and what for" {
@@ -84,7 +84,7 @@ fn is_for_slots(wait: Wait, sample: Sample, finishes: [Duration]) -> Bool {
 
 fn expect_exact_waits(sample: Sample) {
   steps = sample.steps
-  plan = regroup.plan(steps, sample.barriers, sample.limit)
+  plan = regroup.plan(steps, sample.barriers, sample.limit, sample.earlier)
   ordered = model.ordered_pairs(plan.root)
   required = model.required_pairs(sample)
   finishes = model.finishes(steps, (a, b) => ordered.has((a, b)))
@@ -125,4 +125,8 @@ test "the waits are exact for five steps with two slots, however they depend on 
 
 test "the waits are exact for random steps with a limit" (seed: u64) {
   expect_exact_waits(limited_sample(seed, 30))
+}
+
+test "the waits are exact with earlier blocks" (seed: u64) {
+  expect_exact_waits(replanned_sample(seed, 30))
 }
