@@ -1,7 +1,7 @@
 #!/bin/sh
 # Plans a nest of 4,000 levels on a C host's thread with 1 MiB of stack, with a limit and without,
-# which README.md says fits. That depends on what the compiler inlines into the recursions, so only
-# a real build shows it.
+# and then again with those blocks as the earlier ones. README.md says that fits. It depends on what
+# the compiler inlines into the recursions, so only a real build shows it.
 set -eu
 mkdir -p tmp/depth
 
@@ -18,7 +18,9 @@ export fn plan(size: Int, slots: Int) -> Int {
   })
 
   limit = if slots > 0 { slots } else { none }
-  (regroup.plan(steps, limit: limit) catch _ { return -1 }).duration.micros()
+  first = regroup.plan(steps, limit: limit) catch _ { return -1 }
+  again = regroup.plan(steps, limit: limit, earlier: first.root) catch _ { return -1 }
+  if again.is_kept and again.duration == first.duration { first.duration.micros() } else { -1 }
 }
 END
 
