@@ -21,7 +21,13 @@ pub spec fn is_valid(steps: [Step], barriers: [Int], limit: Int?) -> Bool {
 // to finish.
 //
 // Plans with the estimates in `steps`, and is then timed with the durations in `real`.
-pub fn plan_then_time(steps: [Step], barriers: [Int], limit: Int?, real: [Step]) -> Block {
+pub fn plan_then_time(
+  steps: [Step],
+  barriers: [Int],
+  limit: Int?,
+  earlier: Block?,
+  real: [Step],
+) -> Block {
   proved require every step in real { step.duration >= 0s }
   claim succeeds == is_valid(steps, barriers, limit)
   claim if succeeds {
@@ -34,7 +40,7 @@ pub fn plan_then_time(steps: [Step], barriers: [Int], limit: Int?, real: [Step])
     }
   }
 
-  root = regroup.plan(steps, barriers, limit).root
+  root = regroup.plan(steps, barriers, limit, earlier).root
   prove every b in 0..steps.size {
     every a in 0..b {
       if runs_before(root, a, b) { finish_of(root, real, a) <= start_of(root, real, b) }
@@ -47,7 +53,13 @@ pub fn plan_then_time(steps: [Step], barriers: [Int], limit: Int?, real: [Step])
 }
 
 // Whatever the steps really take, those that are running never hold more slots than the limit.
-pub fn plan_then_count(steps: [Step], barriers: [Int], limit: Int, real: [Step]) -> Plan {
+pub fn plan_then_count(
+  steps: [Step],
+  barriers: [Int],
+  limit: Int,
+  earlier: Block?,
+  real: [Step],
+) -> Plan {
   proved require real.size == steps.size
     and every index, step in real { step.duration >= 0s and step.slots == steps[index].slots }
 
@@ -56,7 +68,7 @@ pub fn plan_then_count(steps: [Step], barriers: [Int], limit: Int, real: [Step])
     every time: Int { held_at(result.root, real, time) <= result.peak <= limit }
   }
 
-  plan = regroup.plan(steps, barriers, limit)
+  plan = regroup.plan(steps, barriers, limit, earlier)
   proof peak_ignores_durations(plan.root, steps, real)
   prove every time: Int { held_at(plan.root, real, time) <= peak(plan.root, real) } by {
     stays_within_its_peak(plan.root, real, time)
@@ -67,7 +79,13 @@ pub fn plan_then_count(steps: [Step], barriers: [Int], limit: Int, real: [Step])
 
 // The delay is never negative, and no rival's valid blocks within the limit beat the plan by more
 // than that.
-pub fn plan_against(steps: [Step], barriers: [Int], limit: Int?, rival: Block) -> Plan {
+pub fn plan_against(
+  steps: [Step],
+  barriers: [Int],
+  limit: Int?,
+  earlier: Block?,
+  rival: Block,
+) -> Plan {
   claim succeeds == is_valid(steps, barriers, limit)
   claim if succeeds {
     result.delay() >= 0s and result.floor + result.delay() == result.duration
@@ -80,13 +98,47 @@ pub fn plan_against(steps: [Step], barriers: [Int], limit: Int?, rival: Block) -
     result.duration.micros() - time_taken(rival, steps) <= result.delay().micros()
   }
 
-  plan = regroup.plan(steps, barriers, limit)
+  plan = regroup.plan(steps, barriers, limit, earlier)
   prove if is_fair { plan.floor.micros() <= time_taken(rival, steps) } by {
     takes_at_least_the_busy_time(rival, steps, limit)
     takes_at_least_the_ideal(rival, steps, barriers)
   }
 
   plan
+}
+
+// Whatever blocks a caller passes, they cost at most 5%, and change nothing unless they're kept.
+// Returns the plan without them, and then the plan with them.
+pub fn plan_with_earlier(
+  steps: [Step],
+  barriers: [Int],
+  limit: Int?,
+  earlier: Block,
+) -> (Plan, Plan) {
+  claim succeeds == is_valid(steps, barriers, limit)
+  claim if succeeds {
+    20 * result.1.duration.micros() <= 21 * result.0.duration.micros()
+  }
+
+  claim if succeeds {
+    result.1.critical_path == result.0.critical_path and result.1.floor == result.0.floor
+  }
+
+  claim if succeeds {
+    not result.0.is_kept and result.1.root == if result.1.is_kept { earlier } else { result.0.root }
+  }
+
+  (regroup.plan(steps, barriers, limit), regroup.plan(steps, barriers, limit, earlier))
+}
+
+// A script stays still for as long as its steps do, whether its blocks were fresh or kept.
+pub fn plan_twice(steps: [Step], barriers: [Int], limit: Int?, earlier: Block?) -> (Plan, Plan) {
+  claim succeeds == is_valid(steps, barriers, limit)
+  claim if succeeds { result.1.is_kept and result.1.root == result.0.root }
+
+  first = regroup.plan(steps, barriers, limit, earlier)
+  second = regroup.plan(steps, barriers, limit, first.root)
+  (first, second)
 }
 
 // A limit that the plan would keep anyway doesn't change its blocks. So the next two, which have no

@@ -1,9 +1,9 @@
 // Decides whether to keep the blocks from last time's plan.
 
-import ./block { Block, duration_of, time_taken }
+import ./block { Block, duration_of, takes_at_most_its_work, time_taken }
 import ./dependencies { Dependencies }
-import ./slots { is_within, peak, peak_of }
-import ./step { Step, are_valid }
+import ./slots { is_within, peak, peak_is_bounded, peak_of }
+import ./step { Step, are_valid, total_time }
 import ./timing { is_valid_plan }
 import ./validity
 
@@ -24,8 +24,14 @@ pub fn should_keep(
       and is_within(peak(earlier, steps), limit)
       and 100 * time_taken(earlier, steps) <= 105 * time_taken(fresh, steps))
 
+  claim if result { peak(earlier, steps) <= 1 << 52 }
+
   // This comes first, since blocks can only be measured if all their steps exist.
   if not validity.is_valid(earlier, steps, dependencies, barriers) { return false }
+  proof peak_is_bounded(earlier, steps)
+  proof takes_at_most_its_work(earlier, steps)
+  proof takes_at_most_its_work(fresh, steps)
+  prove range_list(0, steps.size).sum(index => block.estimate(steps, index)) == total_time(steps)
   if limit is some(slots) and peak_of(earlier, steps) > slots { return false }
   100 * i128(duration_of(earlier, steps).micros()) <= 105 * i128(duration_of(fresh, steps).micros())
 }

@@ -1,9 +1,12 @@
 // Checks blocks that came from a caller, which may have been planned for other steps.
 
-import ./block { Block }
+part proofs/validity
+
+import ./block { Block, runs_before, stages_order, steps_in, steps_of_all }
 import ./dependencies { Dependencies }
-import ./replay { Replay }
-import ./step { Step }
+import ./proofs/ordering { in_one_part }
+import ./replay { Replay, needs_are_enough }
+import ./step { Step, must_precede }
 import ./timing { is_valid_plan }
 
 // Whether blocks run each step once, and after all that has to precede it.
@@ -15,23 +18,38 @@ import ./timing { is_valid_plan }
 pub fn is_valid(root: Block, steps: [Step], dependencies: Dependencies, barriers: [Int]) -> Bool {
   proved require dependencies.are_of(steps)
   claim result == is_valid_plan(root, steps, barriers)
+  claim if result { steps.size < 1 << 32 }
 
+  proof has_the_same_steps(root)
   var forward = List<Int>(), mirrored = List<Int>()
   add_steps(edit forward, root, is_mirrored: false)
   if forward.sorted() != List.filled_by(steps.size, index => index) { return false }
 
   add_steps(edit mirrored, root, is_mirrored: true)
+  prove every b in 0..steps.size {
+    every a in 0..b { is_shown(root, a, b) }
+  } by {
+    both_runs_show_order(root, a, b)
+  }
+
   is_valid_order(forward, steps, dependencies, barriers)
     and is_valid_order(mirrored, steps, dependencies, barriers)
 }
 
 fn add_steps(edit order: List<Int>, block: Block, is_mirrored: Bool) {
+  claim order == old order + order_of(block, is_mirrored)
+
   match block {
     :step(index) => order.push(index)
-    :together(parts) if is_mirrored => for part in reverse parts {
+    :together(parts) if is_mirrored => for at, part in reverse parts {
+      invariant order == old order + backward_orders_of(parts[at..])
+
+      proof one_more_backward(parts, at)
       add_steps(edit order, part, is_mirrored)
     }
-    :in_order(parts) | :together(parts) => for part in parts {
+    :in_order(parts) | :together(parts) => for at, part in parts {
+      invariant order == old order + orders_of(parts[..at], is_mirrored)
+
       add_steps(edit order, part, is_mirrored)
     }
   }
@@ -44,11 +62,42 @@ fn is_valid_order(
   dependencies: Dependencies,
   barriers: [Int],
 ) -> Bool {
-  var starts = Map<Int, Duration>(), replay = Replay(barriers)
-  for at, step in order { starts[step] = at * 1us }
+  proved require dependencies.are_of(steps) and is_permutation(order, range_list(0, steps.size))
+  claim result == meets_all(order, steps, barriers)
+  claim steps.size < 1 << 32  // A Map has no room for more.
 
+  var starts = Map<Int, Duration>()
+  for at, step in order {
+    invariant starts.size == at
+    invariant every done in 0..at {
+      starts.has(order[done]) and starts[order[done]].micros() == done
+    }
+
+    invariant every other, _ in starts { order[..at].has(other) }
+
+    starts[step] = at * 1us
+  }
+
+  prove every step in 0..steps.size {
+    starts.has(step)
+      and 0 <= starts[step].micros() < order.size
+      and order[starts[step].micros()] == step
+  }
+
+  prove every b in 0..steps.size {
+    every a in 0..b { comes_before(order, a, b) == (starts[a] < starts[b]) }
+  }
+
+  var replay = Replay(barriers)
+  spec var finishes = List<Int>()
   for step in 0..steps.size {
-    if starts[step] < replay.next_ready(dependencies) { return false }
+    invariant finishes.size == step and replay.follows(steps, barriers, finishes)
+    invariant every done in 0..step { finishes[done] == starts[done].micros() + 1 }
+
+    ready = replay.next_ready(dependencies)
+    proof needs_are_enough(replay, steps, dependencies, barriers, finishes, ready)
+    if starts[step] < ready { return false }
+    spec finishes = finishes + [starts[step].micros() + 1]
     replay.add(starts[step] + 1us)
   }
 
