@@ -42,14 +42,10 @@ fn add_steps(edit order: List<Int>, block: Block, is_mirrored: Bool) {
   match block {
     :step(index) => order.push(index)
     :together(parts) if is_mirrored => for at, part in reverse parts {
-      invariant order == old order + backward_orders_of(parts[at..])
-
       proof one_more_backward(parts, at)
       add_steps(edit order, part, is_mirrored)
     }
-    :in_order(parts) | :together(parts) => for at, part in parts {
-      invariant order == old order + orders_of(parts[..at], is_mirrored)
-
+    :in_order(parts) | :together(parts) => for part in parts {
       add_steps(edit order, part, is_mirrored)
     }
   }

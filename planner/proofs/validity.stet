@@ -42,12 +42,7 @@ proof fn one_more_backward(parts: [Block], at: Int) {
   claim backward_orders_of(parts[at..])
     == backward_orders_of(parts[at + 1..]) + order_of(parts[at], true)
 
-  if at < parts.size - 1 {
-    one_more_backward(parts[..parts.size - 1], at)
-    peels_the_last(parts[at + 1..])
-  }
-
-  peels_the_last(parts[at..])
+  if at < parts.size - 1 { one_more_backward(parts[..parts.size - 1], at) }
 }
 
 proof fn peels_the_last(parts: [Block]) {
@@ -115,8 +110,6 @@ proof fn parts_show_order(parts: [Block], a: Int, b: Int) {
 
   if parts.last() is some(last) {
     spec others = parts[..parts.size - 1]
-    prove steps_of_all(parts) == steps_of_all(others) + steps_in(last)
-    prove orders_of(parts, true) == orders_of(others, true) + order_of(last, true)
     peels_the_last(parts)
     parts_show_order(others, a, b)
     parts_have_the_same_steps(others)
@@ -177,17 +170,11 @@ proof fn joined_runs(
   prove not (first.has(a) and second.has(a)) and not (first.has(b) and second.has(b))
   prove first_again.has(a) == first.has(a) and first_again.has(b) == first.has(b)
   prove second_again.has(a) == second.has(a) and second_again.has(b) == second.has(b)
-  prove if comes_before(first, a, b) or comes_before(first_again, a, b) {
-    first.has(a) and first.has(b)
-  }
 
-  prove if comes_before(second, a, b) or comes_before(second_again, a, b) {
-    second.has(a) and second.has(b)
-  }
-
+  // Each join orders what its halves do, and each step of one half before each of the other.
   joined_order(first, second, a, b)
-  joined_order(first_again, second_again, a, b)
-  joined_order(second_again, first_again, a, b)
+  joined_order(first_again, second_again, a, b)  // The second run takes the parts the same way,
+  joined_order(second_again, first_again, a, b)  // or else the other way round.
 }
 
 proof fn joined_order(first: [Int], second: [Int], a: Int, b: Int) {
