@@ -71,8 +71,27 @@ compile waits 2s because of slots
 build manual waits 6s because of slots
 ```
 
+### With last time's blocks
+Estimates that move a little can give quite different blocks, for no real gain. To keep the runner's
+script still, pass the earlier blocks. This starts from the first example's steps.
+
+```stet
+last_time = regroup.plan(steps, barriers: [4]).root
+for estimate in [1.5s, 1s] {
+  steps[3].duration = estimate  // The manual used to take 4s.
+  plan = regroup.plan(steps, barriers: [4], earlier: last_time)
+  blocks = if plan.is_kept { "earlier" } else { "fresh" }
+  Console.print("with a manual of {estimate}, the {blocks} blocks take {plan.duration}")
+}
+```
+```text
+with a manual of 1.5s, the earlier blocks take 14s
+with a manual of 1s, the fresh blocks take 13s
+```
+The first time, fresh blocks would take 13.5 s, so the earlier ones are within 5%.
+
 ## Using it
-`plan(steps, barriers, limit)` returns a `Plan`:
+`plan(steps, barriers, limit, earlier)` returns a `Plan`:
 
 | | |
 |-|-|
@@ -83,6 +102,7 @@ build manual waits 6s because of slots
 | `delay()` | The duration less the floor. |
 | `peak` | The most slots that the blocks could hold at once, however long each step really takes. |
 | `waits` | Each step that the blocks hold up: when it's `ready` in this plan, when it gets to `start`, and an unrelated step that it's stuck `behind`. It `is_for_slots` if the running steps leave too few slots free for it all that time, and otherwise the nesting is to blame. A wait doesn't always delay the end. |
+| `is_kept` | Whether `root` is the earlier blocks. Either way, the rest of the plan describes `root`, by the new estimates. |
 
 - **List everything that a step touches.** Things are compared by their exact spelling, so `out`,
   `./out` and `out/a.txt` are three unrelated things.
@@ -92,11 +112,19 @@ build manual waits 6s because of slots
 - **A barrier is an index** from 0 to `steps.size`. All the steps before that index finish before
   any of the rest start. Barriers are optional, and may come in any order.
 - **The limit is optional.** Without one, slots only affect the peak.
+- **Earlier blocks are optional.** The *fresh blocks* are those that the call would get without
+  them. The earlier ones are kept, whole and unchanged, if by the new estimates they take at most 5%
+  longer than the fresh ones. They may then overlap less.
+- **Earlier blocks that no longer suit the steps aren't kept,** however quick they are. They have to
+  run each of today's steps once, keep its dependencies and barriers, and have a peak within today's
+  limit. If they don't, you get the fresh blocks, and no error. Their indexes are into today's list.
 - **It fails with a `PlanError`** for a negative estimate, estimates that add up to more than a
   `Duration` holds (about 36,000 years), a barrier outside the steps, a limit below 1, a step whose
   slots aren't from 1 to 1,000,000, or a step that needs more slots than the limit.
 
 ## How it plans
+This section is about fresh blocks, which are worked out even if earlier ones are then kept.
+
 Between barriers, it splits off groups that don't depend on each other, and cuts wherever all the
 later steps depend on all the earlier ones anyway. If blocks can express the dependencies exactly,
 that's all it takes, and nothing waits needlessly.
@@ -178,13 +206,16 @@ reached, since it takes no account of slots that a barrier or a dependency leave
 A limit adds about 1 s for 100,000 unrelated steps, and 11 s for 1,000,000. For 4,000 steps it adds
 under 1 s, or 1.5 s if each depends on nearly all the earlier ones.
 
+Passing earlier blocks adds about 0.1 s at most for 100,000 steps that each touch a few things.
+
 No size is refused, but running out of memory or stack is a panic.
 - **A tangle's memory grows with the square of its size,** and one step can make a whole build a
   tangle. 12,000 steps that all read two fetches, but for one that only read the first, took 60 s
   and 1.2 GB to plan.
 - **Each level of nesting uses some stack.** 300,000 levels did fit on a Stet program's stack, and
   took about 20 minutes. Other builds have much less room, and a caller's own stack counts too.
-  test/depth.sh checks the depths that fit, with a limit and without.
+  test/depth.sh checks the depths that fit, with a limit and without. They go for earlier blocks
+  too, whether or not those are kept.
 
   | Build | Fits | Overflows at about |
   |-|-|-|
@@ -199,7 +230,7 @@ write the steps, call `plan` inside `tasks.isolated`, with limits on its time an
 A step *depends on* an earlier one if they touch the same thing and at least one writes it, if
 there's a barrier between them, or if a chain of such pairs leads from one to the other.
 
-For every input, with a limit or without:
+For every input, with or without a limit, and whatever earlier blocks are passed:
 - **`plan` ends, and doesn't panic** unless it runs out of stack or memory. It fails only for the
   reasons above, and never accepts such input. The step, barrier or limit that an error names really
   is at fault.
@@ -209,15 +240,21 @@ For every input, with a limit or without:
 - **Every step is in the plan exactly once.**
 - **The running steps never hold more slots than `peak`,** however wrong the estimates are. `peak`
   is exact, and is within the limit.
-- **A limit only reorders a crowded stretch.** Any two other steps are ordered just as they are with
-  no limit. If the plan with no limit is within the limit, the blocks are the same.
-- **Steps overlap.** The plan only orders two steps if one depends on the other, or if both are in a
-  crowded stretch or a tangle. A tangle is a set of steps that can't be divided in two, so that the
-  parts are unrelated or all of one depends on all of the other. With no crowded stretch, it follows
-  that:
+- **Earlier blocks are kept just if** they run each step once, keep the order above, have a peak
+  within the limit, and take at most 5% longer than the fresh ones. `root` is then those blocks,
+  unchanged, and is otherwise the fresh ones. `is_kept` says which. So:
+  - A plan never takes more than 5% longer than it would without them, and has the same
+    `critical_path` and `floor`.
+  - A plan's own blocks are always kept if nothing has changed.
+- **In fresh blocks, a limit only reorders a crowded stretch.** Any two other steps are ordered just
+  as they are with no limit. If the plan with no limit is within the limit, the blocks are the same.
+- **In fresh blocks, steps overlap.** They only order two steps if one depends on the other, or if
+  both are in a crowded stretch or a tangle. A tangle is a set of steps that can't be divided in
+  two, so that the parts are unrelated or all of one depends on all of the other. With no crowded
+  stretch, it follows that:
   - If some steps have no conflict with the rest, only a barrier makes one side wait for the other.
-  - If any blocks can express the dependencies exactly, the plan's do. It then has no waits, and
-    takes just the critical path.
+  - If any blocks can express the dependencies exactly, the fresh ones do. They then have no waits,
+    and take just the critical path.
 - **`duration` is what the blocks take,** and is never more than the steps take in sequence.
 - **`critical_path` and `floor` are exact.** `delay()` is never negative, and no valid blocks within
   the limit beat the plan by more than that.
@@ -240,6 +277,8 @@ The proofs stop here:
 - They take it that std and `graph` work as they say.
 
 ## What's only tested
+What this says of cuts, ties, waves and the shape of blocks is about fresh blocks.
+
 - **How well a tangle is cut.** No way of cutting any of the four orders gives a quicker plan.
   That's compared with a slow, plain model, on every way that five steps can depend on each other
   and on random inputs. Tangles of 1,000 steps and more are only tested on fixed inputs.
@@ -257,5 +296,5 @@ The proofs stop here:
 - `outline`. Its indexes are checked at run time, so it panics if a block names a step that isn't in
   the list.
 
-The tests also check the order, the slots, the times and the waits against their own models, in case
-a claim's terms are wrong.
+The tests also check the order, the slots, the times, the waits and which earlier blocks are kept
+against their own models, in case a claim's terms are wrong.
