@@ -227,31 +227,35 @@ A barrier in the middle of a huge tangle or nest makes it much cheaper to plan. 
 write the steps, call `plan` inside `tasks.isolated`, with limits on its time and memory.
 
 ## What's proved
-A step *depends on* an earlier one if they touch the same thing and at least one writes it, if
-there's a barrier between them, or if a chain of such pairs leads from one to the other.
+These words are used below:
+- A step *depends on* an earlier one if they touch the same thing and at least one writes it, if
+  there's a barrier between them, or if a chain of such pairs leads from one to the other.
+- A *stretch* is the steps between two barriers, or all of them if there are none. It's *crowded* if
+  the blocks that it would get with no limit have a peak above the limit.
+- A *tangle* is a set of steps that has no clean split. A split in two is clean if the parts are
+  unrelated, or if every step of one depends on every step of the other.
 
 For every input, with or without a limit, and whatever earlier blocks are passed:
 - **`plan` ends, and doesn't panic** unless it runs out of stack or memory. It fails only for the
-  reasons above, and never accepts such input. The step, barrier or limit that an error names really
-  is at fault.
+  reasons under "Using it", and never accepts such input. The step, barrier or limit that an error
+  names really is at fault.
 - **Nothing starts too soon.** Two steps that touch the same thing, with at least one writing, keep
   their written order, and nothing crosses a barrier. The earlier step finishes before the later one
   starts, however wrong the estimates are.
 - **Every step is in the plan exactly once.**
-- **The running steps never hold more slots than `peak`,** however wrong the estimates are. `peak`
-  is exact, and is within the limit.
+- **The running steps never hold more slots than `peak`,** however wrong the estimates are, and
+  `peak` is within the limit. It's the sum of the parts' peaks for a together block, and the highest
+  of them for an in-order block.
 - **Earlier blocks are kept just if** they run each step once, keep the order above, have a peak
   within the limit, and take at most 5% longer than the fresh ones. `root` is then those blocks,
   unchanged, and is otherwise the fresh ones. `is_kept` says which. So:
-  - A plan never takes more than 5% longer than it would without them, and has the same
-    `critical_path` and `floor`.
+  - A plan's `duration` is never more than 5% above what it would be without them, and its
+    `critical_path` and `floor` are the same.
   - A plan's own blocks are always kept if nothing has changed.
-- **In fresh blocks, a limit only reorders a crowded stretch.** Any two other steps are ordered just
-  as they are with no limit. If the plan with no limit is within the limit, the blocks are the same.
-- **In fresh blocks, steps overlap.** They only order two steps if one depends on the other, or if
-  both are in a crowded stretch or a tangle. A tangle is a set of steps that can't be divided in
-  two, so that the parts are unrelated or all of one depends on all of the other. With no crowded
-  stretch, it follows that:
+- **In fresh blocks, a limit only reorders steps within a crowded stretch.** Any other pair of steps
+  is ordered just as it is with no limit. If no stretch is crowded, the blocks are the same.
+- **Fresh blocks only order two steps if one depends on the other,** or if both are in the same
+  tangle or crowded stretch. So if no stretch is crowded:
   - If some steps have no conflict with the rest, only a barrier makes one side wait for the other.
   - If any blocks can express the dependencies exactly, the fresh ones do. They then have no waits,
     and take just the critical path.
@@ -259,11 +263,12 @@ For every input, with or without a limit, and whatever earlier blocks are passed
 - **`critical_path` and `floor` are exact.** `delay()` is never negative, and no valid blocks within
   the limit beat the plan by more than that.
 - **`waits` is exact.** It lists, in written order, just the steps that start later than they're
-  ready, with both times. The step that one is `behind` runs before it, finishes just as it starts,
-  and isn't one that it depends on. It `is_for_slots` just if too few are free at every instant.
-- **No number of moments outweighs a microsecond.** Of two chains of up to 1,000 steps, the one
-  that's quicker by the estimates is still quicker with the moments added. That the search then
-  finds the quickest cuts is only tested.
+  ready, with both times. A waiting step doesn't depend on the step that it's `behind`, which runs
+  before it and finishes just as the wait ends. A wait `is_for_slots` just if too few are free for
+  the step at every instant of it.
+- **No number of moments outweighs a microsecond in a chain of up to 1,000 steps.** Of two such
+  chains, the one that's quicker by the estimates is still quicker with the moments added. That
+  `plan` uses the moments that way, so that breaking a tie costs no time, is only tested.
 
 The claims are on `plan` in regroup.stet, in proved.stet, and in planner/weights.stet. Their terms
 are defined in planner/, in step.stet, block.stet, slots.stet, timing.stet, floor.stet,
@@ -271,8 +276,12 @@ overlap.stet, stretches.stet and waiting.stet.
 
 The proofs stop here:
 - **Within a tangle or a crowded stretch, nothing is proved to overlap.** Running its steps one
-  after another would meet every claim.
-- They don't say how long planning takes, or how much stack or memory it uses.
+  after another would meet every claim. That's often the whole build, since one step can make it a
+  tangle, and a low limit makes it crowded.
+- **Every time goes by the estimates, and so does the 5%.** If those are wrong, kept blocks can
+  really be far slower than fresh ones. If they're all zero, even a plain sequence is kept.
+- They don't say how long planning takes, or how much stack or memory it uses. A large tangle can
+  run out of stack even if its blocks are shallow, as REVIEWS.md shows.
 - The times are those of a runner that has no overhead, and starts a together block's parts at once.
 - They take it that std and `graph` work as they say.
 
