@@ -72,3 +72,68 @@ README.md or NOTES.md allows each of these, but they could hurt a user.
 - **A tangle of over 1,000 steps with no estimates gets very deep blocks.** Take 700 fetches, each
   followed by a step that reads it and the fetch before. With estimates of zero they nest 1,399
   deep, where two levels would do, and a Wasm build panics.
+
+## 2027-01-09, at 6803173
+No new bug was found. The code hasn't changed since the review above, so its two bugs are still
+open.
+
+### What was tried
+It was all through separate programs that added the package, except for the demo and the release.
+- 20,000 random inputs of up to 200 steps, with no earlier blocks. Each got just the plan that it
+  did at 499f9a0, before earlier blocks were added.
+- 3,000 of those in native, Wasm and JavaScript builds, with and without earlier blocks. They had
+  estimates that add up to nearly 2^60 microseconds, steps of up to 1,000,000 slots, and the largest
+  limit. All three builds printed the same plans.
+- Other shapes, for time: trees, grids, shuffles, shared locks, dense tangles, 5,000 barriers, and
+  mixed slots or zero estimates under a limit. They had from 1,000 to 100,000 steps, and none took
+  over 8 s. Each plan's own blocks were kept when they were passed back.
+- README.md's depths for Wasm and JavaScript, with a nest that branches outward, low limits, earlier
+  blocks written by hand, and `outline`. They all fit.
+- `tasks.isolated`, as README.md advises. Its limits stopped builds of 10,001 and 100,001 steps
+  promptly, and earlier blocks of 300,000 levels fit inside it.
+- Replanning README.md's build 200 times at each of four limits, with estimates off by up to 2%. The
+  blocks changed once in the 800 runs.
+- Changing one argument: raising the limit a slot at a time, and adding short, unrelated steps.
+- The demo, and `stet release`.
+
+### For the owner to decide
+README.md or NOTES.md allows each of these, but they could hurt a user.
+- **With a limit, one unrelated step of 1 s can add an hour, and more can make a plan 4.5 times as
+  long.** That's well past README.md's "nearly twice" and the 2.5 above, and there's no tangle. Each
+  service below takes an hour, in stages of shards, and the services just fill the limit. Then some
+  lint steps are added, which take 1 s each and touch nothing.
+
+  ```stet
+  var steps = List<Step>()
+  for service, count in stages {
+    for stage in 0..count {
+      for shard in 0..shards {
+        reads = List.filled_by(shards, other => "{service} {stage - 1} {other}")
+        writes: List<Text> = ["{service} {stage} {shard}"]
+        steps.push(Step { name: "shard", duration: 1h / count, reads, writes })
+      }
+    }
+  }
+
+  steps += List.filled(lints, Step { name: "lint", duration: 1s })
+  plan = regroup.plan(steps, limit: stages.size * shards)
+  ```
+
+  | `stages` | `shards` | `lints` | The plan | With a barrier before the lints |
+  |-|-|-|-|-|
+  | 1, 2, 4, 8 | 2 | 0 | 3,600 s | |
+  | 1, 2, 4, 8 | 2 | 1 | 7,200 s | 3,601 s |
+  | 1, 3, 9, 30 | 4 | 30 | 10,920 s | 3,602 s |
+  | 1, 2, 4, 8, 16, 32, 64, 128 | 8 | 1,000 | 16,200 s | 3,616 s |
+
+  The second row has only 31 steps. Its plan holds 6 of the 8 slots, and is just 1 s quicker than
+  with a limit of 4. Where services had six stages of random lengths, one step of 0.1 s made each of
+  18 builds slower, by 10% to 57%. `delay()` does show the loss.
+- **Many waits that only the limit causes are blamed on the nesting.** This bears on the first open
+  question in NOTES.md. Take 200 steps, where step `i` takes `1 + i % 37` seconds and writes
+  `"{i / 2}"`. With no limit, nothing waits. With a limit of 8, the plan is within 1 s of its floor,
+  but 93 of its 192 waits aren't `is_for_slots`. For README.md's build, it's 248 of 370.
+- **A limit costs more planning time than README.md's figures suggest.** Those are for unrelated
+  steps: 1 s for 100,000, and 11 s for 1,000,000. Separate jobs of three steps in a row, whose
+  middle step holds from 1 to 8 slots, took 7 s and 75 s with a limit of 8. With no limit, the
+  100,000 steps took 0.05 s.
