@@ -3,7 +3,7 @@
 import regroup { Step }
 import ./model
 import ./samples {
-  limited_sample, packages, random_sample, small_world, step, tangled_sample, tied_sample,
+  limited_sample, packages, random_sample, services, small_world, step, tangled_sample, tied_sample,
 }
 
 fn expect_no_slower_than_waves(steps: [Step], limit: Int) {
@@ -78,6 +78,30 @@ test "a long step runs beside others that need short ones first" {
 
   expect regroup.plan(steps, limit: 3).duration <= 20s
   expect model.time_of_waves(steps, 3) == 35s
+}
+
+test "a lint adds just its own second to services that fill the limit" {
+  steps = services([1, 2, 4, 8], shards: 2)
+  expect regroup.plan(steps, limit: 8).duration == 3_600s
+
+  lint = Step { ..step(1), slots: each(1, 3) }
+  expect regroup.plan(each(steps + [lint], [lint] + steps), limit: 8).duration == 3_601s
+}
+
+test "many lints add just the turns that they fill" {
+  four = services([1, 3, 9, 30], shards: 4) + List.filled(30, step(1))
+  expect regroup.plan(four, limit: 16).duration == 3_602s
+
+  eight = services([1, 2, 4, 8, 16, 32, 64, 128], shards: 8) + List.filled(1_000, step(1))
+  expect regroup.plan(eight, limit: 64).duration <= 3_616s
+}
+
+test "short steps add just their own time to services between a checkout and a release" {
+  work = services([1, 2, 4, 8], shards: 2) + [step(1, writes: "a"), step(1, "a", "b")]
+  steps = [step(10, writes: "code")]
+    + work.map(each_step => Step { ..each_step, reads: each_step.reads + ["code"] })
+    + [Step { ..step(5), reads: work.flat_map(each_step => each_step.writes) }]
+  expect regroup.plan(steps, limit: 8).duration <= 3_617s
 }
 
 test "no blocks within the limit beat the floor, and the plan is one of those blocks" (seed: u64) {

@@ -179,3 +179,20 @@ pub fn packages(count: Int, test_slots: Int = 1) -> List<Step> {
 
   steps + [step(10, reads: reports)]
 }
+
+// Unrelated services that take an hour each, in these numbers of stages. Each shard of a stage
+// reads all that its service's stage before wrote.
+pub fn services(stage_counts: [Int], shards: Int) -> List<Step> {
+  var steps = List<Step>()
+  for service, count in stage_counts {
+    for stage in 0..count {
+      reads = List.filled_by(shards, shard => "{service} {stage - 1} {shard}")
+      for shard in 0..shards {
+        writes: List<Text> = ["{service} {stage} {shard}"]
+        steps.push(Step { name: "shard", duration: 1h / count, reads, writes })
+      }
+    }
+  }
+
+  steps
+}
