@@ -3,7 +3,8 @@
 import regroup { Step }
 import ./model
 import ./samples {
-  limited_sample, packages, random_sample, services, small_world, step, tangled_sample, tied_sample,
+  Sample, limited_sample, nested_sample, packages, random_sample, services, small_world, step,
+  tangled_sample, tied_sample, with_slots,
 }
 
 fn expect_no_slower_than_waves(steps: [Step], limit: Int) {
@@ -24,6 +25,33 @@ test "waves never beat the plan for random steps, in seconds or in microseconds"
     tiny = sample.steps.map(step => Step { ..step, duration: step.duration.seconds() * 1us })
     expect_no_slower_than_waves(tiny, limit)
   }
+}
+
+// Tries each limit that every step fits in, and that the usual blocks are over.
+fn expect_no_slower_than_turns(sample: Sample) {
+  steps = sample.steps
+  edges = ([0, steps.size] + sample.barriers).sorted()
+  stretches = List.filled_by(edges.size - 1, at => copy steps[edges[at]..edges[at + 1]])
+  usual = stretches.map(stretch => regroup.plan(stretch).root)
+  widest = steps.map(each_step => each_step.slots).max() else 1
+  for limit in widest..regroup.plan(steps, sample.barriers).peak {
+    var in_turns = 0s
+    for at, stretch in stretches { in_turns += model.taking_turns(usual[at], stretch, limit).0 }
+    expect regroup.plan(steps, sample.barriers, limit).duration <= in_turns
+  }
+}
+
+test "taking turns never beats the plan for long and short parts side by side" (seed: u64) {
+  expect_no_slower_than_turns(with_slots(nested_sample(seed), each(1, 3), seed))
+}
+
+test "taking turns never beats the plan for random steps, slots and barriers" (seed: u64) {
+  expect_no_slower_than_turns(limited_sample(seed, 20))
+}
+
+test "taking turns never beats the plan for unrelated steps of several slots" (seed: u64) {
+  steps = tied_sample(seed, 12).steps.map(each_step => Step { ..each_step, reads: [] })
+  expect_no_slower_than_turns(with_slots(Sample { steps }, 5, seed))
 }
 
 // The instant steps have more moments in all than there are in a microsecond.

@@ -268,3 +268,24 @@ pub fn time_of_waves(steps: [Step], limit: Int) -> Duration {
 
   total
 }
+
+// The duration and the peak of taking turns, starting from a stretch's usual blocks.
+pub fn taking_turns(usual: Block, steps: [Step], limit: Int) -> (Duration, Int) {
+  var turns = List<(Duration, Int)>()
+  match usual {
+    :step(index) => turns.push((steps[index].duration, steps[index].slots))
+    :in_order(parts) => turns = parts.map(part => taking_turns(part, steps, limit))
+    :together(parts) => {
+      measures = parts.map(part => taking_turns(part, steps, limit))
+      for (duration, peak) in measures.sorted().reversed() {
+        if turns.last() is some((longest, held)) and held + peak <= limit {
+          turns[turns.size - 1] = (max(longest, duration), held + peak)
+        } else {
+          turns.push((duration, peak))
+        }
+      }
+    }
+  }
+
+  (turns.sum(turn => turn.0.micros()) * 1us, turns.map(turn => turn.1).max() else 0)
+}

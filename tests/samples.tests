@@ -196,3 +196,39 @@ pub fn services(stage_counts: [Int], shards: Int) -> List<Step> {
 
   steps
 }
+
+// Steps whose dependencies nest exactly. Parts that run together often take just as long as each
+// other, in different numbers of stages, or else are far shorter.
+pub fn nested_sample(seed: u64) -> Sample {
+  var rng = random.new(seed +% 5), steps = List<Step>()
+  _ = add_together(edit steps, [], 1h, levels: 1 + rng.below(2), rng: edit rng)
+  Sample { steps }
+}
+
+// Adds steps that all follow the writers of `inputs`, and returns what the last of them write.
+fn add_together(
+  edit steps: List<Step>,
+  inputs: [Text],
+  time: Duration,
+  levels: Int,
+  edit rng: random.Rng,
+) -> List<Text> {
+  var outputs = List<Text>()
+  for _ in 0..1 + rng.below(4) {
+    part_time = if rng.below(3) == 0 { time / 60 } else { time }
+    if levels == 0 or rng.below(3) == 0 {
+      outputs.push("{steps.size}")
+      steps.push(Step { name: "", duration: part_time, reads: inputs, writes: ["{steps.size}"] })
+    } else {
+      var written = copy inputs
+      stages = 1 + rng.below(4)
+      for _ in 0..stages {
+        written = add_together(edit steps, written, part_time / stages, levels - 1, edit rng)
+      }
+
+      outputs += written
+    }
+  }
+
+  outputs
+}
