@@ -41,7 +41,8 @@ Rules 8, 10, 11, 13, 14 and 15 are about fresh blocks. The others hold for kept 
     and the peak is never above the limit.
 13. A stretch that isn't crowded gets the blocks that it would with no limit. With no limit, slots
     don't affect the blocks.
-14. A crowded stretch whose steps hold one slot each is never slower than waves.
+14. A crowded stretch is never slower than taking turns, as README.md defines it. If its steps hold
+    one slot each, it's never slower than waves either.
 15. Estimates that are all zero get the same blocks as any equal estimates above zero, with or
     without a limit, unless a tangle has over 1,000 steps.
 16. The earlier blocks are kept just if they meet rules 1 to 3, have a peak within the limit, and by

@@ -144,13 +144,22 @@ and without the moments.
 ### A crowded stretch
 Those are a stretch's *usual* blocks, and it keeps them if their peak is within the limit. Otherwise
 the stretch is *crowded*, and gets the quickest of these:
-- **The usual blocks, narrowed.** Parts that run together share out the slots, and take turns.
+- **The usual blocks, narrowed.** Parts that run together each give up the same share of their
+  slots, and are then packed into lanes.
 - **Rounds of lanes.** Rounds run in order, a round's lanes run together, and a lane's steps run in
   order. Each step goes where it adds the least time, or starts a new round. That's tried in each of
   the three orders by time.
 - **Waves.** The first has the steps that depend on none in the stretch, the second those that
   depend only on the first, and so on. So steps of one slot each are never slower than waves that
   are dealt out longest first.
+- **Taking turns.** This starts from the usual blocks, and treats each together block, innermost
+  first, like this:
+  - Its parts stay whole, and are sorted by the longest duration, and then by the highest peak.
+  - Each part joins the latest turn if their peaks add up to no more than the limit. Otherwise it
+    starts a new turn.
+  - A turn's parts run together, and the turns run in order.
+
+So **a crowded stretch is never slower than taking turns,** however many slots its steps hold.
 
 ### How far off a plan can be
 Other orders aren't tried, so **a tangle's plan can take more than twice as long as the best
@@ -174,13 +183,20 @@ The moments only count along the slowest path, so steps with estimates of zero c
 sequence beside a long one. Sixty steps, of which only the third had an estimate, got blocks that
 run 21 in a row where 2 would do.
 
-**With a limit, a plan can take nearly twice as long as the best blocks,** even for a few steps.
-Again, worse cases may exist.
+**With a limit, a plan can take six times as long as the best blocks,** and nearly twice as long for
+just a few steps. Again, worse cases may exist.
 
 | Steps | Limit | The plan | Better blocks |
 |-|-|-|-|
-| 6 of one slot each | 3 | 28 s | 18 s |
+| 6 of one slot each | 3 | 25 s | 16 s |
 | 7 of up to eight slots each | 8 | 25 s | 14 s |
+| 34: four services that each end with a step that holds every slot | 8 | 9,004 s | 3,604 s |
+| 4,105: eleven such services | 22 | 21,611 s | 3,611 s |
+
+Those services take an hour each, in 1, 2, 4 and so on stages of two steps, and just fill the limit.
+Their last steps only take 1 s, but keep any two services from sharing a turn. **That miss grows
+with the build,** since each further service adds half an hour to the plan. Writing those steps
+last, after a barrier, mends it.
 
 Of one draw of 300 random inputs with seven steps and a limit of 2, 17 missed, by under 27%. Large
 builds tend to come close to the floor if the limit is low. This one has 401 steps, which fetch,
@@ -286,7 +302,7 @@ The proofs stop here:
 - They take it that std and `graph` work as they say.
 
 ## What's only tested
-What this says of cuts, ties, waves and the shape of blocks is about fresh blocks.
+What this says of cuts, ties, waves, turns and the shape of blocks is about fresh blocks.
 
 - **How well a tangle is cut.** No way of cutting any of the four orders gives a quicker plan.
   That's compared with a slow, plain model, on every way that five steps can depend on each other
@@ -294,7 +310,8 @@ What this says of cuts, ties, waves and the shape of blocks is about fresh block
 - **Which of two equally quick plans is chosen** for a tangle. That's compared with the same model
   on random inputs.
 - **How quick a crowded stretch is.** It's compared with a plain model of waves, on every way that
-  five steps can depend on each other and on random inputs.
+  five steps can depend on each other and on random inputs. It's also compared with a plain model of
+  taking turns, on random inputs at every limit that crowds them.
 - That estimates of zero get the same blocks as any equal ones, and that slots don't affect the
   blocks if there's no limit.
 - That a block has at least two parts and none of its own kind, and that names and idle barriers

@@ -7,6 +7,7 @@ import ./layout { Job, can_lay_out, lay_out }
 import ./narrow { assemble, narrow }
 import ./slots { is_measurable, peak, widest }
 import ./step { Step, are_valid }
+import ./taking_turns { take_turns }
 import ./time_order { TimeOrder, in_time_order }
 import ./waves { in_waves }
 import ./weights { Weighing, weights_of }
@@ -44,19 +45,21 @@ fn fit_by(
 
   // This suits a limit near the usual peak. For unrelated steps, it's also just what waves do.
   var best = narrow(usual, steps, limit, weighing)
-  if longest_sequence(usual) == 1 { return best }
+  if longest_sequence(usual) > 1 {
+    // Latest start puts the most urgent steps first, and usually wins. But it can put a long step
+    // in a round before the short ones that other long ones need, which the other orders don't.
+    weights = weights_of(steps, stretch, weighing)
+    for kind in TimeOrder.all {
+      invariant is_plan_of(best, dependencies, stretch) and peak(best, steps) <= limit
 
-  // Latest start puts the most urgent steps first, and usually wins. But it can put a long step in
-  // a round before the short ones that other long ones need, which the other orders don't.
-  weights = weights_of(steps, stretch, weighing)
-  for kind in TimeOrder.all {
-    invariant is_plan_of(best, dependencies, stretch) and peak(best, steps) <= limit
+      order = in_time_order(dependencies, stretch, weights, kind)
+      best = quicker(best, lay_out_steps(steps, dependencies, order, limit, weighing), steps)
+    }
 
-    order = in_time_order(dependencies, stretch, weights, kind)
-    best = quicker(best, lay_out_steps(steps, dependencies, order, limit, weighing), steps)
+    best = quicker(best, in_waves(steps, dependencies, stretch, limit, weighing), steps)
   }
 
-  quicker(best, in_waves(steps, dependencies, stretch, limit, weighing), steps)
+  quicker(best, take_turns(usual, steps, limit, weighing), steps)
 }
 
 // Lays the steps out afresh in this order, so that later ones fill the gaps that earlier ones

@@ -3,7 +3,7 @@
 
 import regroup { Step }
 import ./model
-import ./samples { Sample, five_steps, jobs, step, tangled_sample }
+import ./samples { Sample, five_steps, jobs, services, step, tangled_sample }
 
 test "short steps of both kinds need moving both ways" {
   steps = five_steps()
@@ -29,7 +29,7 @@ test "instant steps can be left in sequence beside a long one" {
   expect regroup.plan(fetches_first, barriers: [40]).duration == regroup.plan(steps).duration
 }
 
-test "with a limit, a long step can get a round to itself" {
+test "with a limit, taking turns can be the quickest that's tried, and still miss" {
   steps: List<Step> = [
     step(3, writes: "a"),
     step(2),
@@ -39,8 +39,22 @@ test "with a limit, a long step can get a round to itself" {
     step(10, reads: "a c"),
   ]
 
-  expect regroup.plan(steps, limit: 3).duration == 28s
+  expect regroup.plan(steps, limit: 3).duration == 20s
   expect model.best_within(Sample { steps }, 3) == 18s
+}
+
+test "with a limit, six steps of one slot can take half as long again as they need to" {
+  steps: List<Step> = [
+    step(9, writes: "a"),
+    step(4, writes: "b"),
+    step(15, writes: "c"),
+    step(1, reads: "a c"),
+    step(5, writes: "e"),
+    step(10, reads: "b e"),
+  ]
+
+  expect regroup.plan(steps, limit: 3).duration == 25s
+  expect model.best_within(Sample { steps }, 3) == 16s
 }
 
 test "with a limit, wide steps can keep a long one from overlapping" {
@@ -60,6 +74,20 @@ test "with a limit, wide steps can keep a long one from overlapping" {
 
   expect regroup.plan(steps, limit: 8).duration == 25s
   expect model.best_within(Sample { steps }, 8) == 14s
+}
+
+// Each service ends with a step of 1 s that holds every slot, so no two services share a turn.
+test "with a limit, the miss can grow with the build" {
+  (count, size, planned, better) = each((4, 34, 9_004s, 3_604s), (11, 4_105, 21_611s, 3_611s))
+  shards = services(List.filled_by(count, service => 1 << service), shards: 2)
+  steps = shards + List.filled_by(count, service => {
+    last_stage = "{service} {(1 << service) - 1}"
+    Step { ..step(1), reads: ["{last_stage} 0", "{last_stage} 1"], slots: 2 * count }
+  })
+
+  expect steps.size == size
+  expect regroup.plan(steps, limit: 2 * count).duration == planned
+  expect regroup.plan(steps, [shards.size], 2 * count).duration == better
 }
 
 test "with a limit, most plans in one random draw are the best" {
