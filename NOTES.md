@@ -11,9 +11,10 @@
   limit lowered. Those rules win, and the plan has the fresh blocks. It isn't an error.
 
 ## Rules that must always hold
-A *stretch* is the steps between two barriers. It's *crowded* if the blocks that it would get with
-no limit have a peak above the limit. The *earlier blocks* are those that a caller passes from last
-time's plan, and the *fresh blocks* are those that the same call would get without them.
+A *stretch* is the steps between two barriers. Its *usual blocks* are those that it would get with
+no limit, and it's *crowded* if they have a peak above the limit. The *earlier blocks* are those
+that a caller passes from last time's plan, and the *fresh blocks* are those that the same call
+would get without them.
 
 Rules 8, 10, 11, 13, 14 and 15 are about fresh blocks. The others hold for kept blocks too.
 
@@ -31,7 +32,8 @@ Rules 8, 10, 11, 13, 14 and 15 are about fresh blocks. The others hold for kept 
    blocks within the limit beat the floor, and the delay, which is the duration less the floor, is
    never negative.
 8. Outside a tangle or a crowded stretch, two steps are only ordered if one depends on the other.
-9. Planning ends, and only panics if it runs out of stack or memory.
+9. Planning ends, and only panics if it runs out of stack or memory. It never runs out of stack if
+   the usual blocks, and any earlier ones, nest no deeper than README.md allows.
 10. A tangle's plan is at least as quick as the best cuts of its steps in written order, and in
     order of the middle of the time in which each could run. If it has up to 1,000 steps, that also
     goes for the orders of earliest finish and of latest start. In each order, steps that tie stay

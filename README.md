@@ -228,16 +228,16 @@ No size is refused, but running out of memory or stack is a panic.
 - **A tangle's memory grows with the square of its size,** and one step can make a whole build a
   tangle. 12,000 steps that all read two fetches, but for one that only read the first, took 60 s
   and 1.2 GB to plan.
-- **Each level of nesting uses some stack.** 300,000 levels did fit on a Stet program's stack, and
-  took about 20 minutes. Other builds have much less room, and a caller's own stack counts too.
-  test/depth.sh checks the depths that fit, with a limit and without. They go for earlier blocks
-  too, whether or not those are kept.
+- **Each level of nesting uses some stack,** and more steps alone don't. The levels are those of the
+  usual blocks. 300,000 did fit on a Stet program's stack, and took about 20 minutes. Other builds
+  have much less room, and a caller's own stack counts too. test/depth.sh checks the depths that
+  fit, with a limit and without. They go for earlier blocks too, whether or not those are kept.
 
   | Build | Fits | Overflows at about |
   |-|-|-|
-  | Native, on a host's thread with 1 MiB of stack | 4,000 | 4,850, or 4,150 if the nest is over the limit |
-  | JavaScript | 2,000 | 2,100 to 2,300 |
-  | Wasm | 1,000 | 1,250 |
+  | Native, on a host's thread with 1 MiB of stack | 4,000 | 5,500, or 4,200 if the nest is over the limit |
+  | JavaScript | 2,000 | 3,500 to 4,000 |
+  | Wasm | 1,000 | 2,000 to 2,500 |
 
 A barrier in the middle of a huge tangle or nest makes it much cheaper to plan. If other people
 write the steps, call `plan` inside `tasks.isolated`, with limits on its time and memory.
@@ -296,8 +296,7 @@ The proofs stop here:
   tangle, and a low limit makes it crowded.
 - **Every time goes by the estimates, and so does the 5%.** If those are wrong, kept blocks can
   really be far slower than fresh ones. If they're all zero, even a plain sequence is kept.
-- They don't say how long planning takes, or how much stack or memory it uses. A large tangle can
-  run out of stack even if its blocks are shallow, as REVIEWS.md shows.
+- They don't say how long planning takes, or how much stack or memory it uses.
 - The times are those of a runner that has no overhead, and starts a together block's parts at once.
 - They take it that std and `graph` work as they say.
 
@@ -319,6 +318,8 @@ What this says of cuts, ties, waves, turns and the shape of blocks is about fres
 - Which `PlanError` an input with several faults gets, and each error's message.
 - That repeating a read, a write or a barrier doesn't change a plan, and only takes memory in
   proportion to the repeats.
+- That the stack goes by the levels of nesting. That's tried on drawn patterns in a native build,
+  and on fixed inputs in JavaScript and Wasm.
 - `outline`. Its indexes are checked at run time, so it panics if a block names a step that isn't in
   the list.
 

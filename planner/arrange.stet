@@ -57,27 +57,47 @@ fn arrange(
   if run.is_empty() { return block.empty() }
   if run.size == 1 { return :step(run[0]) }
 
-  // allow(deep-input): this goes about as deep as the blocks nest. README.md says how deep fits.
-  match split(dependencies, run, search) {
-    :groups(groups) => arrange_together(steps, dependencies, groups, search)
-    :pieces(pieces) => arrange_in_order(steps, dependencies, pieces, search)
-    :tangle(tangle) => untangle(steps, dependencies, tangle)
+  // A tangle's pieces are often cut again, once for each stage of a long pipeline. That adds no
+  // level to the blocks, so it mustn't add a call either. The next piece is the last of these.
+  var pending: List<List<Int>> = [run], whole = block.empty()
+  while pending.pop() is some(piece) {
+    // allow(deep-input): this goes as deep as the blocks nest. README.md says how deep fits.
+    stage: Block = match split(dependencies, piece, search) {
+      :step(index) => :step(index)
+      :groups(groups) => arrange_together(steps, dependencies, groups, search)
+      :tangle(tangle) => untangle(steps, dependencies, tangle)
+      :pieces(pieces) => {
+        push_reversed(edit pending, pieces)
+        continue
+      }
+    }
+
+    whole = block.in_order(whole, stage)
   }
+
+  whole
+}
+
+fn push_reversed(edit pending: List<List<Int>>, take pieces: List<List<Int>>) {
+  pieces.reverse()
+  pending.append(pieces)
 }
 
 type Split =
+  | step(Int)                // The run is just this step.
   | groups(List<List<Int>>)  // These can run together.
   | pieces(List<List<Int>>)  // These run in order.
   | tangle(List<Int>)        // The run can't be split until it has been searched.
 
 fn split(dependencies: Dependencies, take run: List<Int>, search: Search?) -> Split {
-  proved require dependencies.is_run(run) and run.size > 1 and is_search_for(search, run)
+  proved require dependencies.is_run(run) and run.size > 0 and is_search_for(search, run)
   claim (old run).size < 1 << 32
   claim if result is :groups(parts) | :pieces(parts) {
     every part in parts { part.size < (old run).size and is_search_for(search, part) }
   }
 
   claim match result {
+    :step(index) => old run == [index]
     :groups(groups) =>
       is_permutation(joined(groups), old run) and are_apart(dependencies, groups, old run)
     :pieces(pieces) => joined(pieces) == old run
@@ -87,12 +107,15 @@ fn split(dependencies: Dependencies, take run: List<Int>, search: Search?) -> Sp
   // Outside a tangle, no split costs anything, and a run is only called a tangle if it is one.
   claim if search is none and has_no_gaps(dependencies, old run) {
     match result {
+      :step(_) => true
       :groups(groups) => every group in groups { has_no_gaps(dependencies, group) }
       :pieces(pieces) => (every piece in pieces { has_no_gaps(dependencies, piece) })
         and follow_each_other(dependencies, pieces)
       :tangle(_) => is_knot(dependencies, old run)
     }
   }
+
+  if run is [only] { return :step(only) }
 
   links = dependencies.links_within(run)
   groups = independent_groups(run, links)
@@ -168,44 +191,6 @@ fn arrange_together(
   }
 
   :together(parts)
-}
-
-fn arrange_in_order(
-  steps: [Step],
-  dependencies: Dependencies,
-  take pieces: List<List<Int>>,
-  search: Search?,
-) -> Block {
-  proved require can_arrange(steps, dependencies, joined(pieces))
-  proved require every piece in pieces { is_search_for(search, piece) }
-  claim is_permutation(steps_in(result), joined(old pieces))
-  claim meets_needs(result, dependencies, joined(old pieces))
-  claim every count in 0..=(old pieces).size {
-    holds_cut(result, joined(old pieces), joined((old pieces)[..count]).size)
-  }
-
-  claim if are_outside_tangles(dependencies, old pieces, search) {
-    orders_by_pieces(result, dependencies, old pieces)
-  }
-
-  decreases (largest_size(pieces), 3)
-
-  var whole = block.empty()
-  for at, piece in take pieces {
-    invariant is_permutation(steps_in(whole), joined((old pieces)[..at]))
-    invariant every count in 0..=at {
-      holds_cut(whole, joined((old pieces)[..at]), joined((old pieces)[..count]).size)
-    }
-
-    invariant if are_outside_tangles(dependencies, old pieces, search) {
-      orders_by_pieces(whole, dependencies, (old pieces)[..at])
-    }
-
-    proof next_piece(dependencies, old pieces, at)
-    whole = block.in_order(whole, arrange(steps, dependencies, piece, search))
-  }
-
-  whole
 }
 
 pub spec fn can_arrange(steps: [Step], dependencies: Dependencies, run: [Int]) -> Bool {

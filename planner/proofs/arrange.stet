@@ -2,15 +2,6 @@
 
 part of arrange
 
-// Whether a block finishes all of run[..cut] before it starts any of run[cut..].
-spec fn holds_cut(root: Block, run: [Int], cut: Int) -> Bool {
-  every i in 0..run.size {
-    every j in 0..run.size {
-      if i < cut <= j { runs_before(root, run[i], run[j]) }
-    }
-  }
-}
-
 pub proof fn next_piece(dependencies: Dependencies, pieces: [List<Int>], at: Int) {
   require 0 <= at < pieces.size and dependencies.is_run(joined(pieces))
   claim dependencies.is_run(pieces[at])
