@@ -2,7 +2,9 @@
 
 import regroup { Block, Step }
 import ./model
-import ./samples { Sample, jobs, limited_sample, random_sample, tangled_sample, tied_sample }
+import ./samples {
+  Sample, jobs, limited_sample, packages, random_sample, tangled_sample, tied_sample,
+}
 
 fn all_lasting(duration: Duration, steps: [Step]) -> List<Step> {
   steps.map(step => Step { ..step, duration })
@@ -58,4 +60,12 @@ test "no way of cutting beats the plan if every step takes a moment longer" (see
     expect plan.duration <= model.best_by_cutting(sample, order)
     expect time <= model.best_by_cutting(longer, order)
   }
+}
+
+test "a build that's one tangle of 1,001 steps overlaps with no estimates" {
+  set_time_limit(120s)
+  plan = regroup.plan(all_lasting(0s, packages(250)))
+  equal = regroup.plan(all_lasting(1s, packages(250)))
+  expect plan.root == equal.root and plan.duration == 0s
+  expect equal.duration == 12s  // So the blocks run twelve steps in a row.
 }
