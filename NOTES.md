@@ -46,7 +46,7 @@ Rules 8, 10, 11, 13, 14 and 15 are about fresh blocks. The others hold for kept 
 14. A crowded stretch is never slower than taking turns, as README.md defines it. If its steps hold
     one slot each, it's never slower than waves either.
 15. Estimates that are all zero get the same blocks as any equal estimates above zero, with or
-    without a limit, unless a tangle has over 1,000 steps.
+    without a limit. That also goes for the usual blocks of any one tangle, of any size.
 16. The earlier blocks are kept just if they meet rules 1 to 3, have a peak within the limit, and by
     the new estimates take at most 5% longer than the fresh ones, with no rounding. They're kept
     whole and unchanged. Otherwise the plan has the fresh blocks. So a plan never takes more than 5%
@@ -62,8 +62,8 @@ The rules here on ties and on the order of steps and parts are about fresh block
   microsecond. The three orders by time in rule 10 are also tried with those moments added.
 - A tie that remains goes to the first of these orders: as written; by middle, earliest finish and
   latest start, with the moments added; and by the same three without them. Within an order, it goes
-  to a cut that forces no waiting, and then to the earliest cut. A larger tangle gets no moments, so
-  all its ties go by this rule.
+  to a cut that forces no waiting, and then to the earliest cut. A larger tangle gets no moments
+  unless all its estimates are zero, so otherwise all its ties go by this rule.
 - A crowded stretch is planned with the moments and without, and only takes the second plan if it's
   quicker by the estimates. Within each, a tie goes to the blocks that run fewer steps in a row.
 - A crowded stretch's unrelated steps may run in any order, and tend to run longest first.

@@ -106,9 +106,10 @@ The first time, fresh blocks would take 13.5 s, so the earlier ones are within 5
 
 - **List everything that a step touches.** Things are compared by their exact spelling, so `out`,
   `./out` and `out/a.txt` are three unrelated things.
-- **Estimates may be zero.** A tangle (see below) of up to 1,000 steps then overlaps as much as it
-  would with any equal estimates. A larger one hardly overlaps, so give its steps estimates above
-  zero, even if they're all the same.
+- **Estimates may be zero.** If they all are, as on a first run, a tangle (see below) of any size
+  gets the blocks that equal estimates would give it.
+- **In a tangle of over 1,000 steps, give estimates to all the steps or to none.** If only some are
+  zero, those steps may hardly overlap, and their blocks may nest too deep for a small stack.
 - **A barrier is an index** from 0 to `steps.size`. All the steps before that index finish before
   any of the rest start. Barriers are optional, and may come in any order.
 - **The limit is optional.** Without one, slots only affect the peak.
@@ -139,7 +140,7 @@ longer. No number of moments outweighs a microsecond, and they never show in a t
 NOTES.md gives the rule for the ties that remain.
 
 **A tangle of more than 1,000 steps gets less:** it's only searched as written and by the middle,
-and without the moments.
+and without the moments unless all its estimates are zero.
 
 ### A crowded stretch
 Those are a stretch's *usual* blocks, and it keeps them if their peak is within the limit. Otherwise
@@ -181,7 +182,9 @@ need, and last the short steps that need several chains. That mends the first ca
 
 The moments only count along the slowest path, so steps with estimates of zero can still be left in
 sequence beside a long one. Sixty steps, of which only the third had an estimate, got blocks that
-run 21 in a row where 2 would do.
+run 21 in a row where 2 would do. A tangle of over 1,000 steps does worse, since one estimate above
+zero takes its moments away. The build below, with 250 packages, runs 12 steps in a row if it has no
+estimates, and 751 if only its first step has one.
 
 **With a limit, a plan can take six times as long as the best blocks,** and nearly twice as long for
 just a few steps. Again, worse cases may exist.
@@ -305,7 +308,7 @@ What this says of cuts, ties, waves, turns and the shape of blocks is about fres
 
 - **How well a tangle is cut.** No way of cutting any of the four orders gives a quicker plan.
   That's compared with a slow, plain model, on every way that five steps can depend on each other
-  and on random inputs. Tangles of 1,000 steps and more are only tested on fixed inputs.
+  and on random inputs. Tangles of 1,000 steps and more are only tested on a few inputs.
 - **Which of two equally quick plans is chosen** for a tangle. That's compared with the same model
   on random inputs.
 - **How quick a crowded stretch is.** It's compared with a plain model of waves, on every way that

@@ -12,8 +12,20 @@ pub fn search_in(steps: [Step], dependencies: Dependencies, order: [Int]) -> Sea
   proved require dependencies.needs.size == steps.size and has_valid_estimates(steps)
   claim result.can_cut(order)
 
-  weighing: Weighing = if order.size > max_thorough_size { :as_estimated } else { :a_moment_longer }
-  Search(order, weights_of(steps, order, weighing), dependencies.links_within(order))
+  weights = weights_of(steps, order, weighing_for(steps, order))
+  Search(order, weights, dependencies.links_within(order))
+}
+
+// In a large tangle, moments could add up to more than a microsecond. But if there are no estimates
+// for them to outweigh, they just stand in for equal ones.
+fn weighing_for(steps: [Step], tangle: [Int]) -> Weighing {
+  proved require every index in tangle { 0 <= index < steps.size }
+
+  if tangle.size > max_thorough_size and tangle.any(index => steps[index].duration > 0s) {
+    return :as_estimated
+  }
+
+  :a_moment_longer
 }
 
 // The orders to try after the written one, without repeats.
@@ -27,7 +39,8 @@ pub fn other_orders(steps: [Step], dependencies: Dependencies, tangle: [Int]) ->
   claim every order in result { is_order_of(order, tangle, dependencies) }
 
   if tangle.size > max_thorough_size {
-    return [in_time_order(dependencies, tangle, weights_of(steps, tangle, :as_estimated), :middle)]
+    weights = weights_of(steps, tangle, weighing_for(steps, tangle))
+    return [in_time_order(dependencies, tangle, weights, :middle)]
   }
 
   var orders = List<List<Int>>()

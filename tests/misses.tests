@@ -3,7 +3,7 @@
 
 import regroup { Step }
 import ./model
-import ./samples { Sample, five_steps, jobs, services, step, tangled_sample }
+import ./samples { Sample, five_steps, jobs, packages, services, step, tangled_sample }
 
 test "short steps of both kinds need moving both ways" {
   steps = five_steps()
@@ -27,6 +27,13 @@ test "instant steps can be left in sequence beside a long one" {
   // All the fetches and then all the builds would be just as quick by the estimates.
   fetches_first = steps.sorted_by(each_step => each_step.writes.is_empty())
   expect regroup.plan(fetches_first, barriers: [40]).duration == regroup.plan(steps).duration
+}
+
+test "a tangle of over 1,000 steps hardly overlaps if just one has an estimate" {
+  set_time_limit(120s)
+  var steps = packages(250).map(each_step => Step { ..each_step, duration: 0s })
+  steps[0].duration = 10s
+  expect model.steps_in_a_row(regroup.plan(steps).root) == 751
 }
 
 test "with a limit, taking turns can be the quickest that's tried, and still miss" {
