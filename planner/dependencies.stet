@@ -2,10 +2,12 @@
 
 part proofs/dependencies
 
+import ./routes { Routes }
 import ./step { Step, conflict }
 
 // For each step, the earlier ones that it has to wait for. Most that it only waits for by way of
-// another are left out, so that all the lists together have at most two entries per read or write.
+// another are left out, so that all the lists together have at most two entries per read or write,
+// and often far fewer.
 pub type Dependencies { pub readonly needs: List<List<Int>> }
   claim every index, needs in @needs { are_earlier(needs, index) }
 
@@ -62,11 +64,11 @@ type Uses { writer: Int? = none, readers_since: List<Int> = [] }
 pub fn Dependencies.of(steps: [Step]) -> Dependencies {
   claim result.are_of(steps)
 
-  var needs = List<List<Int>>(), history = Map<Text, Uses>()
+  var needs = List<List<Int>>(), history = Map<Text, Uses>(), routes = Routes(steps.size)
   for index in 0..steps.size {
     invariant needs.size == index and covers(needs, steps)
 
-    needs.push(needs_of(steps, index, history))
+    needs.push(routes.direct_needs(needs_of(steps, index, history), needs))
     record(edit history, steps, index)
   }
 

@@ -3,7 +3,8 @@
 import regroup { Block, Step }
 import ./model
 import ./samples {
-  Sample, limited_sample, random_sample, replanned_sample, small_world, tangled_sample, tied_sample,
+  Sample, dense_sample, limited_sample, random_sample, replanned_sample, small_world,
+  tangled_sample, tied_sample,
 }
 
 fn expect_rules_hold(sample: Sample) {
@@ -53,6 +54,10 @@ test "the rules hold for random steps with a limit" (seed: u64) {
   expect_rules_hold(limited_sample(seed, 30))
 }
 
+test "the rules hold for steps with many needs" (seed: u64) {
+  expect_rules_hold(dense_sample(seed))
+}
+
 test "the rules hold with earlier blocks, whatever has changed since" (seed: u64) {
   expect_rules_hold(replanned_sample(seed, 30))
 }
@@ -68,4 +73,20 @@ test "a step that writes a thing gets the same plan if it also reads it" (seed: 
   sample = random_sample(seed, 40)
   reading = sample.steps.map(step => Step { ..step, reads: step.reads + step.writes })
   expect regroup.plan(reading, sample.barriers) == regroup.plan(sample.steps, sample.barriers)
+}
+
+test "reads that add no dependency don't change a plan" (seed: u64) {
+  sample = dense_sample(seed)
+  pairs = model.required_pairs(sample)
+  var fewest = copy sample.steps, most = copy sample.steps
+  for b in 0..sample.steps.size {
+    upstream = List.filled_by(b, a => a).filter(a => pairs.has((a, b)))
+    direct = upstream.filter(a => not upstream.any(between => pairs.has((a, between))))
+    fewest[b].reads = direct.map(a => "{a}")
+    most[b].reads = upstream.map(a => "{a}")
+  }
+
+  plan = regroup.plan(fewest, limit: sample.limit)
+  expect regroup.plan(sample.steps, limit: sample.limit) == plan
+  expect regroup.plan(most, limit: sample.limit) == plan
 }

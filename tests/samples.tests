@@ -72,6 +72,23 @@ pub fn tied_sample(seed: u64, count: Int) -> Sample {
   Sample { steps: steps.map(step => Step { ..step, duration: step.duration.seconds() % 3 * 1s }) }
 }
 
+// Forty steps that each read most of the earlier ones' results, but none of the last few. So the
+// later ones have many needs, some of which they wait for anyway.
+pub fn dense_sample(seed: u64) -> Sample {
+  var rng = random.new(seed +% 6), steps = List<Step>()
+  skipped = rng.below(10)
+  for index in 0..40 {
+    var reads = ""
+    for earlier in 0..index - skipped {
+      if rng.below(3) > 0 { reads.add("{earlier} ") }
+    }
+
+    steps.push(step(rng.below(5), reads, "{index}"))
+  }
+
+  Sample { steps, limit: if rng.below(2) == 0 { 1 + rng.below(4) } else { none } }
+}
+
 // The last of these follows a barrier.
 pub fn steps_in_readme() -> List<Step> {
   [
