@@ -8,7 +8,7 @@ import ./planner/proofs/ordering { orders_its_own }
 import ./planner/proofs/tangles { is_exact_too, sides_stay_apart }
 import ./planner/proofs/times { finishes_first, no_wait_means_no_delay, takes_at_least_the_ideal }
 import ./planner/proofs/work { takes_at_least_the_busy_time }
-import ./planner/slots { is_within, peak }
+import ./planner/slots { is_within, peak, slots_of }
 import ./planner/step { Step, Subset, barrier_between, conflict }
 import ./planner/timing { finish_of, held_at, is_valid_plan, start_of }
 import ./regroup { Plan }
@@ -75,6 +75,21 @@ pub fn plan_then_count(
   }
 
   plan
+}
+
+// All that's known of a wait that isn't for slots is that there was room for its step during at
+// least part of it. The slots may still have been taken for nearly all of it.
+pub fn plan_then_explain(steps: [Step], barriers: [Int], limit: Int, earlier: Block?) -> Plan {
+  claim succeeds == is_valid(steps, barriers, limit)
+  claim if succeeds {
+    every wait in result.waits {
+      wait.is_for_slots or any time in wait.ready.micros()..wait.start.micros() {
+        held_at(result.root, steps, time) + slots_of(steps, wait.step) <= limit
+      }
+    }
+  }
+
+  regroup.plan(steps, barriers, limit, earlier)
 }
 
 // The delay is never negative, and no rival's valid blocks within the limit beat the plan by more
