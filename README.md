@@ -2,7 +2,7 @@
 People write fetches and build steps one after another, even when many could overlap. This package
 takes those steps, with what each reads and writes and how long it should take, and regroups them
 into nested *in order* and *together* blocks. It also says how long the plan takes, and what waiting
-the nesting forces beyond the real dependencies. If your runner has only so many slots, the blocks
+the blocks force beyond the real dependencies. If your runner has only so many slots, the blocks
 can keep that limit by themselves.
 
 Add it to a project with `stet add PATH/TO/regroup tools/regroup`.
@@ -53,8 +53,13 @@ plan = regroup.plan(steps, barriers: [4], limit: 2)
 Console.print(regroup.outline(plan.root, steps))
 Console.print("takes {plan.duration} in {plan.peak} slots, and the floor is {plan.floor}")
 for wait in plan.waits {
-  cause = if wait.is_for_slots { "slots" } else { "the nesting" }
-  Console.print("{steps[wait.step].name} waits {wait.start - wait.ready} because of {cause}")
+  detail = if wait.is_for_slots {
+    "because of slots"
+  } else {
+    "with room for it during at least part of that"
+  }
+
+  Console.print("{steps[wait.step].name} waits {wait.start - wait.ready} {detail}")
 }
 ```
 ```text
@@ -101,7 +106,7 @@ The first time, fresh blocks would take 13.5 s, so the earlier ones are within 5
 | `floor` | A time that no valid blocks within the limit can beat. It's the critical path, or the work divided by the limit and rounded up to a microsecond, if that's greater. The work is the sum of each estimate times its slots. |
 | `delay()` | The duration less the floor. |
 | `peak` | The most slots that the blocks could hold at once, however long each step really takes. |
-| `waits` | Each step that the blocks hold up: when it's `ready` in this plan, when it gets to `start`, and an unrelated step that it's stuck `behind`. It `is_for_slots` if the running steps leave too few slots free for it all that time, and otherwise the nesting is to blame. A wait doesn't always delay the end. |
+| `waits` | Each step that the blocks hold up: when it's `ready` in this plan, when it gets to `start`, and an unrelated step that it's stuck `behind`. It `is_for_slots` if the running steps leave too few slots free for it all that time. Otherwise all that's known is that there was room for it during at least part of the wait. A wait doesn't always delay the end. |
 | `is_kept` | Whether `root` is the earlier blocks. Either way, the rest of the plan describes `root`, by the new estimates. |
 
 - **List everything that a step touches.** Things are compared by their exact spelling, so `out`,
@@ -289,7 +294,7 @@ For every input, with or without a limit, and whatever earlier blocks are passed
 - **`waits` is exact.** It lists, in written order, just the steps that start later than they're
   ready, with both times. A waiting step doesn't depend on the step that it's `behind`, which runs
   before it and finishes just as the wait ends. A wait `is_for_slots` just if too few are free for
-  the step at every instant of it.
+  the step at every instant of it. Otherwise there was room for the step during at least part of it.
 - **No number of moments outweighs a microsecond in a chain of up to 1,000 steps.** Of two such
   chains, the one that's quicker by the estimates is still quicker with the moments added. That
   `plan` uses the moments that way, so that breaking a tie costs no time, is only tested.

@@ -20,7 +20,7 @@ pub data Wait {
   behind: Int,      // A step that it doesn't need, but that it waits for until then.
 
   // Whether the running steps leave too few slots free for it, all the time that it waits.
-  // Otherwise the nesting is to blame.
+  // Otherwise there was room for it during at least part of the wait.
   is_for_slots: Bool = false,
 }
 
