@@ -1,15 +1,5 @@
 # Notes
 
-## Open questions
-- Should a wait be for slots if one is free for just part of it? Case 5 of the request to keep
-  earlier blocks has steps of 5 and 3 s in order, beside ones of 5.1, 3 and 1 s, with a limit of 2.
-  It says that all three waits are for slots. But the 1 s step waits until 8.1 s, and a slot is free
-  from 8 s. Rule 6 wins, so the plan reports that wait as not for slots.
-- Is it right that earlier blocks which would break rule 1, 2, 3 or 12 aren't kept, however quick
-  they are? The request to keep them only speaks of their time. But since they were planned, a step
-  may have come or gone, or gained a dependency or slots, a barrier may have been added, or the
-  limit lowered. Those rules win, and the plan has the fresh blocks. It isn't an error.
-
 ## Rules that must always hold
 A *stretch* is the steps between two barriers. Its *usual blocks* are those that it would get with
 no limit, and it's *crowded* if they have a peak above the limit. The *earlier blocks* are those
@@ -49,8 +39,8 @@ Rules 8, 10, 11, 13, 14 and 15 are about fresh blocks. The others hold for kept 
     without a limit. That also goes for the usual blocks of any one tangle, of any size.
 16. The earlier blocks are kept just if they meet rules 1 to 3, have a peak within the limit, and by
     the new estimates take at most 5% longer than the fresh ones, with no rounding. They're kept
-    whole and unchanged. Otherwise the plan has the fresh blocks. So a plan never takes more than 5%
-    longer than the fresh blocks would.
+    whole and unchanged. Otherwise the plan has the fresh blocks, and that's no error. So a plan
+    never takes more than 5% longer than the fresh blocks would.
 17. All that a plan reports, including whether it kept the earlier blocks, is true of the blocks
     that it returns. Earlier blocks never change the critical path, the floor or a refusal.
 

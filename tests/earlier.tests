@@ -72,7 +72,7 @@ test "blocks are compared with the fresh ones for today's limit" {
   kept = expect_kept(earlier, steps, limit: 2)
   expect kept.duration == 9.1s and kept.floor == 8.55s and kept.peak == 2
 
-  // The last isn't for slots, since one is free from 8 s. NOTES.md has a question about that.
+  // The last isn't for slots, since one is free from 8 s.
   expect kept.waits == [
     Wait { step: 2, ready: 0s, start: 5.1s, behind: 1, is_for_slots: true },
     Wait { step: 3, ready: 0s, start: 5s, behind: 0, is_for_slots: true },
