@@ -2,7 +2,7 @@
 
 part proofs/dependencies
 
-import ./routes { Routes }
+import ./routes { Routes, leads_on, leads_to, leads_to_any, still_follow, still_leads_to }
 import ./step { Step, conflict }
 
 // For each step, the earlier ones that it has to wait for. Most that it only waits for by way of
@@ -36,25 +36,16 @@ pub spec fn Dependencies.are_of(self, steps: [Step]) -> Bool {
 // Whether each step needs only earlier ones that it conflicts with, and its needs account for all
 // its conflicts with earlier steps.
 pub spec fn covers(needs: [List<Int>], steps: [Step]) -> Bool {
-  needs.size <= steps.size
-    and every index in 0..needs.size { covers_step(needs[index], steps, index) }
-}
-
-pub spec fn covers_step(needs: [Int], steps: [Step], index: Int) -> Bool {
-  0 <= index < steps.size
-    and (every needed in needs {
-      0 <= needed < index and conflict(steps[needed], steps[index])
-    })
-    and every earlier in 0..index {
-      if conflict(steps[earlier], steps[index]) { leads_to(needs, steps, earlier) }
+  needs.size <= steps.size and every index in 0..needs.size {
+    are_conflicts(needs[index], steps, index) and every earlier in 0..index {
+      if conflict(steps[earlier], steps[index]) { leads_to(needs, earlier, index) }
     }
+  }
 }
 
-// Whether these needs have a step, or else a later one that conflicts with it.
-pub spec fn leads_to(needs: [Int], steps: [Step], earlier: Int) -> Bool {
-  any needed in needs {
-    needed == earlier
-      or (0 <= earlier < needed < steps.size and conflict(steps[earlier], steps[needed]))
+pub spec fn are_conflicts(needs: [Int], steps: [Step], index: Int) -> Bool {
+  0 <= index < steps.size and every needed in needs {
+    0 <= needed < index and conflict(steps[needed], steps[index])
   }
 }
 
@@ -67,8 +58,15 @@ pub fn Dependencies.of(steps: [Step]) -> Dependencies {
   var needs = List<List<Int>>(), history = Map<Text, Uses>(), routes = Routes(steps.size)
   for index in 0..steps.size {
     invariant needs.size == index and covers(needs, steps)
+    invariant every done, list in needs { are_earlier(list, done) }
+    invariant routes.count() == steps.size and routes.follow(needs) and routes.are_before(index)
 
-    needs.push(routes.direct_needs(needs_of(steps, index, history), needs))
+    all = needs_of(steps, index, history)
+    spec before = all
+    direct = routes.direct_needs(all, needs)
+    proof still_covers(needs, steps, before, direct)
+    proof still_follow(routes, needs, direct)
+    needs.push(direct)
     record(edit history, steps, index)
   }
 

@@ -5,6 +5,7 @@ part proofs/replay
 
 import ./block { longest }
 import ./dependencies { Dependencies }
+import ./routes { leads_to }
 import ./step { Step, barrier_between, must_precede }
 import ./timing { ready_time }
 

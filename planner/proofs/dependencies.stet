@@ -39,6 +39,21 @@ spec fn has_all_users(needs: [Int], recent: Uses) -> Bool {
   has_writer(needs, recent) and every reader in recent.readers_since { needs.has(reader) }
 }
 
+// Whether a step's needs have each earlier step that it conflicts with, or else a later one that
+// conflicts with that.
+spec fn covers_step(needs: [Int], steps: [Step], index: Int) -> Bool {
+  are_conflicts(needs, steps, index) and every earlier in 0..index {
+    if conflict(steps[earlier], steps[index]) { stands_for(needs, steps, earlier) }
+  }
+}
+
+spec fn stands_for(needs: [Int], steps: [Step], earlier: Int) -> Bool {
+  any needed in needs {
+    needed == earlier
+      or (0 <= earlier < needed < steps.size and conflict(steps[earlier], steps[needed]))
+  }
+}
+
 proof fn follows_history(needs: [Int], history: Map<Text, Uses>, steps: [Step], index: Int) {
   require 0 <= index < steps.size and is_history(history, steps, index)
   require every needed in needs {
@@ -49,4 +64,40 @@ proof fn follows_history(needs: [Int], history: Map<Text, Uses>, steps: [Step], 
   require every thing in steps[index].writes { has_all_users(needs, uses_of(history, thing)) }
 
   claim covers_step(needs, steps, index)
+}
+
+// The next step's needs still account for its conflicts without those that lead to the others.
+proof fn still_covers(needs: [List<Int>], steps: [Step], all: [Int], direct: List<Int>) {
+  spec index = needs.size
+
+  require covers(needs, steps) and covers_step(all, steps, index)
+  require every kept in direct { all.has(kept) }
+  require every needed in all { leads_to_any(needs, needed, direct) }
+
+  claim covers(needs + [direct], steps)
+
+  prove every b in 0..index {
+    every a in 0..=b {
+      if leads_to(needs, a, b) { leads_to(needs + [direct], a, b) }
+    }
+  } by {
+    still_leads_to(needs, direct, a, b)
+  }
+
+  prove every earlier in 0..index {
+    if conflict(steps[earlier], steps[index]) { leads_to(needs + [direct], earlier, index) }
+  } by {
+    prove leads_to_any(needs, earlier, all)
+    prove every needed in all {
+      every kept in direct {
+        if leads_to(needs, earlier, needed) and leads_to(needs, needed, kept) {
+          leads_to(needs, earlier, kept)
+        }
+      }
+    } by {
+      leads_on(needs, earlier, needed, kept)
+    }
+
+    prove leads_to_any(needs, earlier, direct)
+  }
 }

@@ -3,6 +3,7 @@
 import ../block { Block, runs_before, steps_in }
 import ../dependencies { Dependencies }
 import ../overlap { comes_first, is_tangle, is_unrelated, overlaps_outside_tangles, share_a_tangle }
+import ../routes { leads_to }
 import ../runs { are_pieces_of, joined, start_of_piece }
 import ../step { Step, Subset, barrier_between, conflict, is_upstream, must_precede }
 import ./ordering { orders_its_own }
@@ -255,21 +256,21 @@ proof fn reaches_upstream(
         reaches(dependencies, a, b)
       }
     } by {
-      conflict_reaches(steps, dependencies, last, b)
+      route_reaches(dependencies, last, b)
       if last != a { reaches_on(dependencies, a, last, b) }
     }
   }
 }
 
-proof fn conflict_reaches(steps: [Step], dependencies: Dependencies, a: Int, b: Int) {
-  require dependencies.are_of(steps) and 0 <= a < b < steps.size and conflict(steps[a], steps[b])
-  claim reaches(dependencies, a, b)
+proof fn route_reaches(dependencies: Dependencies, a: Int, b: Int) {
+  require 0 <= a < b < dependencies.needs.size
+  claim if leads_to(dependencies.needs, a, b) { reaches(dependencies, a, b) }
   decreases b
 
-  if dependencies.needs[b].first_where(
-    needed => a < needed < b and conflict(steps[a], steps[needed])
-  ) is some(between) {
-    conflict_reaches(steps, dependencies, a, between)
+  prove every needed in dependencies.needs[b] {
+    if leads_to(dependencies.needs, a, needed) { reaches(dependencies, a, b) }
+  } by {
+    if a < needed { route_reaches(dependencies, a, needed) }
   }
 }
 

@@ -3,6 +3,7 @@
 import ../arrange { meets_needs }
 import ../block { Block, runs_before, steps_in }
 import ../dependencies { Dependencies, covers }
+import ../routes { leads_to }
 import ../step { Step, conflict }
 
 // A block that meets each step's needs also orders the conflicts that the needs leave out.
@@ -16,28 +17,29 @@ pub proof fn needs_order_conflicts(root: Block, steps: [Step], dependencies: Dep
       if conflict(steps[a], steps[b]) { runs_before(root, a, b) }
     }
   } by {
-    orders_conflict(root, steps, dependencies, a, b)
+    orders_route(root, dependencies, a, b)
   }
 }
 
-proof fn orders_conflict(root: Block, steps: [Step], dependencies: Dependencies, a: Int, b: Int) {
-  require is_permutation(steps_in(root), range_list(0, steps.size))
-  require dependencies.needs.size == steps.size and covers(dependencies.needs, steps)
-  require meets_needs(root, dependencies, range_list(0, steps.size))
+proof fn orders_route(root: Block, dependencies: Dependencies, a: Int, b: Int) {
+  spec all = range_list(0, dependencies.needs.size)
 
-  require 0 <= a < b < steps.size
-  claim if conflict(steps[a], steps[b]) { runs_before(root, a, b) }
+  require is_permutation(steps_in(root), all) and meets_needs(root, dependencies, all)
+  require 0 <= a < b < dependencies.needs.size
+
+  claim if leads_to(dependencies.needs, a, b) { runs_before(root, a, b) }
+
   decreases b
 
-  spec needs = dependencies.needs[b]
-  prove every needed in needs { runs_before(root, needed, b) } by {
-    prove range_list(0, steps.size)[needed] == needed and range_list(0, steps.size)[b] == b
-  }
-
-  if needs.first_where(needed => a < needed < b and conflict(steps[a], steps[needed]))
-      is some(between) {
-    orders_conflict(root, steps, dependencies, a, between)
-    is_transitive(root, a, between, b)
+  prove every needed in dependencies.needs[b] {
+    if leads_to(dependencies.needs, a, needed) { runs_before(root, a, b) }
+  } by {
+    prove all[needed] == needed and all[b] == b
+    prove runs_before(root, needed, b)
+    if a < needed {
+      orders_route(root, dependencies, a, needed)
+      is_transitive(root, a, needed, b)
+    }
   }
 }
 

@@ -51,4 +51,36 @@ pub proof fn needs_are_enough(
   require dependencies.are_of(steps) and replay.follows(steps, barriers, finishes)
   require replay.is_next_ready(dependencies, ready)
   claim ready.micros() == ready_time(steps, barriers, finishes, finishes.size)
+
+  prove every needed in dependencies.needs[finishes.size] {
+    every a in 0..needed {
+      if leads_to(dependencies.needs, a, needed) { finishes[a] <= finishes[needed] }
+    }
+  } by {
+    finishes_along_route(replay, steps, dependencies, barriers, finishes, a, needed)
+  }
+}
+
+proof fn finishes_along_route(
+  replay: Replay,
+  steps: [Step],
+  dependencies: Dependencies,
+  barriers: [Int],
+  finishes: [Int],
+  a: Int,
+  b: Int,
+) {
+  require dependencies.are_of(steps) and replay.follows(steps, barriers, finishes)
+  require 0 <= a < b < finishes.size <= steps.size
+  claim if leads_to(dependencies.needs, a, b) { finishes[a] <= finishes[b] }
+  decreases b
+
+  prove every needed in dependencies.needs[b] {
+    if leads_to(dependencies.needs, a, needed) { finishes[a] <= finishes[b] }
+  } by {
+    prove must_precede(steps, barriers, needed, b)
+    if a < needed {
+      finishes_along_route(replay, steps, dependencies, barriers, finishes, a, needed)
+    }
+  }
 }
