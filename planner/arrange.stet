@@ -7,10 +7,10 @@ import ./dependencies { Dependencies }
 import ./free_cuts { free_cuts }
 import ./groups { independent_groups }
 import ./orders { is_order_of, other_orders, search_in }
-import ./proofs/needless { orders_by_groups, orders_by_pieces, orders_sparingly }
+import ./proofs/needless { may_order, orders_by_groups, orders_sparingly }
 import ./proofs/splits {
   are_apart, follow_each_other, free_pieces_follow, groups_have_no_gaps, has_no_gaps, is_knot,
-  pieces_have_no_gaps, unsplit_run_is_knot,
+  pieces_have_no_gaps, reaches, unsplit_run_is_knot,
 }
 import ./runs { cut_at, joined, largest_size }
 import ./search { Search }
@@ -60,25 +60,52 @@ fn arrange(
   // A tangle's pieces are often cut again, once for each stage of a long pipeline. That adds no
   // level to the blocks, so it mustn't add a call either. The next piece is the last of these.
   var pending: List<List<Int>> = [run], whole = block.empty()
+  spec var done = List<Int>()
+  spec var ahead = pending
+  spec is_exact = search is none and has_no_gaps(dependencies, old run)
   while pending.pop() is some(piece) {
+    decreases (joined(ahead).size, size_of_first(ahead))
+    invariant ahead == pending.reversed() and done + joined(ahead) == old run
+    invariant every next in ahead { next.size > 0 and is_search_for(search, next) }
+    invariant is_plan_of(whole, dependencies, done)
+    invariant (old run).size < 1 << 32 or ahead == [old run]
+    invariant if is_exact {
+      orders_sparingly(whole, dependencies, old run) and are_free(dependencies, done, ahead)
+    }
+
+    spec this = piece
+    prove ahead == [this] + pending.reversed()
+    proof first_piece(dependencies, done, ahead)
+
     // allow(deep-input): this goes as deep as the blocks nest. README.md says how deep fits.
     stage: Block = match split(dependencies, piece, search) {
       :step(index) => :step(index)
       :groups(groups) => arrange_together(steps, dependencies, groups, search)
       :tangle(tangle) => untangle(steps, dependencies, tangle)
       :pieces(pieces) => {
+        proof cut_again(dependencies, done, ahead, pieces)
+        spec ahead = pieces + ahead[1..]
         push_reversed(edit pending, pieces)
         continue
       }
     }
 
+    prove is_plan_of(stage, dependencies, this)
+    prove if is_exact { orders_sparingly(stage, dependencies, this) }
+    spec before = whole
+    spec last = stage
     whole = block.in_order(whole, stage)
+    proof one_more_stage(dependencies, done, ahead, before, last, whole)
+    spec done = done + this
+    spec ahead = ahead[1..]
   }
 
   whole
 }
 
 fn push_reversed(edit pending: List<List<Int>>, take pieces: List<List<Int>>) {
+  claim pending.reversed() == old pieces + (old pending).reversed()
+
   pieces.reverse()
   pending.append(pieces)
 }
@@ -94,6 +121,10 @@ fn split(dependencies: Dependencies, take run: List<Int>, search: Search?) -> Sp
   claim (old run).size < 1 << 32
   claim if result is :groups(parts) | :pieces(parts) {
     every part in parts { part.size < (old run).size and is_search_for(search, part) }
+  }
+
+  claim if result is :pieces(pieces) {
+    every piece in pieces { piece.size > 0 }
   }
 
   claim match result {

@@ -7,9 +7,7 @@ import ../routes { leads_to }
 import ../runs { are_pieces_of, joined, start_of_piece }
 import ../step { Step, Subset, barrier_between, conflict, is_upstream, must_precede }
 import ./ordering { orders_its_own }
-import ./splits {
-  all_reach, follow_each_other, has_no_gaps, is_knot, none_reach, reaches, reaches_on,
-}
+import ./splits { all_reach, has_no_gaps, is_knot, none_reach, reaches, reaches_on }
 
 // Whether two steps of a run may be ordered, because one reaches the other or they're in a knot.
 pub spec fn may_order(dependencies: Dependencies, run: [Int], a: Int, b: Int) -> Bool {
@@ -65,8 +63,8 @@ pub spec fn orders_by_pieces(root: Block, dependencies: Dependencies, pieces: [L
   }
 }
 
-// If a run is a knot, or its groups or free pieces are arranged sparingly, then so is the run. The
-// prover applies these three by itself, which keeps them out of `arrange`.
+// If a run is a knot, or its groups are arranged sparingly, then so is the run. The
+// prover applies these two by itself, which keeps them out of `arrange`.
 proof fn knot_is_sparing(root: Block, dependencies: Dependencies, run: [Int]) {
   about orders_sparingly(root, dependencies, run)
   claim if is_permutation(steps_in(root), run) and is_knot(dependencies, run) {
@@ -101,22 +99,6 @@ proof fn groups_are_sparing(
   }
 
   if is_permutation(joined(groups), run) { whole_may_order(dependencies, groups, run) }
-}
-
-proof fn free_pieces_are_sparing(
-  root: Block,
-  dependencies: Dependencies,
-  pieces: [List<Int>],
-  run: [Int],
-) {
-  about orders_by_pieces(root, dependencies, pieces), orders_sparingly(root, dependencies, run)
-  claim if joined(pieces) == run
-      and follow_each_other(dependencies, pieces)
-      and orders_by_pieces(root, dependencies, pieces) {
-    orders_sparingly(root, dependencies, run)
-  }
-
-  if joined(pieces) == run { whole_may_order(dependencies, pieces, run) }
 }
 
 // What a part of a run may order, so may the run.
