@@ -2,7 +2,7 @@
 
 part of narrow
 
-proof fn parts_are_measurable(whole: Block, parts: [Block], steps: [Step]) {
+pub proof fn parts_are_measurable(whole: Block, parts: [Block], steps: [Step]) {
   require whole is :in_order(inner) | :together(inner) and inner == parts
   require has_valid_slots(steps) and is_measurable(whole, steps)
   claim every at in 0..parts.size {
@@ -12,7 +12,7 @@ proof fn parts_are_measurable(whole: Block, parts: [Block], steps: [Step]) {
   }
 }
 
-proof fn parts_keep_their_steps(narrowed: [Block], parts: [Block]) {
+pub proof fn parts_keep_their_steps(narrowed: [Block], parts: [Block]) {
   require narrowed.size == parts.size
   require every at, part in parts { is_permutation(steps_in(narrowed[at]), steps_in(part)) }
   claim is_permutation(steps_of_all(narrowed), steps_of_all(parts))
@@ -82,7 +82,7 @@ proof fn reordering_keeps_steps(sorted: [Block], parts: [Block]) {
   }
 }
 
-proof fn stages_keep_order(whole: Block, stages: [Block], parts: [Block]) {
+pub proof fn stages_keep_order(whole: Block, stages: [Block], parts: [Block]) {
   require stages.size == parts.size and every at, stage in stages { is_narrowing(stage, parts[at]) }
   require every stage in stages { keeps_order_of(whole, stage) }
   require every j in 0..stages.size {
