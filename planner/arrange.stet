@@ -60,16 +60,18 @@ fn arrange(
   // A tangle's pieces are often cut again, once for each stage of a long pipeline. That adds no
   // level to the blocks, so it mustn't add a call either. The next piece is the last of these.
   var pending: List<List<Int>> = [run], whole = block.empty()
+
+  // For the proof, these are the steps that `whole` has, and the pending pieces in running order.
   spec var done = List<Int>()
   spec var ahead = pending
-  spec is_exact = search is none and has_no_gaps(dependencies, old run)
+  spec is_outside_tangle = search is none and has_no_gaps(dependencies, old run)
   while pending.pop() is some(piece) {
     decreases (joined(ahead).size, size_of_first(ahead))
     invariant ahead == pending.reversed() and done + joined(ahead) == old run
     invariant every next in ahead { next.size > 0 and is_search_for(search, next) }
     invariant is_plan_of(whole, dependencies, done)
     invariant (old run).size < 1 << 32 or ahead == [old run]
-    invariant if is_exact {
+    invariant if is_outside_tangle {
       orders_sparingly(whole, dependencies, old run) and are_free(dependencies, done, ahead)
     }
 
@@ -91,7 +93,7 @@ fn arrange(
     }
 
     prove is_plan_of(stage, dependencies, this)
-    prove if is_exact { orders_sparingly(stage, dependencies, this) }
+    prove if is_outside_tangle { orders_sparingly(stage, dependencies, this) }
     spec before = whole
     spec last = stage
     whole = block.in_order(whole, stage)

@@ -2,7 +2,7 @@
 
 part proofs/dependencies
 
-import ./routes { Routes, leads_on, leads_to, leads_to_any, still_follow, still_leads_to }
+import ./routes { Routes, leads_on_to_any, leads_to, leads_to_any, still_follow, still_leads_to }
 import ./step { Step, conflict }
 
 // For each step, the earlier ones that it has to wait for. Most that it only waits for by way of

@@ -43,24 +43,16 @@ pub fn Routes.direct_needs(edit self, take needs: List<Int>, earlier: [List<Int>
 
   var direct = List<Int>(), links_left = links_per_need * needs.size
   for at, needed in reverse needs {
-    invariant @follow(earlier) and @are_before(earlier.size + 1) and @count() == (old self).count()
     invariant links_left >= 0 and @end_in(direct, earlier)
     invariant are_earlier(direct, earlier.size) and every kept in direct { needs[at..].has(kept) }
+
+    // The latest needs go first, so any other need that this one leads to has been dealt with.
     invariant every done in needs[at..] { leads_to_any(earlier, done, direct) }
 
+    proof leads_on_to_any(earlier, needed, direct)
     if not @is_awaited(needed, earlier) {
       direct.push(needed)
       @search(needed, earlier, needs[0], edit links_left)
-    } else {
-      prove every between in 0..earlier.size {
-        every kept in direct {
-          if leads_to(earlier, needed, between) and leads_to(earlier, between, kept) {
-            leads_to(earlier, needed, kept)
-          }
-        }
-      } by {
-        leads_on(earlier, needed, between, kept)
-      }
     }
   }
 
@@ -89,7 +81,6 @@ fn Routes.is_awaited(edit self, start: Int, earlier: [List<Int>]) -> Bool {
     next = @onward[at]
     if next == at { return false }
     proof leads_on(earlier, start, at, next)
-    proof leads_on(earlier, at, next, @onward[next])
     if @awaited_by[next] != earlier.size { @onward[at] = @onward[next] }
     at = next
   }
@@ -114,11 +105,8 @@ fn Routes.search(edit self, start: Int, earlier: [List<Int>], first: Int, edit l
     invariant leads_to(earlier, at, start)
       and every i in 0..found.size { leads_to(earlier, found[i], start) }
 
-    spec work_left = links_left + found.size
     for needed in reverse earlier[at] {
-      invariant @follow(earlier) and links_left >= 0 and @add_to(old @awaited_by, start, earlier)
       invariant every i in 0..found.size { leads_to(earlier, found[i], start) }
-      invariant links_left + found.size <= work_left
 
       if needed < first { break }
       if links_left == 0 { return }

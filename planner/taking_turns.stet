@@ -121,11 +121,7 @@ fn at_once(take parts: List<Measured>) -> Measured {
     invariant blocks == blocks_of((old parts)[..at])
       and 0 <= weight <= steps_of_all(blocks).size * (1 << 72)
     invariant slots >= 0 and slots == (old parts)[..at].sum(done => done.peak)
-    invariant every steps: List<Step> {
-      if have_true_peaks(old parts, steps) { slots == total_peak(blocks, steps) }
-    }
 
-    proof next_part(old parts, at)
     prove (old parts)[..at + 1].sum(done => done.peak) <= (old parts).sum(done => done.peak)
     weight = max(weight, part.weight)
     slots += part.peak

@@ -42,12 +42,6 @@ proof fn first_piece(dependencies: Dependencies, done: [Int], ahead: [List<Int>]
   claim every a in done {
     every b in ahead[0] { not dependencies.is_needed(b, a) }
   }
-
-  prove ahead == [ahead[0]] + ahead[1..]
-  prove joined(ahead) == ahead[0] + joined(ahead[1..])
-  prove joined([done, ahead[0], joined(ahead[1..])]) == done + joined(ahead)
-
-  next_piece(dependencies, [done, ahead[0], joined(ahead[1..])], 1)
 }
 
 // The first piece can give way to its own pieces.
@@ -65,7 +59,6 @@ proof fn cut_again(
     are_free(dependencies, done, pieces + ahead[1..])
   }
 
-  prove ahead == [ahead[0]] + ahead[1..]
   prove every piece in pieces {
     every step in piece { ahead[0].has(step) }
   }

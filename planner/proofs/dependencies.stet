@@ -76,6 +76,7 @@ proof fn still_covers(needs: [List<Int>], steps: [Step], all: [Int], direct: Lis
 
   claim covers(needs + [direct], steps)
 
+  // The earlier steps' conflicts are accounted for as they were.
   prove every b in 0..index {
     every a in 0..=b {
       if leads_to(needs, a, b) { leads_to(needs + [direct], a, b) }
@@ -84,20 +85,10 @@ proof fn still_covers(needs: [List<Int>], steps: [Step], all: [Int], direct: Lis
     still_leads_to(needs, direct, a, b)
   }
 
+  // Each of this step's conflicts leads to one of all its needs, and from there to a direct one.
   prove every earlier in 0..index {
     if conflict(steps[earlier], steps[index]) { leads_to(needs + [direct], earlier, index) }
   } by {
-    prove leads_to_any(needs, earlier, all)
-    prove every needed in all {
-      every kept in direct {
-        if leads_to(needs, earlier, needed) and leads_to(needs, needed, kept) {
-          leads_to(needs, earlier, kept)
-        }
-      }
-    } by {
-      leads_on(needs, earlier, needed, kept)
-    }
-
-    prove leads_to_any(needs, earlier, direct)
+    leads_on_to_any(needs, earlier, direct)
   }
 }

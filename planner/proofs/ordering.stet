@@ -35,7 +35,6 @@ proof fn orders_route(root: Block, dependencies: Dependencies, a: Int, b: Int) {
     if leads_to(dependencies.needs, a, needed) { runs_before(root, a, b) }
   } by {
     prove all[needed] == needed and all[b] == b
-    prove runs_before(root, needed, b)
     if a < needed {
       orders_route(root, dependencies, a, needed)
       is_transitive(root, a, needed, b)

@@ -78,7 +78,6 @@ proof fn finishes_along_route(
   prove every needed in dependencies.needs[b] {
     if leads_to(dependencies.needs, a, needed) { finishes[a] <= finishes[b] }
   } by {
-    prove must_precede(steps, barriers, needed, b)
     if a < needed {
       finishes_along_route(replay, steps, dependencies, barriers, finishes, a, needed)
     }

@@ -14,7 +14,7 @@ pub spec fn leads_to_any(needs: [List<Int>], a: Int, later: [Int]) -> Bool {
   any b in later { leads_to(needs, a, b) }
 }
 
-pub proof fn leads_on(needs: [List<Int>], a: Int, b: Int, c: Int) {
+proof fn leads_on(needs: [List<Int>], a: Int, b: Int, c: Int) {
   claim if leads_to(needs, a, b) and leads_to(needs, b, c) { leads_to(needs, a, c) }
   decreases c
 
@@ -26,6 +26,17 @@ pub proof fn leads_on(needs: [List<Int>], a: Int, b: Int, c: Int) {
     } by {
       leads_on(needs, a, b, needed)
     }
+  }
+}
+
+// A step that leads to one which leads to any of the later ones does so too.
+pub proof fn leads_on_to_any(needs: [List<Int>], a: Int, later: [Int]) {
+  claim every b in 0..needs.size {
+    every c in later {
+      if leads_to(needs, a, b) and leads_to(needs, b, c) { leads_to(needs, a, c) }
+    }
+  } by {
+    leads_on(needs, a, b, c)
   }
 }
 

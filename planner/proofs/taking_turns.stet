@@ -27,9 +27,6 @@ proof fn next_part(parts: [Measured], at: Int) {
   claim steps_of(parts[..at + 1]) == steps_of(parts[..at]) + steps_in(parts[at].block)
   claim steps_of(parts[..at + 1]).size <= steps_of(parts).size
 
-  prove blocks_of(parts[..at + 1]) == blocks_of(parts)[..at + 1]
-  prove blocks_of(parts[..at]) == blocks_of(parts)[..at]
-
   block.next_steps(blocks_of(parts), at)
 }
 
@@ -37,10 +34,7 @@ proof fn sorting_keeps_steps(sorted: [Measured], parts: [Measured]) {
   require is_permutation(sorted, parts) and parts.size <= 1 << 48
   claim is_permutation(steps_of(sorted), steps_of(parts))
 
-  permutation_map(sorted, parts, part => part.block)
-  prove is_permutation(blocks_of(sorted), blocks_of(parts))
   block.count_in_parts(blocks_of(sorted))
-  block.count_in_parts(blocks_of(parts))
   spec whole = Block.in_order(blocks_of(sorted))
   block.same_steps(whole, blocks_of(parts))
 }
