@@ -5,7 +5,6 @@
 
 part proofs/taking_turns
 
-import hint
 import ./block { Block, keeps_order_of, runs_all_before, steps_in, steps_of_all }
 import ./narrow { is_narrowing, parts_are_measurable, parts_keep_their_steps, stages_keep_order }
 import ./slots { highest_peak, is_measurable, peak, total_peak, widest }
@@ -49,8 +48,15 @@ fn in_turns(wide: Block, steps: [Step], limit: Int, weighing: Weighing) -> Measu
 
       spec narrowed = blocks_of(measured)
       proof parts_keep_their_steps(narrowed, parts)
-      if wide is :together(_) { measured = turns_for(measured, limit) }
-      whole = one_by_one(measured)
+
+      // If `one_by_one` had just one call, it would be inlined here, and each level of a nest would
+      // take more stack. test/depth.sh checks for that.
+      whole = if wide is :together(_) {
+        one_by_one(turns_for(measured, limit))
+      } else {
+        one_by_one(measured)
+      }
+
       prove every inner in narrowed { keeps_order_of(whole.block, inner) }
       prove if wide is :in_order(_) { keeps_order_of(whole.block, wide) } by {
         stages_keep_order(whole.block, narrowed, parts)
@@ -69,9 +75,6 @@ fn turns_for(take parts: List<Measured>, limit: Int) -> List<Measured> {
   claim every steps: List<Step> {
     if have_true_peaks(old parts, steps) { have_true_peaks(result, steps) }
   }
-
-  // Otherwise each level of a nest would take this function's stack too. test/depth.sh checks that.
-  hint.no_inline()
 
   parts.sort_by(part => (-part.weight, -part.peak))
   spec sorted = parts
@@ -146,8 +149,6 @@ fn one_by_one(take parts: List<Measured>) -> Measured {
   claim every steps: List<Step> {
     if have_true_peaks(old parts, steps) { result.has_true_peak(steps) }
   }
-
-  hint.no_inline()  // As for `turns_for`.
 
   var blocks = List<Block>(), weight = i128(0), slots = 0
   for at, part in take parts {
