@@ -7,13 +7,13 @@ shift 2
 mkdir -p tmp
 out=$(mktemp -d tmp/builds.XXXXXX)
 
-stet build test/builds/plan.stet -o "$out/plan"
+stet build tests/builds/plan.stet -o "$out/plan"
 "$out/plan" "$@" > "$out/native"
 if [ "$(head -n 1 "$out/native")" != "$summary" ]; then
   echo "$*: expected $summary, but got $(head -n 1 "$out/native")" >&2
   exit 1
 fi
 
-stet run test/builds/plan.stet "$target" -- "$@" > "$out/other"
+stet run tests/builds/plan.stet "$target" -- "$@" > "$out/other"
 cmp "$out/native" "$out/other"
 rm -r "$out"
