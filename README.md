@@ -224,13 +224,13 @@ reached, since it takes no account of slots that a barrier or a dependency leave
 |-|-|
 | 1,000,000 that are independent, or in one chain | 0.3 s |
 | 8,000 or 70,000 that nest as deep as they are many (quadratic) | 0.5 s or 45 s |
-| 4,000 in a running report, where each day's reads all the days so far | 0.4 s |
+| 4,000 in a running report, where each day's report reads all the days so far | 0.4 s |
 | 500 or 1,000 in one tangle (cubic) | 0.2 s or 1 s |
 | 2,000 or 4,000 in one tangle, which gets fewer orders | 2.5 s or 30 s |
 
-Reads that add no dependency, as in that report, usually cost little more than reading them. But each
-level of a nest goes through the other dependencies inside it, so a deep one is slower if many of its
-steps each directly need many others.
+Reads that add no dependency, as in that report, usually add little time. But each level of a nest
+goes through the other dependencies inside it, so a deep one is slower if many of its steps each
+directly need many others.
 
 A limit adds about 1 s for 100,000 unrelated steps, and 11 s for 1,000,000. For 4,000 steps it adds
 under 1 s, or 1.5 s if each depends on nearly all the earlier ones.
@@ -333,7 +333,8 @@ What this says of cuts, ties, waves, turns and the shape of blocks is about fres
   proportion to the repeats.
 - That reads which add no dependency don't change a plan, and don't multiply the time that it takes.
 - That the stack goes by the levels of nesting. That's tried on drawn patterns in a native build,
-  and on fixed inputs in JavaScript and Wasm.
+  and on fixed inputs in JavaScript and Wasm. The longest of those are in slow/, which is run by
+  hand.
 - `outline`. Its indexes are checked at run time, so it panics if a block names a step that isn't in
   the list.
 

@@ -9,7 +9,8 @@ mkdir -p tmp/readme
 import regroup { Step }
 
 fn main() {
-  steps = List.filled_by(200, i => Step { name: "", duration: (1 + i % 37) * 1s, writes: ["{i / 2}"] })
+  steps =
+    List.filled_by(200, i => Step { name: "", duration: (1 + i % 37) * 1s, writes: ["{i / 2}"] })
   if not regroup.plan(steps).waits.is_empty() { panic("steps wait with no limit") }
   plan = regroup.plan(steps, limit: 8)
 END
