@@ -1,55 +1,48 @@
 # Notes
+README.md defines the words that are used here.
 
 ## Rules that must always hold
-A *stretch* is the steps between two barriers. Its *usual blocks* are those that it would get with
-no limit, and it's *crowded* if they have a peak above the limit. The *earlier blocks* are those
-that a caller passes from last time's plan, and the *fresh blocks* are those that the same call
-would get without them.
+For every plan, whether its blocks are fresh or kept:
 
-Rules 8, 10, 11, 13, 14 and 15 are about fresh blocks. The others hold for kept blocks too.
-
-1. Two steps that touch the same thing, with at least one writing, keep their written order, however
-   wrong the estimates turn out to be.
-2. Every step is in the plan exactly once.
-3. Nothing crosses a barrier: every step before it has finished when the first one after it starts.
-4. The plan is never slower than running the steps one after another.
-5. The duration that a plan reports is what its blocks take, if the estimates are right.
-6. A plan reports every wait that its blocks force, and no wait that a dependency or a barrier
-   explains. A wait is *for slots* just if, at every instant of it, the steps then running leave too
-   few slots free for the step.
-7. The critical path is what the steps take if each starts as soon as it's ready. The floor is the
+1. The blocks are *valid*: they run every step exactly once, and after all that it depends on,
+   however wrong the estimates are. So two steps that touch the same thing, with at least one
+   writing, keep their written order, and nothing crosses a barrier.
+2. The running steps never hold more slots than the plan's peak, however wrong the estimates are,
+   and the peak is never above the limit.
+3. The plan is never slower than running the steps one after another.
+4. All that a plan reports is true of the blocks that it returns, if the estimates are right. That
+   includes its duration, and whether it kept the earlier blocks. It reports every wait that the
+   blocks force, and none that a dependency or a barrier explains. A wait is for slots just if, at
+   every instant of it, the steps then running leave too few slots free for the step.
+5. The critical path is what the steps take if each starts as soon as it's ready. The floor is the
    greater of that and the work divided by the limit, rounded up to a microsecond. So no valid
-   blocks within the limit beat the floor, and the delay, which is the duration less the floor, is
-   never negative.
-8. Outside a tangle or a crowded stretch, two steps are only ordered if one depends on the other.
-9. Planning ends, and only panics if it runs out of stack or memory. It never runs out of stack if
+   blocks within the limit beat the floor, and the delay is never negative.
+6. The earlier blocks are kept, whole and unchanged, just if they're valid, have a peak within the
+   limit, and by the new estimates take at most 5% longer than the fresh ones, with no rounding.
+   Otherwise the plan has the fresh blocks. Earlier blocks never cause or change a refusal.
+7. Planning ends, and only panics if it runs out of stack or memory. It never runs out of stack if
    the usual blocks, and any earlier ones, nest no deeper than README.md allows.
-10. A tangle's plan is at least as quick as the best cuts of its steps in written order, and in
-    order of the middle of the time in which each could run. If it has up to 1,000 steps, that also
-    goes for the orders of earliest finish and of latest start. In each order, steps that tie stay
-    as they're written. This doesn't hold in a crowded stretch.
-11. Breaking a tie never costs any time by the estimates, and never shows in a time that's reported.
-12. The running steps never hold more slots than the plan's peak, however wrong the estimates are,
-    and the peak is never above the limit.
-13. A stretch that isn't crowded gets the blocks that it would with no limit. With no limit, slots
-    don't affect the blocks.
-14. A crowded stretch is never slower than taking turns, as README.md defines it. If its steps hold
-    one slot each, it's never slower than waves either.
-15. Estimates that are all zero get the same blocks as any equal estimates above zero, with or
+
+For fresh blocks:
+
+8. A stretch that isn't crowded gets its usual blocks, which slots don't affect. Outside a tangle,
+   those only order two steps if one depends on the other.
+9. A tangle's usual blocks are at least as quick as the best cuts of its steps in written order, and
+   in order of the middle of the time in which each could run. If it has up to 1,000 steps, that
+   also goes for the orders of earliest finish and of latest start. In each order, steps that tie
+   stay as they're written.
+10. A crowded stretch is never slower than taking turns. If its steps hold one slot each, it's never
+    slower than waves either.
+11. Breaking a tie never costs any time by the estimates.
+12. Estimates that are all zero get the same blocks as any equal estimates above zero, with or
     without a limit. That also goes for the usual blocks of any one tangle, of any size.
-16. The earlier blocks are kept just if they meet rules 1 to 3, have a peak within the limit, and by
-    the new estimates take at most 5% longer than the fresh ones, with no rounding. They're kept
-    whole and unchanged. Otherwise the plan has the fresh blocks, and that's no error. So a plan
-    never takes more than 5% longer than the fresh blocks would.
-17. All that a plan reports, including whether it kept the earlier blocks, is true of the blocks
-    that it returns. Earlier blocks never change the critical path, the floor or a refusal.
 
 ## Other rules that a user would notice
 The rules here on ties and on the order of steps and parts are about fresh blocks.
 
 - Where ways of cutting a tangle of up to 1,000 steps are equally quick, the plan takes the one that
-  would be quickest if every step took a moment longer. No number of moments outweighs a
-  microsecond. The three orders by time in rule 10 are also tried with those moments added.
+  would be quickest if every step took a *moment* longer. No number of moments outweighs a
+  microsecond. The three orders by time in rule 9 are also tried with those moments added.
 - A tie that remains goes to the first of these orders: as written; by middle, earliest finish and
   latest start, with the moments added; and by the same three without them. Within an order, it goes
   to a cut that forces no waiting, and then to the earliest cut. A larger tangle gets no moments
@@ -61,13 +54,12 @@ The rules here on ties and on the order of steps and parts are about fresh block
 - Waits aren't minimized. Of two equally quick plans, the one chosen may have more.
 - A fresh block has at least two parts, and none of its own kind. So one step's plan is just that
   step. The exception is the plan for no steps, which is an empty `:in_order`.
-- Earlier blocks needn't come from a plan. Ones that were written by hand are judged by rule 16 too,
+- Earlier blocks needn't come from a plan. Ones that were written by hand are judged by rule 6 too,
   and are kept as they are, even if a block has under two parts or one of its own kind.
 - The parts of a `:together` aren't always in written order, but the same input gives the same plan.
 - A step that reads and writes the same thing counts as writing it.
 - Steps' names don't affect the plan, and needn't be different.
 - A barrier at either end, or one that's repeated, is accepted and changes nothing.
-- `waits` is in written order.
 - An input with several faults is refused for the first, taking the estimates, then the barriers,
   then the limit, and then the steps' slots. A step whose slots are both out of range and above the
   limit is refused as out of range.
