@@ -1,3 +1,6 @@
+import sim
+import tasks
+
 fn lasting(duration: Duration) -> Step { Step { name: "a", duration, writes: ["x"] } }
 
 test "no steps make an empty plan" {
@@ -83,6 +86,31 @@ test "an outline indents each block's parts" {
   expect outline(plan(steps).root, steps)
     == "together\n  in order\n    a (1s)\n    a (1.5s)\n  b (20ms)\n"
   expect outline(plan([]).root, []) == "in order\n"
+}
+
+fn a_and_b() -> List<Step> {
+  [Step { name: "a", duration: 1s }, Step { name: "b", duration: 0s }]
+}
+
+test "an outline shows blocks that were written by hand as they are" {
+  root: Block = :in_order([:together([]), :in_order([:step(1)]), :step(0)])
+  expect outline(root, a_and_b()) == """
+    in order
+      together
+      in order
+        b (0s)
+      a (1s)
+
+    """
+}
+
+test "an outline panics if a block names a step that isn't there" {
+  index = each(2, -1)
+  sim.allow_panics(1)
+  expect tasks.isolated(f: () => outline(:step(index), a_and_b())) fails tasks.StopReport {
+    reason: :panic,
+    ..,
+  }
 }
 
 test "an outline keeps each step on one line, whatever its name" {

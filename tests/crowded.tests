@@ -116,6 +116,17 @@ test "a lint adds just its own second to services that fill the limit" {
   expect regroup.plan(each(steps + [lint], [lint] + steps), limit: 8).duration == 3_601s
 }
 
+test "that lint waits for slots until the services finish" {
+  steps = services([1, 2, 4, 8], shards: 2) + [step(1)]
+  plan = regroup.plan(steps, limit: 8)
+  expect plan.duration == 3_601s and plan.floor == 3_600.125s and plan.peak == 8
+  expect plan.waits.map(wait => (wait.step, wait.ready, wait.start, wait.is_for_slots))
+    == [(30, 0s, 3_600s, true)]
+
+  roomy = regroup.plan(steps, limit: 9)
+  expect roomy.duration == 3_600s and roomy.peak == 9 and roomy.waits.is_empty()
+}
+
 test "many lints add just the turns that they fill" {
   four = services([1, 3, 9, 30], shards: 4) + List.filled(30, step(1))
   expect regroup.plan(four, limit: 16).duration == 3_602s

@@ -4,7 +4,7 @@ import random
 import regroup { Block, Plan, Step, Wait }
 import ./model
 import ./samples {
-  Sample, limited_sample, packages, replanned_sample, small_world, step, steps_in_readme,
+  Sample, limited_sample, packages, replanned_sample, services, small_world, step, steps_in_readme,
 }
 
 fn blocks_in_readme() -> Block {
@@ -92,6 +92,25 @@ test "kept blocks may order steps that no longer depend on each other" {
   expect plan.waits == [Wait { step: 2, ready: 0s, start: 1s, behind: 1, is_for_slots: false }]
 }
 
+test "blocks are kept under a higher limit, and their wait is then no longer for slots" {
+  steps = services([1, 2, 4, 8], shards: 2) + [step(1)]
+  first = regroup.plan(steps, limit: 8)
+  kept = expect_kept(first.root, steps, limit: 9)
+  expect kept.duration == 3_601s and kept.floor == 3_600s and kept.peak == 8
+  expect kept.waits == [Wait { ..first.waits[0], is_for_slots: false }]
+
+  _ = expect_fresh(first.root, steps, limit: 7)
+}
+
+test "an instant step counts toward the peak of kept blocks, but makes no wait one for slots" {
+  (seconds, is_for_slots) = each((0, false), (5, true))
+  steps = [Step { ..step(seconds), slots: 2 }, step(5), Step { ..step(0), slots: 2 }]
+  kept = expect_kept(:in_order([:together([:step(0), :step(1)]), :step(2)]), steps, limit: 3)
+  expect kept.duration == 5s and kept.peak == 3
+  expect kept.waits.map(wait => (wait.step, wait.ready, wait.start, wait.is_for_slots))
+    == [(2, 0s, 5s, is_for_slots)]
+}
+
 test "a build of a hundred packages keeps its blocks when its estimates move by up to 2%" {
   var steps = packages(100)
   earlier = regroup.plan(steps, limit: 8).root
@@ -123,7 +142,7 @@ test "a microsecond over 5% is too much, however long the steps are" {
   _ = expect_fresh(earlier, [long, Step { name: "", duration: part + 1us }])
 }
 
-// In the next four, the earlier blocks would be at least as quick as the fresh ones.
+// In the next five, the earlier blocks would be at least as quick as the fresh ones.
 test "blocks aren't kept once a step has come or gone" {
   _ = expect_fresh(blocks_in_readme(), steps_in_readme() + [step(0)], barriers: [4])
   _ = expect_fresh(blocks_in_readme(), steps_in_readme()[..4])
@@ -135,6 +154,18 @@ test "blocks aren't kept if they break a new dependency, even if the estimates h
   earlier: Block = :together([:step(0), :in_order([:step(1), :step(2)])])
   _ = expect_fresh(earlier, [step(1, writes: "x"), step(9), step(1, reads: "x")])
   _ = expect_fresh(earlier, [step(0, writes: "x"), step(0), step(0, reads: "x")])
+}
+
+test "blocks aren't kept if a step with many needs gets one more that they break" {
+  fetches = List.filled_by(20, index => step(1, writes: "{index}"))
+  things = fetches.flat_map(fetch => fetch.writes)
+  blocks = List.filled_by(20, index => Block.step(index))
+  first = regroup.plan(fetches + [Step { ..step(1), reads: things[1..] }])
+  expect first.root == :together([:step(0), :in_order([:together(blocks[1..]), :step(20)])])
+  expect first.duration == 2s
+
+  plan = expect_fresh(first.root, fetches + [Step { ..step(1), reads: things }])
+  expect plan.root == :in_order([:together(blocks), :step(20)]) and plan.duration == 2s
 }
 
 test "blocks aren't kept if they cross a new barrier" {

@@ -1,6 +1,6 @@
 // The exact blocks that small inputs get.
 
-import regroup { Block, Step }
+import regroup { Block, Step, Wait }
 import ./samples { step }
 
 // Writes a plan with ";" between parts that run in order, and "|" between those that run together.
@@ -41,6 +41,14 @@ test "a barrier orders steps that share nothing" {
   steps = [step(1), step(1), step(1), step(1), step(1)]
   expect shape(steps, [2]) == "((0 | 1) ; (2 | 3 | 4))"
   expect shape(steps, [3, 5, 2, 0, 3]) == "((0 | 1) ; 2 ; (3 | 4))"
+}
+
+test "a limit only changes the stretch that it crowds" {
+  steps = [step(2), step(3), step(4), step(5, writes: "x"), step(1, reads: "x"), step(2)]
+  plan = regroup.plan(steps, barriers: [3], limit: 2)
+  expect text_of(plan.root) == "((2 | (1 ; 0)) ; ((3 ; 4) | 5))"
+  expect plan.duration == 11s and plan.floor == 10s
+  expect plan.waits == [Wait { step: 0, ready: 0s, start: 3s, behind: 1, is_for_slots: true }]
 }
 
 test "steps fan out from what they all read, and in to what reads them all" {
