@@ -54,6 +54,20 @@ test "taking turns never beats the plan for unrelated steps of several slots" (s
   expect_no_slower_than_turns(with_slots(Sample { steps }, 5, seed))
 }
 
+test "taking turns can be the quickest that's tried, and still miss" {
+  steps: List<Step> = [
+    step(3, writes: "a"),
+    step(2),
+    step(7, writes: "c"),
+    step(11, reads: "a"),
+    step(18),
+    step(10, reads: "a c"),
+  ]
+
+  expect regroup.plan(steps, limit: 3).duration == 20s
+  expect model.best_within(Sample { steps }, 3) == 18s
+}
+
 // The instant steps have more moments in all than there are in a microsecond.
 test "moments don't make a plan slower than waves" {
   micros = [5, 4, 3, 3, 1] + List.filled(4_500, 0)

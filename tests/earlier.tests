@@ -4,7 +4,8 @@ import random
 import regroup { Block, Plan, Step, Wait }
 import ./model
 import ./samples {
-  Sample, limited_sample, packages, replanned_sample, services, small_world, step, steps_in_readme,
+  Sample, all_lasting, limited_sample, packages, replanned_sample, services, small_world, step,
+  steps_in_readme,
 }
 
 fn blocks_in_readme() -> Block {
@@ -237,7 +238,7 @@ fn random_blocks(indexes: [Int], edit rng: random.Rng) -> Block {
 test "random blocks are kept just if they're valid, however five steps depend on each other" {
   var rng = random.new(1), kept = 0
   for sample in small_world() {
-    steps = sample.steps.map(each_step => Step { ..each_step, duration: 0s })
+    steps = all_lasting(0s, sample.steps)
     for _ in 0..4 {
       var order: List<Int> = [0, 1, 2, 3, 4]
       order.swap(rng.below(5), rng.below(5))

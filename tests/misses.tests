@@ -3,7 +3,7 @@
 
 import regroup { Step }
 import ./model
-import ./samples { Sample, five_steps, jobs, packages, services, step, tangled_sample }
+import ./samples { Sample, all_lasting, five_steps, jobs, packages, services, step, tangled_sample }
 
 test "short steps of both kinds need moving both ways" {
   steps = five_steps()
@@ -18,11 +18,9 @@ test "short steps of both kinds need moving both ways" {
 
 // The moments only count along the slowest path, so the written order ties, and is taken.
 test "instant steps can be left in sequence beside a long one" {
-  var steps = jobs(20).map(each_step => Step { ..each_step, duration: 0s })
+  var steps = all_lasting(0s, jobs(20))
   steps[2].duration = 5s
-  pairs = model.ordered_pairs(regroup.plan(steps).root)
-  real = steps.map(each_step => Step { ..each_step, duration: 1s })
-  expect model.latest(model.finishes(real, (a, b) => pairs.has((a, b)))) == 21s
+  expect model.time_of(regroup.plan(steps).root, all_lasting(1s, steps)) == 21s
 
   // All the fetches and then all the builds would be just as quick by the estimates.
   fetches_first = steps.sorted_by(each_step => each_step.writes.is_empty())
@@ -31,23 +29,9 @@ test "instant steps can be left in sequence beside a long one" {
 
 test "a tangle of over 1,000 steps hardly overlaps if just one has an estimate" {
   set_time_limit(120s)
-  var steps = packages(250).map(each_step => Step { ..each_step, duration: 0s })
+  var steps = all_lasting(0s, packages(250))
   steps[0].duration = 10s
   expect model.steps_in_a_row(regroup.plan(steps).root) == 751
-}
-
-test "with a limit, taking turns can be the quickest that's tried, and still miss" {
-  steps: List<Step> = [
-    step(3, writes: "a"),
-    step(2),
-    step(7, writes: "c"),
-    step(11, reads: "a"),
-    step(18),
-    step(10, reads: "a c"),
-  ]
-
-  expect regroup.plan(steps, limit: 3).duration == 20s
-  expect model.best_within(Sample { steps }, 3) == 18s
 }
 
 test "with a limit, six steps of one slot can take half as long again as they need to" {

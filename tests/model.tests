@@ -85,6 +85,7 @@ pub fn is_usable(root: Block, sample: Sample) -> Bool {
     and not (sample.limit is some(limit) and most_at_once(root, sample.steps) > limit)
 }
 
+// How long blocks take, if each step lasts as long as it says here.
 pub fn time_of(root: Block, steps: [Step]) -> Duration {
   pairs = ordered_pairs(root)
   latest(finishes(steps, (a, b) => pairs.has((a, b))))

@@ -28,9 +28,9 @@ test "twenty jobs that share headers run side by side" {
   // It's valid to fetch all the headers first, and then do the jobs side by side.
   headers = List.filled_by(20, job => Block.step(3 * job + 1))
   builds = List.filled_by(20, job => Block.in_order([:step(3 * job), :step(3 * job + 2)]))
-  pairs = model.ordered_pairs(:in_order([:together(headers), :together(builds)]))
-  expect pairs.has_all(model.required_pairs(sample))
-  expect model.latest(model.finishes(sample.steps, (a, b) => pairs.has((a, b)))) == 21s + 1ms
+  by_hand: Block = :in_order([:together(headers), :together(builds)])
+  expect model.ordered_pairs(by_hand).has_all(model.required_pairs(sample))
+  expect model.time_of(by_hand, sample.steps) == 21s + 1ms
 }
 
 test "steps that were reordered by hand are just as quick" {

@@ -21,7 +21,7 @@ fn expect_rules_hold(sample: Sample) {
     }
   }
 
-  expect plan.duration == model.latest(model.finishes(steps, (a, b) => pairs.has((a, b))))
+  expect plan.duration == model.time_of(plan.root, steps)
   expect plan.duration.micros() <= steps.sum(step => step.duration.micros())
 }
 

@@ -135,6 +135,11 @@ pub fn jobs(count: Int) -> List<Step> {
     .flat_map(job => job)
 }
 
+// The same steps, all with this estimate.
+pub fn all_lasting(duration: Duration, steps: [Step]) -> List<Step> {
+  steps.map(step => Step { ..step, duration })
+}
+
 // The same steps, each holding from 1 to `most` slots.
 pub fn with_slots(sample: Sample, most: Int, seed: u64) -> Sample {
   var rng = random.new(seed +% 2)

@@ -79,9 +79,7 @@ test "steps of several slots fit around each other" {
 test "steps with estimates of zero are spread over the slots" {
   plan = regroup.plan(List.filled(12, step(0)), limit: 4)
   expect plan.duration == 0s and plan.floor == 0s and plan.waits.is_empty() and plan.peak == 4
-
-  pairs = model.ordered_pairs(plan.root)
-  expect model.latest(model.finishes(List.filled(12, step(1)), (a, b) => pairs.has((a, b)))) == 3s
+  expect model.time_of(plan.root, List.filled(12, step(1))) == 3s
 }
 
 test "the floor doesn't count a slot that a barrier leaves idle" {

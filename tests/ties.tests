@@ -1,19 +1,9 @@
 // Which plan is taken where several are equally quick.
 
-import regroup { Block, Step }
+import regroup
 import ./model
 import ./samples {
-  Sample, jobs, limited_sample, packages, random_sample, tangled_sample, tied_sample,
-}
-
-fn all_lasting(duration: Duration, steps: [Step]) -> List<Step> {
-  steps.map(step => Step { ..step, duration })
-}
-
-// How long blocks take, if the steps really last this long.
-fn real_time(root: Block, real: [Step]) -> Duration {
-  pairs = model.ordered_pairs(root)
-  model.latest(model.finishes(real, (a, b) => pairs.has((a, b))))
+  all_lasting, jobs, limited_sample, packages, random_sample, tangled_sample, tied_sample,
 }
 
 test "jobs whose estimates are all equal overlap, even if those are zero" {
@@ -22,7 +12,7 @@ test "jobs whose estimates are all equal overlap, even if those are zero" {
   plan = regroup.plan(steps)
   expect plan.duration == estimate * 2 and plan.critical_path == estimate * 2
   expect plan.waits.is_empty()
-  expect real_time(plan.root, all_lasting(1s, steps)) == 2s
+  expect model.time_of(plan.root, all_lasting(1s, steps)) == 2s
 }
 
 test "jobs overlap if only one step has an estimate" {
@@ -30,7 +20,7 @@ test "jobs overlap if only one step has an estimate" {
   steps[0].duration = 5s
   plan = regroup.plan(steps)
   expect plan.duration == 5s and plan.critical_path == 5s
-  expect real_time(plan.root, all_lasting(1s, steps)) <= 3s
+  expect model.time_of(plan.root, all_lasting(1s, steps)) <= 3s
 }
 
 test "estimates of zero get the same blocks as any equal ones" (seed: u64) {
@@ -55,7 +45,7 @@ test "no way of cutting beats the plan if every step takes a moment longer" (see
   sample = tied_sample(seed, 12)
   longer = model.a_moment_longer(sample)
   plan = regroup.plan(sample.steps)
-  time = real_time(plan.root, longer.steps)
+  time = model.time_of(plan.root, longer.steps)
   for order in model.orders(sample) + model.orders(longer) {
     expect plan.duration <= model.best_by_cutting(sample, order)
     expect time <= model.best_by_cutting(longer, order)
