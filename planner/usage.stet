@@ -6,7 +6,7 @@ import ./block { Block }
 import ./minimums { Minimums }
 import ./step { Step, has_valid_slots, max_slots }
 import ./timing { held_at, held_by, start_of }
-import ./turns { Turn }
+import ./starts { Start }
 
 pub type Usage {
   times: List<Duration>,  // Zero, and each later time at which a step starts or finishes.
@@ -25,25 +25,25 @@ pub spec fn Usage.is_of(self, root: Block, steps: [Step]) -> Bool {
   every time in 0..=1 << 60 { @at(time) == held_at(root, steps, time) }
 }
 
-pub fn Usage.new(steps: [Step], turns: [Turn]) -> Usage {
-  proved require has_valid_slots(steps) and can_time(steps, turns)
+pub fn Usage.new(steps: [Step], starts: [Start]) -> Usage {
+  proved require has_valid_slots(steps) and can_time(steps, starts)
   claim every root: Block {
-    if are_starts_in(turns, root, steps) { result.is_of(root, steps) }
+    if are_starts_in(starts, root, steps) { result.is_of(root, steps) }
   }
 
   var changes = List<Change>()
   for index, step in steps {
     invariant every time: Int {
-      total_by(changes, time) == held_in(steps, turns, index, time)
+      total_by(changes, time) == held_in(steps, starts, index, time)
     }
 
-    changes.push(Change { time: turns[index].start, slots: step.slots })
-    changes.push(Change { time: turns[index].start + step.duration, slots: -step.slots })
+    changes.push(Change { time: starts[index].time, slots: step.slots })
+    changes.push(Change { time: starts[index].time + step.duration, slots: -step.slots })
   }
 
   changes.sort_by(change => change.time)
 
-  proof turns_are_enough(steps, turns)
+  proof starts_are_enough(steps, starts)
   add_up(changes)
 }
 
@@ -91,14 +91,14 @@ pub fn Usage.stays_above(self, slots: i128, from: Duration, until: Duration) -> 
 }
 
 // Whether each step starts and finishes at times that a Duration can hold.
-pub spec fn can_time(steps: [Step], turns: [Turn]) -> Bool {
-  turns.size == steps.size and every index, step in steps {
-    turns[index].start >= 0s
+pub spec fn can_time(steps: [Step], starts: [Start]) -> Bool {
+  starts.size == steps.size and every index, step in steps {
+    starts[index].time >= 0s
       and step.duration >= 0s
-      and turns[index].start.micros() + step.duration.micros() <= 1 << 60
+      and starts[index].time.micros() + step.duration.micros() <= 1 << 60
   }
 }
 
-pub spec fn are_starts_in(turns: [Turn], root: Block, steps: [Step]) -> Bool {
-  every index, turn in turns { turn.start.micros() == start_of(root, steps, index) }
+pub spec fn are_starts_in(starts: [Start], root: Block, steps: [Step]) -> Bool {
+  every index, start in starts { start.time.micros() == start_of(root, steps, index) }
 }

@@ -9,7 +9,7 @@ import ./step { Step, has_valid_estimates, has_valid_slots, is_upstream, total_t
 import ./timing {
   finish_of, finishes_in, held_at, ideal_finishes, ideal_time, is_valid_plan, ready_in, start_of,
 }
-import ./turns { Turn, is_turn_of, turns_in }
+import ./starts { Start, is_start_of, starts_in }
 import ./usage { Usage, are_starts_in, can_time }
 
 // A step that's held up by its blocks alone. Times are from the start of the plan.
@@ -89,12 +89,12 @@ pub fn waits_in(
   claim every wait in result { has_true_cause(wait, root, steps, limit) }
 
   proof keeps_its_times(root, steps, barriers)
-  turns = turns_in(root, steps)
-  prove are_starts_in(turns, root, steps) and can_time(steps, turns)
-  usage = if limit is none { none } else { Usage(steps, turns) }
+  starts = starts_in(root, steps)
+  prove are_starts_in(starts, root, steps) and can_time(steps, starts)
+  usage = if limit is none { none } else { Usage(steps, starts) }
   prove if usage is some(held) { held.is_of(root, steps) }
   var waits = List<Wait>(), replay = Replay(barriers)
-  for step, turn in turns {
+  for step, start in starts {
     invariant replay.follows(steps, barriers, finishes_in(root, steps, step))
     invariant waits.map(wait => wait.step)
       == range_list(0, step).filter(done => is_held_up(root, steps, barriers, done))
@@ -104,17 +104,17 @@ pub fn waits_in(
     spec earlier = finishes_in(root, steps, step)
     ready = replay.next_ready(dependencies)
     proof needs_are_enough(replay, steps, dependencies, barriers, earlier, ready)
-    prove is_turn_of(turn, root, steps, Turn {}, step)
-    if turn.start > ready and turn.behind is some(behind) {
+    prove is_start_of(start, root, steps, Start {}, step)
+    if start.time > ready and start.behind is some(behind) {
       proof waits_for_upstream(root, steps, barriers, behind, step)
       is_for_slots = limit is some(slots)
         and usage is some(held)
-        and held.stays_above(i128(slots) - steps[step].slots, ready, turn.start)
-      waits.push(Wait { step, ready, start: turn.start, behind, is_for_slots })
+        and held.stays_above(i128(slots) - steps[step].slots, ready, start.time)
+      waits.push(Wait { step, ready, start: start.time, behind, is_for_slots })
     }
 
     prove finishes_in(root, steps, step + 1) == earlier + [finish_of(root, steps, step)]
-    replay.add(turn.start + steps[step].duration)
+    replay.add(start.time + steps[step].duration)
   }
 
   waits

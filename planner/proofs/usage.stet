@@ -53,20 +53,20 @@ proof fn is_in_a_period(times: [Duration], start: Int, end: Int, time: Int) {
 }
 
 // The slots that the first steps hold at an instant.
-spec fn held_in(steps: [Step], turns: [Turn], count: Int, time: Int) -> Int {
-  if not 0 < count <= min(steps.size, turns.size) { return 0 }
+spec fn held_in(steps: [Step], starts: [Start], count: Int, time: Int) -> Int {
+  if not 0 < count <= min(steps.size, starts.size) { return 0 }
   step = steps[count - 1]
-  start = turns[count - 1].start.micros()
-  held_in(steps, turns, count - 1, time)
+  start = starts[count - 1].time.micros()
+  held_in(steps, starts, count - 1, time)
     + if start <= time < start + step.duration.micros() { step.slots } else { 0 }
 }
 
-proof fn turns_are_enough(steps: [Step], turns: [Turn]) {
-  require turns.size == steps.size
+proof fn starts_are_enough(steps: [Step], starts: [Start]) {
+  require starts.size == steps.size
   claim every root: Block {
     every time: Int {
-      if are_starts_in(turns, root, steps) {
-        held_in(steps, turns, steps.size, time) == held_at(root, steps, time)
+      if are_starts_in(starts, root, steps) {
+        held_in(steps, starts, steps.size, time) == held_at(root, steps, time)
       }
     }
   }
