@@ -13,7 +13,8 @@ import ./planner/step { Step, Subset, barrier_between, conflict }
 import ./planner/timing { finish_of, held_at, is_valid_plan, start_of }
 import ./regroup { Plan }
 
-pub spec fn is_valid(steps: [Step], barriers: [Int], limit: Int?) -> Bool {
+// Whether `plan` accepts these arguments.
+pub spec fn is_valid_call(steps: [Step], barriers: [Int], limit: Int?) -> Bool {
   regroup.is_valid_input(steps, barriers) and regroup.is_valid_limit(limit, steps)
 }
 
@@ -29,7 +30,7 @@ pub fn plan_then_time(
   real: [Step],
 ) -> Block {
   proved require every step in real { step.duration >= 0s }
-  claim succeeds == is_valid(steps, barriers, limit)
+  claim succeeds == is_valid_call(steps, barriers, limit)
   claim if succeeds {
     every b in 0..steps.size {
       every a in 0..b {
@@ -63,7 +64,7 @@ pub fn plan_then_count(
   proved require real.size == steps.size
     and every index, step in real { step.duration >= 0s and step.slots == steps[index].slots }
 
-  claim succeeds == is_valid(steps, barriers, limit)
+  claim succeeds == is_valid_call(steps, barriers, limit)
   claim if succeeds {
     every time: Int { held_at(result.root, real, time) <= result.peak <= limit }
   }
@@ -80,7 +81,7 @@ pub fn plan_then_count(
 // All that's known of a wait that isn't for slots is that there was room for its step during at
 // least part of it. The slots may still have been taken for nearly all of it.
 pub fn plan_then_explain(steps: [Step], barriers: [Int], limit: Int, earlier: Block?) -> Plan {
-  claim succeeds == is_valid(steps, barriers, limit)
+  claim succeeds == is_valid_call(steps, barriers, limit)
   claim if succeeds {
     every wait in result.waits {
       wait.is_for_slots or any time in wait.ready.micros()..wait.start.micros() {
@@ -101,7 +102,7 @@ pub fn plan_against(
   earlier: Block?,
   rival: Block,
 ) -> Plan {
-  claim succeeds == is_valid(steps, barriers, limit)
+  claim succeeds == is_valid_call(steps, barriers, limit)
   claim if succeeds {
     result.delay() >= 0s and result.floor + result.delay() == result.duration
   }
@@ -130,7 +131,7 @@ pub fn plan_with_earlier(
   limit: Int?,
   earlier: Block,
 ) -> (Plan, Plan) {
-  claim succeeds == is_valid(steps, barriers, limit)
+  claim succeeds == is_valid_call(steps, barriers, limit)
   claim if succeeds {
     20 * result.1.duration.micros() <= 21 * result.0.duration.micros()
   }
@@ -148,7 +149,7 @@ pub fn plan_with_earlier(
 
 // A script stays still for as long as its steps do, whether its blocks were fresh or kept.
 pub fn plan_twice(steps: [Step], barriers: [Int], limit: Int?, earlier: Block?) -> (Plan, Plan) {
-  claim succeeds == is_valid(steps, barriers, limit)
+  claim succeeds == is_valid_call(steps, barriers, limit)
   claim if succeeds { result.1.is_kept and result.1.root == result.0.root }
 
   first = regroup.plan(steps, barriers, limit, earlier)
@@ -159,7 +160,7 @@ pub fn plan_twice(steps: [Step], barriers: [Int], limit: Int?, earlier: Block?) 
 // A limit that the plan would keep anyway doesn't change its blocks. So the next two, which have no
 // limit, hold with such a limit too.
 pub fn plan_with_room(steps: [Step], barriers: [Int], limit: Int) -> (Plan, Plan) {
-  claim succeeds == is_valid(steps, barriers, limit)
+  claim succeeds == is_valid_call(steps, barriers, limit)
   claim if succeeds and result.0.peak <= limit { result.1.root == result.0.root }
 
   (regroup.plan(steps, barriers), regroup.plan(steps, barriers, limit))

@@ -5,7 +5,7 @@ import ./dependencies { Dependencies }
 import ./slots { is_within, peak, peak_is_bounded, peak_of }
 import ./step { Step, are_valid, total_time }
 import ./timing { is_valid_plan }
-import ./validity
+import ./validity { are_valid_blocks }
 
 // Whether the earlier blocks are still valid and within the limit, and take at most 5% longer than
 // the fresh ones.
@@ -27,7 +27,7 @@ pub fn should_keep(
   claim if result { peak(earlier, steps) <= 1 << 52 }
 
   // This comes first, since blocks can only be measured if all their steps exist.
-  if not validity.is_valid(earlier, steps, dependencies, barriers) { return false }
+  if not are_valid_blocks(earlier, steps, dependencies, barriers) { return false }
   proof peak_is_bounded(earlier, steps)
   proof takes_at_most_its_work(earlier, steps)
   proof takes_at_most_its_work(fresh, steps)

@@ -35,13 +35,14 @@ pub spec fn can_lay_out(jobs: [Job], limit: Int) -> Bool {
 // Whether each job is in a lane that's wide enough, and after those that it needs.
 pub spec fn Layout.holds(self, jobs: [Job]) -> Bool {
   @places.size == jobs.size and every at, job in jobs {
-    job.slots <= width_at(@rounds, @places[at])
-      and every needed in job.needs { 0 <= needed < at and leads_to(@places[needed], @places[at]) }
+    job.slots <= width_at(@rounds, @places[at]) and every needed in job.needs {
+      0 <= needed < at and are_in_sequence(@places[needed], @places[at])
+    }
   }
 }
 
 // Whether a job in one place has finished before a later job in the other starts.
-pub spec fn leads_to(first: Place, second: Place) -> Bool {
+pub spec fn are_in_sequence(first: Place, second: Place) -> Bool {
   first.round < second.round or first == second
 }
 

@@ -6,7 +6,7 @@ import ./block {
   Block, count_in_parts, duration_of, keeps_order_of, longest_sequence, runs_all_before,
   runs_before, steps_in, steps_of_all, times_in,
 }
-import ./layout { Job, Layout, Place, Round, lay_out, leads_to, width_at }
+import ./layout { Job, Layout, Place, Round, are_in_sequence, lay_out, width_at }
 import ./slots { highest_peak, is_measurable, peak, peak_is_bounded, peak_of, total_peak, widest }
 import ./step { Step, are_valid, has_valid_slots }
 import ./weights { Weighing, weigh }
@@ -117,7 +117,7 @@ pub fn assemble(take blocks: List<Block>, layout: Layout) -> Block {
   claim every part in old blocks { keeps_order_of(result, part) }
   claim every j in 0..layout.places.size {
     every i in 0..j {
-      if leads_to(layout.places[i], layout.places[j]) {
+      if are_in_sequence(layout.places[i], layout.places[j]) {
         runs_all_before(result, steps_in((old blocks)[i]), steps_in((old blocks)[j]))
       }
     }

@@ -48,7 +48,7 @@ pub fn Usage.new(steps: [Step], starts: [Start]) -> Usage {
 }
 
 fn add_up(changes: [Change]) -> Usage {
-  proved require are_valid(changes) and are_in_order(changes)
+  proved require are_in_range(changes) and are_in_order(changes)
   claim result.changes == changes
 
   var times: List<Duration> = [0s], held: List<i128> = [0]

@@ -15,7 +15,12 @@ import ./timing { is_valid_plan }
 // run together may just happen not to overlap. So the steps are run one at a time, twice: the
 // second time, the parts of each :together go last to first. The blocks order two steps just if the
 // same one comes first both times.
-pub fn is_valid(root: Block, steps: [Step], dependencies: Dependencies, barriers: [Int]) -> Bool {
+pub fn are_valid_blocks(
+  root: Block,
+  steps: [Step],
+  dependencies: Dependencies,
+  barriers: [Int],
+) -> Bool {
   proved require dependencies.are_of(steps)
   claim result == is_valid_plan(root, steps, barriers)
   claim if result { steps.size < 1 << 32 }

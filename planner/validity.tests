@@ -3,7 +3,7 @@ fn touching(reads: [Text] = [], writes: [Text] = []) -> Step {
 }
 
 fn accepts(root: Block, steps: [Step], barriers: [Int] = []) -> Bool {
-  is_valid(root, steps, Dependencies.of(steps), barriers)
+  are_valid_blocks(root, steps, Dependencies.of(steps), barriers)
 }
 
 test "blocks have to run each step once, and nothing else" {

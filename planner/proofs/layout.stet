@@ -20,7 +20,7 @@ spec fn Layout.has_room(self, job: Job, place: Place) -> Bool {
 
 spec fn Layout.is_after_needs(self, job: Job, place: Place) -> Bool {
   every needed in job.needs {
-    0 <= needed < @places.size and leads_to(@places[needed], place)
+    0 <= needed < @places.size and are_in_sequence(@places[needed], place)
   }
 }
 

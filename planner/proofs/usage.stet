@@ -10,7 +10,7 @@ spec fn total_by(changes: [Change], time: Int) -> Int {
   changes.sum(change => made_by(change, time))
 }
 
-spec fn are_valid(changes: [Change]) -> Bool {
+spec fn are_in_range(changes: [Change]) -> Bool {
   every change in changes {
     change.time >= 0s and -max_slots <= change.slots <= max_slots
   }
