@@ -2,7 +2,7 @@
 
 import graph
 import ./dependencies { Link, are_forward }
-import ./runs { count_in_joined, joined, parts_are_smaller }
+import ./runs { comes_before, count_in_joined, joined, parts_are_smaller }
 import ./step { Subset }
 
 // Returns as many groups as there can be with no link between any two. Each keeps the run's order,
@@ -68,12 +68,6 @@ pub fn independent_groups(run: [Int], links: [Link]) -> List<List<Int>> {
 pub spec fn keeps_order(group: [Int], run: [Int]) -> Bool {
   (every step in group { run.has(step) }) and every j in 0..group.size {
     every i in 0..j { comes_before(run, group[i], group[j]) }
-  }
-}
-
-pub spec fn comes_before(run: [Int], a: Int, b: Int) -> Bool {
-  any j in 0..run.size {
-    run[j] == b and any i in 0..j { run[i] == a }
   }
 }
 

@@ -12,6 +12,11 @@ pub spec fn largest_size(runs: [List<Int>]) -> Int {
   max(largest_size(runs[..runs.size - 1]), last.size)
 }
 
+// Whether step a is somewhere before step b in an order.
+pub spec fn comes_before(order: [Int], a: Int, b: Int) -> Bool {
+  any j in 0..order.size { order[j] == b and order[..j].has(a) }
+}
+
 // Whether each of these cuts has a step before it, after it, and between it and the next.
 pub spec fn are_inner_cuts(cuts: [Int], size: Int) -> Bool {
   (every cut in cuts { 0 < cut < size }) and every j in 0..cuts.size {

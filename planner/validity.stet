@@ -6,6 +6,7 @@ import ./block { Block, runs_before, stages_order, steps_in, steps_of_all }
 import ./dependencies { Dependencies }
 import ./proofs/ordering { in_one_part }
 import ./replay { Replay, needs_are_enough }
+import ./runs { comes_before }
 import ./step { Step, must_precede }
 import ./timing { is_valid_plan }
 

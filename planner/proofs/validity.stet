@@ -24,10 +24,6 @@ spec fn backward_orders_of(parts: [Block]) -> [Int] {
   last_to_first(parts.map(part => order_of(part, true)))
 }
 
-spec fn comes_before(order: [Int], a: Int, b: Int) -> Bool {
-  any j in 0..order.size { order[j] == b and order[..j].has(a) }
-}
-
 // Whether an order has each step after all that has to precede it.
 spec fn meets_all(order: [Int], steps: [Step], barriers: [Int]) -> Bool {
   every b in 0..steps.size {
