@@ -10,8 +10,9 @@ import ./orders { is_order_of, other_orders, search_in }
 import ./proofs/needless { may_order, orders_by_groups, orders_sparingly }
 import ./proofs/splits {
   are_apart, follow_each_other, free_pieces_follow, groups_have_no_gaps, has_no_gaps, is_knot,
-  pieces_have_no_gaps, reaches, unsplit_run_is_knot,
+  pieces_have_no_gaps, unsplit_run_is_knot,
 }
+import ./routes { leads_to }
 import ./runs { cut_at, joined, largest_size }
 import ./search { Search }
 import ./step { Step, has_valid_estimates }

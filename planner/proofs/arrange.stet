@@ -30,7 +30,7 @@ spec fn size_of_first(pieces: [List<Int>]) -> Int {
 spec fn are_free(dependencies: Dependencies, done: [Int], ahead: [List<Int>]) -> Bool {
   follow_each_other(dependencies, ahead) and every piece in ahead {
     has_no_gaps(dependencies, piece) and every a in done {
-      every b in piece { reaches(dependencies, a, b) }
+      every b in piece { a != b and leads_to(dependencies.needs, a, b) }
     }
   }
 }

@@ -90,7 +90,7 @@ proof fn counts_decide(nearest: Nearest, links: [Link], size: Int, cut: Int) {
 }
 
 // Whether a step is linked to each entry among the first `count` steps.
-spec fn Nearest.reaches_entries(self, links: [Link], cut: Int, from: Int, count: Int) -> Bool {
+spec fn Nearest.is_linked_to_entries(self, links: [Link], cut: Int, from: Int, count: Int) -> Bool {
   every to in 0..count {
     if @has_entry(cut, to) { has_link(links, from, to) }
   }
@@ -104,7 +104,7 @@ proof fn counts_exits(nearest: Nearest, links: [Link], size: Int, cut: Int, coun
   spec most = nearest.exit_count(cut, count) * nearest.entry_count(cut, size)
   claim found <= most
   claim (found == most) == every from in 0..count {
-    if nearest.has_exit(cut, from) { nearest.reaches_entries(links, cut, from, size) }
+    if nearest.has_exit(cut, from) { nearest.is_linked_to_entries(links, cut, from, size) }
   }
 
   if count > 0 {
@@ -131,7 +131,7 @@ proof fn counts_entries(nearest: Nearest, links: [Link], cut: Int, from: Int, co
     links.count(link => link.from == from and link.to < count and nearest.has_entry(cut, link.to))
   claim found <= nearest.entry_count(cut, count)
   claim (found == nearest.entry_count(cut, count))
-    == nearest.reaches_entries(links, cut, from, count)
+    == nearest.is_linked_to_entries(links, cut, from, count)
 
   if count > 0 {
     spec to = count - 1

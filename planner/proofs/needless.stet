@@ -3,15 +3,15 @@
 import ../block { Block, runs_before, steps_in }
 import ../dependencies { Dependencies }
 import ../overlap { comes_first, is_tangle, is_unrelated, overlaps_outside_tangles, share_a_tangle }
-import ../routes { leads_to }
+import ../routes { leads_on, leads_to }
 import ../runs { are_pieces_of, joined, start_of_piece }
 import ../step { Step, Subset, barrier_between, conflict, is_upstream, must_precede }
 import ./ordering { orders_its_own }
-import ./splits { all_reach, has_no_gaps, is_knot, none_reach, reaches, reaches_on }
+import ./splits { all_lead_across, has_no_gaps, is_knot, none_lead_across }
 
-// Whether two steps of a run may be ordered, because one reaches the other or they're in a knot.
+// Whether two steps of a run may be ordered, because one leads to the other or they're in a knot.
 pub spec fn may_order(dependencies: Dependencies, run: [Int], a: Int, b: Int) -> Bool {
-  reaches(dependencies, a, b) or any knot: Subset {
+  (a != b and leads_to(dependencies.needs, a, b)) or any knot: Subset {
     knot.has(a)
       and knot.has(b)
       and is_knot(dependencies, knot.members)
@@ -189,10 +189,10 @@ proof fn knots_are_tangles(
 
   prove every x in run {
     every y in run {
-      reaches(dependencies, x, y) == is_upstream(steps, barriers, x, y)
+      leads_to(dependencies.needs, x, y) == (x == y or is_upstream(steps, barriers, x, y))
     }
   } by {
-    reaches_upstream(steps, dependencies, barriers, x, y)
+    leads_just_if_upstream(steps, dependencies, barriers, x, y)
   }
 
   prove every knot: Subset {
@@ -202,57 +202,44 @@ proof fn knots_are_tangles(
   } by {
     prove every side: Subset {
       if comes_first(steps, barriers, knot.members, side) {
-        all_reach(dependencies, knot.members, side)
+        all_lead_across(dependencies, knot.members, side)
       }
     }
 
     prove every side: Subset {
       if is_unrelated(steps, barriers, knot.members, side) {
-        none_reach(dependencies, knot.members, side)
+        none_lead_across(dependencies, knot.members, side)
       }
     }
   }
 }
 
 // Between barriers, the needs give just the order that the conflicts do.
-proof fn reaches_upstream(
+proof fn leads_just_if_upstream(
   steps: [Step],
   dependencies: Dependencies,
   barriers: [Int],
   a: Int,
   b: Int,
 ) {
-  require dependencies.are_of(steps) and b < steps.size and not barrier_between(barriers, a, b)
-  claim reaches(dependencies, a, b) == is_upstream(steps, barriers, a, b)
+  require dependencies.are_of(steps) and 0 <= b < steps.size and not barrier_between(barriers, a, b)
+  claim leads_to(dependencies.needs, a, b) == (a == b or is_upstream(steps, barriers, a, b))
   decreases b
 
   if 0 <= a < b {
     prove every last in a..b {
-      reaches(dependencies, a, last) == is_upstream(steps, barriers, a, last)
+      leads_to(dependencies.needs, a, last) == (a == last or is_upstream(steps, barriers, a, last))
     } by {
-      reaches_upstream(steps, dependencies, barriers, a, last)
+      leads_just_if_upstream(steps, dependencies, barriers, a, last)
     }
 
     prove every last in a..b {
-      if must_precede(steps, barriers, last, b) and (last == a or reaches(dependencies, a, last)) {
-        reaches(dependencies, a, b)
+      if must_precede(steps, barriers, last, b) and leads_to(dependencies.needs, a, last) {
+        leads_to(dependencies.needs, a, b)
       }
     } by {
-      route_reaches(dependencies, last, b)
-      if last != a { reaches_on(dependencies, a, last, b) }
+      leads_on(dependencies.needs, a, last, b)
     }
-  }
-}
-
-proof fn route_reaches(dependencies: Dependencies, a: Int, b: Int) {
-  require 0 <= a < b < dependencies.needs.size
-  claim if leads_to(dependencies.needs, a, b) { reaches(dependencies, a, b) }
-  decreases b
-
-  prove every needed in dependencies.needs[b] {
-    if leads_to(dependencies.needs, a, needed) { reaches(dependencies, a, b) }
-  } by {
-    if a < needed { route_reaches(dependencies, a, needed) }
   }
 }
 

@@ -14,7 +14,7 @@ pub spec fn leads_to_any(needs: [List<Int>], a: Int, later: [Int]) -> Bool {
   any b in later { leads_to(needs, a, b) }
 }
 
-proof fn leads_on(needs: [List<Int>], a: Int, b: Int, c: Int) {
+pub proof fn leads_on(needs: [List<Int>], a: Int, b: Int, c: Int) {
   claim if leads_to(needs, a, b) and leads_to(needs, b, c) { leads_to(needs, a, c) }
   decreases c
 

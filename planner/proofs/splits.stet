@@ -3,34 +3,28 @@
 import ../dependencies { Dependencies, Link, has_link }
 import ../free_cuts { is_entry, is_exit, is_free }
 import ../groups { is_connected }
+import ../routes { leads_on, leads_to }
 import ../runs { are_pieces_of, joined, start_of_piece }
 import ../step { Subset }
 
-// Whether step b needs step a, directly or by way of others.
-pub spec fn reaches(dependencies: Dependencies, a: Int, b: Int) -> Bool {
-  decreases b
-
-  0 <= a < b and any last in a..b {
-    dependencies.is_needed(last, b) and (last == a or reaches(dependencies, a, last))
-  }
-}
-
-// Whether a run has each step by which one of its steps reaches another.
+// Whether a run has each step by which one of its steps leads to another.
 pub spec fn has_no_gaps(dependencies: Dependencies, run: [Int]) -> Bool {
   every a in run {
     every b in run {
       every last in a..b {
-        if reaches(dependencies, a, last) and dependencies.is_needed(last, b) { run.has(last) }
+        if leads_to(dependencies.needs, a, last) and dependencies.is_needed(last, b) {
+          run.has(last)
+        }
       }
     }
   }
 }
 
-// Whether all the steps before a cut reach all those after it.
+// Whether all the steps before a cut lead to all those after it.
 pub spec fn costs_nothing(dependencies: Dependencies, run: [Int], cut: Int) -> Bool {
   every i in 0..run.size {
     every j in 0..run.size {
-      if i < cut <= j { reaches(dependencies, run[i], run[j]) }
+      if i < cut <= j { leads_to(dependencies.needs, run[i], run[j]) }
     }
   }
 }
@@ -39,23 +33,24 @@ pub spec fn costs_nothing(dependencies: Dependencies, run: [Int], cut: Int) -> B
 pub spec fn is_knot(dependencies: Dependencies, group: [Int]) -> Bool {
   every side: Subset {
     if side.divides(group) {
-      not all_reach(dependencies, group, side) and not none_reach(dependencies, group, side)
+      not all_lead_across(dependencies, group, side)
+        and not none_lead_across(dependencies, group, side)
     }
   }
 }
 
-pub spec fn all_reach(dependencies: Dependencies, group: [Int], side: Subset) -> Bool {
+pub spec fn all_lead_across(dependencies: Dependencies, group: [Int], side: Subset) -> Bool {
   every a in group {
     every b in group {
-      if side.has(a) and not side.has(b) { reaches(dependencies, a, b) }
+      if side.has(a) and not side.has(b) { leads_to(dependencies.needs, a, b) }
     }
   }
 }
 
-pub spec fn none_reach(dependencies: Dependencies, group: [Int], side: Subset) -> Bool {
+pub spec fn none_lead_across(dependencies: Dependencies, group: [Int], side: Subset) -> Bool {
   every a in group {
     every b in group {
-      if side.has(a) != side.has(b) { not reaches(dependencies, a, b) }
+      if side.has(a) != side.has(b) { not leads_to(dependencies.needs, a, b) }
     }
   }
 }
@@ -67,15 +62,15 @@ proof fn free_cut_costs_nothing(dependencies: Dependencies, run: [Int], links: [
 
   prove every i in 0..run.size {
     every j in 0..run.size {
-      if i < cut <= j { reaches(dependencies, run[i], run[j]) }
+      if i < cut <= j { leads_to(dependencies.needs, run[i], run[j]) }
     }
   } by {
-    reaches_across(dependencies, run, links, cut, i, j)
+    leads_across(dependencies, run, links, cut, i, j)
   }
 }
 
 // Follows links forward to an exit, and back to an entry.
-proof fn reaches_across(
+proof fn leads_across(
   dependencies: Dependencies,
   run: [Int],
   links: [Link],
@@ -85,48 +80,36 @@ proof fn reaches_across(
 ) {
   require dependencies.is_run(run) and dependencies.are_links_of(links, run)
   require is_free(links, run.size, cut) and 0 <= i < cut <= j < run.size
-  claim reaches(dependencies, run[i], run[j])
+  claim leads_to(dependencies.needs, run[i], run[j])
   decreases j - i
 
   if links.first_where(link => link.from == i and link.to < cut) is some(onward) {
-    reaches_across(dependencies, run, links, cut, onward.to, j)
-    reaches_on(dependencies, run[i], run[onward.to], run[j])
+    leads_across(dependencies, run, links, cut, onward.to, j)
+    leads_on(dependencies.needs, run[i], run[onward.to], run[j])
   } else if links.first_where(link => link.to == j and link.from >= cut) is some(back) {
-    reaches_across(dependencies, run, links, cut, i, back.from)
+    leads_across(dependencies, run, links, cut, i, back.from)
   } else {
     // These are an exit and an entry.
     prove has_link(links, i, j)
   }
 }
 
-pub proof fn reaches_on(dependencies: Dependencies, a: Int, b: Int, c: Int) {
-  require reaches(dependencies, a, b)
-  claim if reaches(dependencies, b, c) { reaches(dependencies, a, c) }
-  decreases c
-
-  prove every last in 0..c {
-    if reaches(dependencies, b, last) { reaches(dependencies, a, last) }
-  } by {
-    reaches_on(dependencies, a, b, last)
-  }
-}
-
-// In a run with no gaps, one step only reaches another by way of links.
-pub proof fn reaches_by_links(dependencies: Dependencies, run: [Int], i: Int, j: Int) {
+// In a run with no gaps, one step only leads to another by way of links.
+pub proof fn leads_by_links(dependencies: Dependencies, run: [Int], i: Int, j: Int) {
   require dependencies.is_run(run) and has_no_gaps(dependencies, run)
   require 0 <= i < run.size and 0 <= j < run.size
-  claim if reaches(dependencies, run[i], run[j]) {
+  claim if i != j and leads_to(dependencies.needs, run[i], run[j]) {
     any next in i + 1..j + 1 { dependencies.is_needed(run[i], run[next]) }
   }
 
   decreases run[j]
 
   prove every last in run[i] + 1..run[j] {
-    if reaches(dependencies, run[i], last) and dependencies.is_needed(last, run[j]) {
+    if leads_to(dependencies.needs, run[i], last) and dependencies.is_needed(last, run[j]) {
       any next in i + 1..j + 1 { dependencies.is_needed(run[i], run[next]) }
     }
   } by {
-    if run.find(last) is some(k) { reaches_by_links(dependencies, run, i, k) }
+    if run.find(last) is some(k) { leads_by_links(dependencies, run, i, k) }
   }
 }
 
@@ -139,28 +122,28 @@ pub proof fn unsplit_run_is_knot(dependencies: Dependencies, run: [Int], links: 
 
   if has_no_gaps(dependencies, run) {
     prove every side: Subset {
-      if side.divides(run) { not all_reach(dependencies, run, side) }
+      if side.divides(run) { not all_lead_across(dependencies, run, side) }
     } by {
       division_is_free_cut(dependencies, run, links, side)
     }
 
-    prove every link in links { reaches(dependencies, run[link.from], run[link.to]) }
+    prove every link in links { leads_to(dependencies.needs, run[link.from], run[link.to]) }
   }
 }
 
 proof fn division_is_free_cut(dependencies: Dependencies, run: [Int], links: [Link], side: Subset) {
   require dependencies.is_run(run) and dependencies.are_links_of(links, run)
   require has_no_gaps(dependencies, run) and side.divides(run)
-  claim if all_reach(dependencies, run, side) {
+  claim if all_lead_across(dependencies, run, side) {
     any cut in 1..run.size { is_free(links, run.size, cut) }
   }
 
-  if all_reach(dependencies, run, side)
+  if all_lead_across(dependencies, run, side)
       and run.find_where(step => not side.has(step)) is some(cut) {
     prove every i in 0..run.size {
       if side.has(run[i]) { i < cut }
     } by {
-      reaches_by_links(dependencies, run, i, cut)
+      leads_by_links(dependencies, run, i, cut)
     }
 
     // So the side is just the steps before that cut.
@@ -177,7 +160,7 @@ proof fn division_is_free_cut(dependencies: Dependencies, run: [Int], links: [Li
   }
 }
 
-// There's no step by way of which an exit could reach an entry.
+// There's no step by way of which an exit could lead to an entry.
 proof fn exit_is_needed(
   dependencies: Dependencies,
   run: [Int],
@@ -189,13 +172,13 @@ proof fn exit_is_needed(
   require dependencies.is_run(run) and dependencies.are_links_of(links, run)
   require has_no_gaps(dependencies, run) and 0 <= from < cut <= to < run.size
   require is_exit(links, cut, from) and is_entry(links, cut, to)
-  require reaches(dependencies, run[from], run[to])
+  require leads_to(dependencies.needs, run[from], run[to])
   claim dependencies.is_needed(run[from], run[to])
 
   prove every last in run[from] + 1..run[to] {
-    if dependencies.is_needed(last, run[to]) { not reaches(dependencies, run[from], last) }
+    if dependencies.is_needed(last, run[to]) { not leads_to(dependencies.needs, run[from], last) }
   } by {
-    if run.find(last) is some(k) { reaches_by_links(dependencies, run, from, k) }
+    if run.find(last) is some(k) { leads_by_links(dependencies, run, from, k) }
   }
 }
 
@@ -273,22 +256,22 @@ proof fn slice_has_no_gaps(dependencies: Dependencies, run: [Int], start: Int, e
   prove every i in start..end {
     every j in start..end {
       every last in run[i]..run[j] {
-        if reaches(dependencies, run[i], last) and dependencies.is_needed(last, run[j]) {
+        if leads_to(dependencies.needs, run[i], last) and dependencies.is_needed(last, run[j]) {
           run[start..end].has(last)
         }
       }
     }
   } by {
-    if run.find(last) is some(k) { reaches_by_links(dependencies, run, i, k) }
+    if run.find(last) is some(k) { leads_by_links(dependencies, run, i, k) }
   }
 }
 
-// Whether all of each piece's steps reach all of each later piece's.
+// Whether all of each piece's steps lead to all of each later piece's.
 pub spec fn follow_each_other(dependencies: Dependencies, pieces: [List<Int>]) -> Bool {
   every j in 0..pieces.size {
     every i in 0..j {
       every a in pieces[i] {
-        every b in pieces[j] { reaches(dependencies, a, b) }
+        every b in pieces[j] { a != b and leads_to(dependencies.needs, a, b) }
       }
     }
   }
@@ -309,7 +292,7 @@ pub proof fn free_pieces_follow(
   prove every j in 0..pieces.size {
     every i in 0..j {
       every a in pieces[i] {
-        every b in pieces[j] { reaches(dependencies, a, b) }
+        every b in pieces[j] { a != b and leads_to(dependencies.needs, a, b) }
       }
     }
   } by {
