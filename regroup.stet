@@ -5,6 +5,7 @@ pub module
 
 import error
 import ./planner/block { runs_before, steps_in, time_taken }
+import ./planner/bounds { max_micros, max_slots }
 import ./planner/dependencies { Dependencies }
 import ./planner/earlier { should_keep }
 import ./planner/floor { busy_time, floor_of }
@@ -13,7 +14,7 @@ import ./planner/proofs/ordering
 import ./planner/proofs/times { takes_at_least_the_ideal }
 import ./planner/proofs/work { takes_at_least_the_busy_time }
 import ./planner/slots { highest_peak, is_within, peak, peak_of }
-import ./planner/step { conflict, has_valid_slots, max_slots, total_time }
+import ./planner/step { conflict, has_valid_slots, total_time }
 import ./planner/stretches { arrange_all, keeps_usual_order, usual_blocks }
 import ./planner/timing { ideal_time, is_valid_plan }
 import ./planner/waiting
@@ -84,7 +85,7 @@ pub fn plan(steps: [Step], barriers: [Int] = [], limit: Int? = none, earlier: Bl
 
   claim if fails :misplaced_barrier(at) { barriers.has(at) and not 0 <= at <= steps.size }
   claim if fails :too_long {
-    any count in 0..=steps.size { total_time(steps[..count]) > 1 << 60 }
+    any count in 0..=steps.size { total_time(steps[..count]) > max_micros }
   }
 
   claim if fails :slots_out_of_range(index) {
@@ -216,7 +217,7 @@ pub fn plan(steps: [Step], barriers: [Int] = [], limit: Int? = none, earlier: Bl
 
 pub spec fn is_valid_input(steps: [Step], barriers: [Int]) -> Bool {
   (every each_step in steps { each_step.duration >= 0s })
-    and steps.sum(each_step => each_step.duration.micros()) <= 1 << 60
+    and steps.sum(each_step => each_step.duration.micros()) <= max_micros
     and (every at in barriers { 0 <= at <= steps.size })
     and has_valid_slots(steps)
 }

@@ -3,6 +3,7 @@
 part proofs/arrange
 
 import ./block { Block, runs_before, steps_in }
+import ./bounds { max_steps }
 import ./dependencies { Dependencies }
 import ./free_cuts { free_cuts }
 import ./groups { independent_groups }
@@ -24,7 +25,7 @@ pub fn arrange_stretch(
   take stretch: List<Int>,
 ) -> Block {
   proved require can_arrange(steps, dependencies, stretch)
-  claim is_plan_of(result, dependencies, old stretch) and (old stretch).size < 1 << 32
+  claim is_plan_of(result, dependencies, old stretch) and (old stretch).size <= max_steps
   claim if has_no_gaps(dependencies, old stretch) {
     orders_sparingly(result, dependencies, old stretch)
   }
@@ -48,7 +49,7 @@ fn arrange(
     orders_sparingly(result, dependencies, old run)
   }
 
-  claim (old run).size < 1 << 32
+  claim (old run).size <= max_steps
   claim terminates
 
   // Each group or piece is shorter than its run, and a tangle comes back just once, with the search
@@ -71,7 +72,7 @@ fn arrange(
     invariant ahead == pending.reversed() and done + joined(ahead) == old run
     invariant every next in ahead { next.size > 0 and is_search_for(search, next) }
     invariant is_plan_of(whole, dependencies, done)
-    invariant (old run).size < 1 << 32 or ahead == [old run]
+    invariant (old run).size <= max_steps or ahead == [old run]
     invariant if is_outside_tangle {
       orders_sparingly(whole, dependencies, old run) and are_free(dependencies, done, ahead)
     }
@@ -121,7 +122,7 @@ type Split =
 
 fn split(dependencies: Dependencies, take run: List<Int>, search: Search?) -> Split {
   proved require dependencies.is_run(run) and run.size > 0 and is_search_for(search, run)
-  claim (old run).size < 1 << 32
+  claim (old run).size <= max_steps
   claim if result is :groups(parts) | :pieces(parts) {
     every part in parts { part.size < (old run).size and is_search_for(search, part) }
   }

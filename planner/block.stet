@@ -2,6 +2,7 @@
 
 part proofs/block
 
+import ./bounds { max_micros, max_steps }
 import ./slots { highest_peak, peak, total_peak }
 import ./step { Step, has_valid_slots }
 
@@ -204,7 +205,7 @@ fn stages(take block: Block) -> List<Block> {
 pub fn duration_of(block: Block, steps: [Step]) -> Duration {
   proved require every step in steps { step.duration >= 0s }
   proved require every index in steps_in(block) { 0 <= index < steps.size }
-  claim result.micros() == min(time_taken(block, steps), 1 << 60)
+  claim result.micros() == min(time_taken(block, steps), max_micros)
   claim result >= 0s
 
   var total = 0s
@@ -212,14 +213,14 @@ pub fn duration_of(block: Block, steps: [Step]) -> Duration {
     :step(index) => total = steps[index].duration
     :in_order(parts) => for at, part in parts {
       invariant total >= 0s
-        and total.micros() == min(parts[..at].sum(done => time_taken(done, steps)), 1 << 60)
+        and total.micros() == min(parts[..at].sum(done => time_taken(done, steps)), max_micros)
 
       total += duration_of(part, steps)
     }
     :together(parts) => for at, part in parts {
       invariant total >= 0s
         and total.micros()
-          == min(longest(parts[..at].map(done => time_taken(done, steps))), 1 << 60)
+          == min(longest(parts[..at].map(done => time_taken(done, steps))), max_micros)
 
       total = max(total, duration_of(part, steps))
     }
@@ -230,7 +231,7 @@ pub fn duration_of(block: Block, steps: [Step]) -> Duration {
 
 // The most steps that a block runs one after another.
 pub fn longest_sequence(block: Block) -> Int {
-  proved require steps_in(block).size < 1 << 32
+  proved require steps_in(block).size <= max_steps
   claim 0 <= result <= steps_in(block).size
 
   var count = 0

@@ -2,6 +2,7 @@
 
 import ./arrange { can_arrange, is_plan_of }
 import ./block { Block, duration_of, longest_sequence, runs_before }
+import ./bounds { max_steps }
 import ./dependencies { Dependencies }
 import ./layout { Job, can_lay_out, lay_out }
 import ./narrow { assemble, narrow }
@@ -116,7 +117,7 @@ fn quicker(take first: Block, take second: Block, steps: [Step]) -> Block {
 
 pub spec fn can_fit(steps: [Step], dependencies: Dependencies, stretch: [Int], limit: Int) -> Bool {
   can_arrange(steps, dependencies, stretch)
-    and stretch.size < 1 << 32
+    and stretch.size <= max_steps
     and are_valid(steps)
     and widest(steps) <= limit
 }

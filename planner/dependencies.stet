@@ -2,6 +2,7 @@
 
 part proofs/dependencies
 
+import ./bounds { max_steps }
 import ./routes { Routes, leads_on_to_any, leads_to, leads_to_any, still_follow, still_leads_to }
 import ./step { Step, conflict }
 
@@ -163,7 +164,7 @@ pub spec fn Dependencies.are_links_of(self, links: [Link], run: [Int]) -> Bool {
 pub fn Dependencies.links_within(self, run: [Int]) -> List<Link> {
   proved require @is_run(run)
   claim @are_links_of(result, run) and are_different(result)
-  claim run.size < 1 << 32  // A Map has no room for more.
+  claim run.size <= max_steps
 
   var links = List<Link>(), positions = Map<Int, Int>()
   for to, step in run {

@@ -1,6 +1,7 @@
 // Decides whether to keep the blocks from last time's plan.
 
 import ./block { Block, duration_of, takes_at_most_its_work, time_taken }
+import ./bounds { max_peak }
 import ./dependencies { Dependencies }
 import ./slots { is_within, peak, peak_is_bounded, peak_of }
 import ./step { Step, are_valid, total_time }
@@ -24,7 +25,7 @@ pub fn should_keep(
       and is_within(peak(earlier, steps), limit)
       and 100 * time_taken(earlier, steps) <= 105 * time_taken(fresh, steps))
 
-  claim if result { peak(earlier, steps) <= 1 << 52 }
+  claim if result { peak(earlier, steps) <= max_peak }
 
   // This comes first, since blocks can only be measured if all their steps exist.
   if not are_valid_blocks(earlier, steps, dependencies, barriers) { return false }

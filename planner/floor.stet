@@ -1,7 +1,8 @@
 // How quick any blocks could be, if they can only hold so many slots.
 
+import ./bounds { max_slots }
 import ./slots { is_within }
-import ./step { Step, are_valid, max_slots, total_time }
+import ./step { Step, are_valid, total_time }
 
 // The sum of each estimate, in microseconds, times its slots.
 pub spec fn total_work(steps: [Step]) -> Int {

@@ -3,6 +3,7 @@
 
 part proofs/free_cuts
 
+import ./bounds { max_list_size, max_steps }
 import ./dependencies { Link, are_different, are_forward, has_link }
 import ./runs { are_inner_cuts }
 
@@ -32,7 +33,7 @@ pub spec fn is_free(links: [Link], size: Int, cut: Int) -> Bool {
 // Returns the free cuts in ascending order, each as the number of steps before it. No link is
 // listed twice, so it's enough to count the exits, the entries and the links between them.
 pub fn free_cuts(size: Size, links: [Link]) -> List<Int> {
-  proved require are_forward(links, size) and are_different(links) and size < 1 << 32
+  proved require are_forward(links, size) and are_different(links) and size <= max_steps
   claim are_inner_cuts(result, size)
   claim every cut in 1..size { result.has(cut) == is_free(links, size, cut) }
 
@@ -49,7 +50,7 @@ pub fn free_cuts(size: Size, links: [Link]) -> List<Int> {
     prove counts.entries + changes[cut].entries == nearest.entry_count(cut, size)
     prove counts.links + changes[cut].links == links.count(link => nearest.crosses(cut, link))
     counts.add(changes[cut])
-    prove counts.exits * counts.entries <= cut * (size - cut) <= 1 << 62
+    prove counts.exits * counts.entries <= cut * (size - cut) <= Int.max_value()
     if counts.links == counts.exits * counts.entries { cuts.push(cut) }
   }
 
@@ -104,10 +105,13 @@ fn count_changes(size: Size, links: [Link], nearest: Nearest) -> List<Counts> {
   changes
 }
 
+// Each step is counted twice and each link once, and there's at most a List of each.
+const max_change = 3 * max_list_size
+
 // Counts something at each of the cuts first..=last.
 fn count_for(edit changes: [Counts], first: Int, last: Int, counted: Counts) {
   proved require 0 <= first <= last < changes.size - 1
-  proved require are_within(changes, 1 << 60) and counted.is_within(1)
+  proved require are_within(changes, max_change) and counted.is_within(1)
   claim every limit: Int {
     if are_within(old changes, limit) { are_within(changes, limit + 1) }
   }

@@ -1,6 +1,7 @@
 // Splits a run into groups that have nothing to do with each other.
 
 import graph
+import ./bounds { max_steps }
 import ./dependencies { Link, are_forward }
 import ./runs { comes_before, count_in_joined, joined, parts_are_smaller }
 import ./step { Subset }
@@ -8,7 +9,7 @@ import ./step { Subset }
 // Returns as many groups as there can be with no link between any two. Each keeps the run's order,
 // and they come in the order of their first steps.
 pub fn independent_groups(run: [Int], links: [Link]) -> List<List<Int>> {
-  proved require are_forward(links, run.size) and run.size < 1 << 32
+  proved require are_forward(links, run.size) and run.size <= max_steps
   claim is_permutation(joined(result), run)
   claim every group in result { keeps_order(group, run) }
   claim if result.size > 1 {

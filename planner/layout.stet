@@ -6,6 +6,8 @@
 
 part proofs/layout
 
+import ./bounds { max_total_weight, max_weight }
+
 pub data Job {
   weight: i128,  // How long it takes. See weights.stet.
   slots: Int,
@@ -21,7 +23,7 @@ pub type Layout {
 }
   claim @limit >= 0 and every round in @rounds { round.slots <= @limit }
   claim every place in @places { has_lane(@rounds, place) }
-  claim total_weight(@rounds) <= @places.size * (1 << 72)
+  claim total_weight(@rounds) <= @places.size * max_weight
 
 pub spec fn has_lane(rounds: [Round], place: Place) -> Bool {
   0 <= place.round < rounds.size and 0 <= place.lane < rounds[place.round].lanes.size

@@ -6,6 +6,7 @@ import ./block {
   Block, count_in_parts, duration_of, keeps_order_of, longest_sequence, runs_all_before,
   runs_before, steps_in, steps_of_all, times_in,
 }
+import ./bounds { max_weight }
 import ./layout { Job, Layout, Place, Round, are_in_sequence, lay_out, width_at }
 import ./slots { highest_peak, is_measurable, peak, peak_is_bounded, peak_of, total_peak, widest }
 import ./step { Step, are_valid, has_valid_slots }

@@ -8,6 +8,7 @@
 
 part proofs/search
 
+import ./bounds { max_steps, max_total_weight, max_weight }
 import ./dependencies { Link, are_forward }
 import ./proofs/sums { later_is_shorter, time_from }
 import ./weights { are_weights }
@@ -41,7 +42,7 @@ Int is Time {
 }
 
 i128 is Time {
-  max_total = 1 << 120
+  max_total = max_total_weight
   fn widened(self) -> i128 { self }
 }
 
@@ -57,7 +58,7 @@ type Durations<T: Time> {
 
 // Searches a tangle whose steps take as long as these weights.
 pub fn Search.new(tangle: [Int], weights: [i128], links: [Link]) -> Search {
-  proved require 0 < tangle.size < 1 << 32 and every j in 0..tangle.size {
+  proved require 0 < tangle.size <= max_steps and every j in 0..tangle.size {
     every i in 0..j { tangle[i] != tangle[j] }
   }
 
@@ -82,7 +83,7 @@ pub fn Search.new(tangle: [Int], weights: [i128], links: [Link]) -> Search {
 // Returns the best duration of the whole tangle, and the best cut of each span.
 fn best_cuts<T: Time>(weights: [T], links: [Link]) -> (i128, List<List<u32>>) {
   spec times = times_of(weights)
-  proved require 0 < weights.size < 1 << 32 and are_forward(links, weights.size)
+  proved require 0 < weights.size <= max_steps and are_forward(links, weights.size)
   proved require (every time in times { time >= 0 }) and times.sum() <= T.max_total.widened()
   claim are_inside(result.1, weights.size)
 

@@ -1,7 +1,8 @@
 // How many of the runner's slots a block holds.
 
 import ./block { Block, longest, steps_in, steps_of_all }
-import ./step { Step, has_valid_slots, max_slots }
+import ./bounds { max_peak, max_slots, max_steps }
+import ./step { Step, has_valid_slots }
 
 // The most slots that a block could hold at once, however long each step really takes.
 pub spec fn peak(block: Block, steps: [Step]) -> Int {
@@ -34,7 +35,7 @@ pub spec fn is_within(slots: Int, limit: Int?) -> Bool {
 pub spec fn widest(steps: [Step]) -> Int { longest(steps.map(step => step.slots)) }
 
 pub fn peak_of(block: Block, steps: [Step]) -> Int {
-  proved require has_valid_slots(steps) and peak(block, steps) <= 1 << 52
+  proved require has_valid_slots(steps) and peak(block, steps) <= max_peak
   proved require every index in steps_in(block) { 0 <= index < steps.size }
   claim result == peak(block, steps)
 
@@ -55,7 +56,7 @@ pub fn peak_of(block: Block, steps: [Step]) -> Int {
 
 // Whether a block has only these steps, and few enough that its slots can be added up.
 pub spec fn is_measurable(block: Block, steps: [Step]) -> Bool {
-  steps_in(block).size < 1 << 32 and every index in steps_in(block) { 0 <= index < steps.size }
+  steps_in(block).size <= max_steps and every index in steps_in(block) { 0 <= index < steps.size }
 }
 
 pub proof fn peak_is_bounded(block: Block, steps: [Step]) {

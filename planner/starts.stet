@@ -3,6 +3,7 @@
 part proofs/starts
 
 import ./block { Block, in_earlier_part, runs_before, steps_in, steps_of_all, time_taken }
+import ./bounds { max_micros }
 import ./proofs/ordering { in_one_part, orders_its_own }
 import ./proofs/times { start_of_part, starts_after, starts_in_its_part }
 import ./step { Step }
@@ -30,7 +31,7 @@ pub spec fn is_start_of(
 pub fn starts_in(root: Block, steps: [Step]) -> List<Start> {
   proved require every step in steps { step.duration >= 0s }
   proved require is_permutation(steps_in(root), range_list(0, steps.size))
-  proved require time_taken(root, steps) <= 1 << 60
+  proved require time_taken(root, steps) <= max_micros
   claim result.size == steps.size
   claim every index, start in result { is_start_of(start, root, steps, Start {}, index) }
 

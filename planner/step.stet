@@ -1,5 +1,7 @@
 // A step as its author wrote it.
 
+import ./bounds { max_micros, max_slots }
+
 pub data Step {
   name: Text,          // Only for people to read. A plan refers to a step by its index.
   duration: Duration,  // An estimate.
@@ -10,8 +12,6 @@ pub data Step {
 
   slots: Int = 1,  // How many of the runner's slots it holds while it runs, from 1 to 1,000,000.
 }
-
-pub const max_slots = 1_000_000
 
 pub spec fn has_valid_slots(steps: [Step]) -> Bool {
   every step in steps { 1 <= step.slots <= max_slots }
@@ -47,7 +47,7 @@ pub spec fn total_time(steps: [Step]) -> Int { steps.sum(step => step.duration.m
 
 // Whether no estimate is negative, and their total fits in a Duration.
 pub spec fn has_valid_estimates(steps: [Step]) -> Bool {
-  (every step in steps { step.duration >= 0s }) and total_time(steps) <= 1 << 60
+  (every step in steps { step.duration >= 0s }) and total_time(steps) <= max_micros
 }
 
 pub spec fn are_valid(steps: [Step]) -> Bool {

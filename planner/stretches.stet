@@ -4,6 +4,7 @@ part proofs/stretches
 
 import ./arrange { arrange_stretch, can_arrange, is_plan_of, meets_needs, next_piece }
 import ./block { Block, runs_all_before, runs_before, stages_order, steps_in }
+import ./bounds { max_peak, max_steps }
 import ./crowded { fit }
 import ./dependencies { Dependencies }
 import ./overlap { share_a_crowded_stretch, overlaps_outside_tangles }
@@ -64,7 +65,7 @@ pub fn arrange_all(
     }
   }
 
-  claim is_within(peak(result, steps), limit) and peak(result, steps) <= 1 << 52
+  claim is_within(peak(result, steps), limit) and peak(result, steps) <= max_peak
 
   spec usual = usual_blocks(steps, dependencies, barriers)
   claim if limit is none { peak(result, steps) == highest_peak(usual, steps) }

@@ -6,6 +6,7 @@
 part proofs/taking_turns
 
 import ./block { Block, keeps_order_of, runs_all_before, steps_in, steps_of_all }
+import ./bounds { max_list_size, max_steps, max_weight }
 import ./narrow { is_narrowing, parts_are_measurable, parts_keep_their_steps, stages_keep_order }
 import ./slots { highest_peak, is_measurable, peak, total_peak, widest }
 import ./step { Step, are_valid, has_valid_slots }
@@ -13,7 +14,7 @@ import ./weights { Weighing, weigh }
 
 // A block with its measures. Working those out again at each level would make a nest quadratic.
 type Measured { block: Block, weight: i128, peak: Int }
-  claim 0 <= @weight <= steps_in(@block).size * (1 << 72) and @peak >= 0
+  claim 0 <= @weight <= steps_in(@block).size * max_weight and @peak >= 0
 
 // Returns blocks that keep all of this one's order, and hold no more slots than the limit.
 pub fn take_turns(wide: Block, steps: [Step], limit: Int, weighing: Weighing) -> Block {
@@ -69,7 +70,7 @@ fn in_turns(wide: Block, steps: [Step], limit: Int, weighing: Weighing) -> Measu
 
 // Sorts the parts by the longest and then by the widest. Each joins the latest turn if it fits.
 fn turns_for(take parts: List<Measured>, limit: Int) -> List<Measured> {
-  proved require steps_of(parts).size < 1 << 32 and limit >= 0 and are_within(parts, limit)
+  proved require steps_of(parts).size <= max_steps and limit >= 0 and are_within(parts, limit)
   claim is_permutation(steps_of(result), steps_of(old parts)) and are_within(result, limit)
   claim every part in old parts { has_turn(part, result) }
   claim every steps: List<Step> {
@@ -85,7 +86,7 @@ fn turns_for(take parts: List<Measured>, limit: Int) -> List<Measured> {
   var turns = List<Measured>(), turn = List<Measured>(), held = 0
   for at, part in take parts {
     invariant steps_of(turns) + steps_of(turn) == steps_of(sorted[..at])
-    invariant steps_of(sorted[..at]).size < 1 << 32
+    invariant steps_of(sorted[..at]).size <= max_steps
     invariant 0 <= held <= limit
       and held == turn.sum(each_part => each_part.peak)
       and are_within(turns, limit)
@@ -122,7 +123,7 @@ fn at_once(take parts: List<Measured>) -> Measured {
   var blocks = List<Block>(), weight = i128(0), slots = 0
   for at, part in take parts {
     invariant blocks == blocks_of((old parts)[..at])
-      and 0 <= weight <= steps_of_all(blocks).size * (1 << 72)
+      and 0 <= weight <= steps_of_all(blocks).size * max_weight
     invariant slots >= 0 and slots == (old parts)[..at].sum(done => done.peak)
 
     prove (old parts)[..at + 1].sum(done => done.peak) <= (old parts).sum(done => done.peak)
@@ -135,7 +136,7 @@ fn at_once(take parts: List<Measured>) -> Measured {
 }
 
 fn one_by_one(take parts: List<Measured>) -> Measured {
-  proved require steps_of(parts).size < 1 << 32
+  proved require steps_of(parts).size <= max_steps
   spec stages = blocks_of(old parts)
   claim steps_in(result.block) == steps_of_all(stages)
   claim every stage in stages { keeps_order_of(result.block, stage) }
@@ -153,7 +154,7 @@ fn one_by_one(take parts: List<Measured>) -> Measured {
   var blocks = List<Block>(), weight = i128(0), slots = 0
   for at, part in take parts {
     invariant blocks == blocks_of((old parts)[..at])
-      and 0 <= weight <= steps_of_all(blocks).size * (1 << 72)
+      and 0 <= weight <= steps_of_all(blocks).size * max_weight
     invariant slots == 0 or any done in (old parts)[..at] { slots == done.peak }
     invariant every steps: List<Step> {
       if have_true_peaks(old parts, steps) { slots == highest_peak(blocks, steps) }

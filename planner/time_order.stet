@@ -3,6 +3,7 @@
 // A cut can only separate earlier steps from later ones. In "fetch a, use a, fetch b, use a and b",
 // no cut leaves both fetches before both uses, but in these orders one does.
 
+import ./bounds { max_weight }
 import ./dependencies { Dependencies }
 import ./weights { are_weights }
 
@@ -30,7 +31,7 @@ pub fn in_time_order(
   for at, link in links {
     invariant before.size == run.size
       and every done in links[..at] { before[done.from] + durations[done.from] <= before[done.to] }
-    invariant every position, time in before { 0 <= time <= position * (1 << 72) }
+    invariant every position, time in before { 0 <= time <= position * max_weight }
 
     before[link.to] = max(before[link.to], before[link.from] + durations[link.from])
   }
@@ -38,7 +39,7 @@ pub fn in_time_order(
   for at, link in reverse links {
     invariant after.size == run.size
       and every done in links[at..] { after[done.from] >= after[done.to] + durations[done.to] }
-    invariant every position, time in after { 0 <= time <= (run.size - position) * (1 << 72) }
+    invariant every position, time in after { 0 <= time <= (run.size - position) * max_weight }
 
     after[link.from] = max(after[link.from], after[link.to] + durations[link.to])
   }

@@ -3,8 +3,9 @@
 part proofs/usage
 
 import ./block { Block }
+import ./bounds { max_micros, max_slots }
 import ./minimums { Minimums }
-import ./step { Step, has_valid_slots, max_slots }
+import ./step { Step, has_valid_slots }
 import ./timing { held_at, held_by, start_of }
 import ./starts { Start }
 
@@ -22,7 +23,7 @@ pub spec fn Usage.at(self, time: Int) -> Int { total_by(@changes, time) }
 
 // Whether this is the usage of these blocks.
 pub spec fn Usage.is_of(self, root: Block, steps: [Step]) -> Bool {
-  every time in 0..=1 << 60 { @at(time) == held_at(root, steps, time) }
+  every time in 0..=max_micros { @at(time) == held_at(root, steps, time) }
 }
 
 pub fn Usage.new(steps: [Step], starts: [Start]) -> Usage {
@@ -95,7 +96,7 @@ pub spec fn can_time(steps: [Step], starts: [Start]) -> Bool {
   starts.size == steps.size and every index, step in steps {
     starts[index].time >= 0s
       and step.duration >= 0s
-      and starts[index].time.micros() + step.duration.micros() <= 1 << 60
+      and starts[index].time.micros() + step.duration.micros() <= max_micros
   }
 }
 

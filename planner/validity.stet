@@ -3,6 +3,7 @@
 part proofs/validity
 
 import ./block { Block, runs_before, stages_order, steps_in, steps_of_all }
+import ./bounds { max_steps }
 import ./dependencies { Dependencies }
 import ./proofs/ordering { in_one_part }
 import ./replay { Replay, needs_are_enough }
@@ -24,7 +25,7 @@ pub fn are_valid_blocks(
 ) -> Bool {
   proved require dependencies.are_of(steps)
   claim result == is_valid_plan(root, steps, barriers)
-  claim if result { steps.size < 1 << 32 }
+  claim if result { steps.size <= max_steps }
 
   proof has_the_same_steps(root)
   var forward = List<Int>(), mirrored = List<Int>()
@@ -66,7 +67,7 @@ fn is_valid_order(
 ) -> Bool {
   proved require dependencies.are_of(steps) and is_permutation(order, range_list(0, steps.size))
   claim result == meets_all(order, steps, barriers)
-  claim steps.size < 1 << 32  // A Map has no room for more.
+  claim steps.size <= max_steps
 
   var starts = Map<Int, Duration>()
   for at, step in order {

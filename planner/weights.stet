@@ -2,6 +2,7 @@
 // whose times are all worked out from the estimates.
 
 import ./block { estimate }
+import ./bounds { max_weight }
 import ./step { Step }
 
 // A tangle with more steps than this is slow to search, so it gets fewer orders. It only gets
@@ -10,14 +11,14 @@ pub const max_thorough_size = 1_000
 
 // Each step adds one moment. A key of an order is one chain of steps less another, so two keys can
 // differ by nearly twice a tangle's size in moments. That has to stay under a microsecond.
-const moments_per_microsecond = 2 * max_thorough_size
+pub const moments_per_microsecond = 2 * max_thorough_size
 
 pub type Weighing =
   | as_estimated     // A weight is in microseconds.
   | a_moment_longer  // A weight is in moments, and has one more than the estimate.
 
 pub spec fn are_weights(weights: [i128]) -> Bool {
-  every weight in weights { 0 <= weight <= 1 << 72 }
+  every weight in weights { 0 <= weight <= max_weight }
 }
 
 // Returns the weight of each step of a run.
@@ -32,7 +33,7 @@ pub fn weights_of(steps: [Step], run: [Int], weighing: Weighing) -> List<i128> {
 
 // The weight of this many steps in a row, which take this long in all.
 pub fn weigh(duration: Duration, count: Int, weighing: Weighing) -> i128 {
-  claim if duration >= 0s and count >= 0 { 0 <= result <= 1 << 72 }
+  claim if duration >= 0s and count >= 0 { 0 <= result <= max_weight }
 
   micros = i128(duration.micros())
   match weighing {

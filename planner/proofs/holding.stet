@@ -1,6 +1,7 @@
 // What a block's peak says about the slots that its steps hold. Nothing here is compiled.
 
 import ../block { Block, next_steps, steps_in, steps_of_all, takes_at_most_its_work, time_taken }
+import ../bounds { max_list_size }
 import ../slots { peak, slots_of, total_peak }
 import ../step { Step, has_valid_slots }
 import ../timing { held_at, held_by, start_of, time_of_all }
@@ -11,7 +12,7 @@ import ./times { start_of_part, starts_after, starts_in_its_part }
 pub proof fn stays_within_its_peak(root: Block, steps: [Step], time: Int) {
   require has_valid_slots(steps) and every step in steps { step.duration >= 0s }
   require is_permutation(steps_in(root), range_list(0, steps.size))
-  require steps.size <= 1 << 48  // Any list that code can hold is that short.
+  require steps.size <= max_list_size
   claim held_at(root, steps, time) <= peak(root, steps)
 
   holds_at_most_its_peak(root, steps, time)
@@ -46,7 +47,7 @@ spec fn has_steps_once(block: Block, steps: [Step]) -> Bool {
 
 proof fn holds_at_most_its_peak(block: Block, steps: [Step], time: Int) {
   require has_valid_slots(steps) and every step in steps { step.duration >= 0s }
-  require has_steps_once(block, steps) and steps.size <= 1 << 48
+  require has_steps_once(block, steps) and steps.size <= max_list_size
   claim held_among(steps_in(block), block, steps, time) <= most_at(block, steps, time)
 
   if block is :in_order(parts) | :together(parts) {

@@ -5,7 +5,7 @@ part of layout
 spec fn total_weight(rounds: [Round]) -> Int { rounds.sum(round => round.weight) }
 
 spec fn can_place(job: Job, at: Int, limit: Int) -> Bool {
-  0 <= job.weight <= 1 << 72
+  0 <= job.weight <= max_weight
     and 0 <= job.slots <= limit
     and every needed in job.needs { 0 <= needed < at }
 }
@@ -25,7 +25,10 @@ spec fn Layout.is_after_needs(self, job: Job, place: Place) -> Bool {
 }
 
 spec fn Round.can_add(self, job: Job, at: Int) -> Bool {
-  0 <= at <= @lanes.size and 0 <= job.weight <= 1 << 72 and job.slots >= 0 and @weight <= 1 << 120
+  0 <= at <= @lanes.size
+    and 0 <= job.weight <= max_weight
+    and job.slots >= 0
+    and @weight <= max_total_weight
 }
 
 // The slots that a round would hold with a job in this lane.

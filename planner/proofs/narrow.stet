@@ -23,7 +23,7 @@ pub proof fn parts_keep_their_steps(narrowed: [Block], parts: [Block]) {
 }
 
 spec fn is_job_for(job: Job, part: Block, steps: [Step]) -> Bool {
-  0 <= job.weight <= 1 << 72 and job.slots == peak(part, steps) and job.needs.is_empty()
+  0 <= job.weight <= max_weight and job.slots == peak(part, steps) and job.needs.is_empty()
 }
 
 spec fn times_in_rounds(rounds: [List<Block>], index: Int) -> Int {

@@ -46,7 +46,7 @@ spec fn times_of<T: Time>(weights: [T]) -> [Int] { weights.map(weight => Int(wei
 
 proof fn total_is_bounded(weights: [i128]) {
   require are_weights(weights)
-  claim times_of(weights).sum() == weights.sum() and weights.sum() <= weights.size * (1 << 72)
+  claim times_of(weights).sum() == weights.sum() and weights.sum() <= weights.size * max_weight
 
   if weights.size > 0 { total_is_bounded(weights[..weights.size - 1]) }
 }

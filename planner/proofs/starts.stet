@@ -8,7 +8,7 @@ spec fn can_schedule(block: Block, steps: [Step], start: Start) -> Bool {
     and (every index in steps_in(block) { 0 <= index < steps.size })
     and (every index: Int { steps_in(block).count_of(index) <= 1 })
     and start.time >= 0s
-    and start.time.micros() + time_taken(block, steps) <= 1 << 60
+    and start.time.micros() + time_taken(block, steps) <= max_micros
 }
 
 // Whether a start is the block's own, or comes just as one of the steps that are done finishes.

@@ -15,7 +15,7 @@ spec fn are_blocks_for(
   dependencies: Dependencies,
 ) -> Bool {
   blocks.size == stretches.size and every at, stretch in stretches {
-    is_plan_of(blocks[at], dependencies, stretch) and stretch.size < 1 << 32
+    is_plan_of(blocks[at], dependencies, stretch) and stretch.size <= max_steps
   }
 }
 

@@ -31,7 +31,7 @@ proof fn next_part(parts: [Measured], at: Int) {
 }
 
 proof fn sorting_keeps_steps(sorted: [Measured], parts: [Measured]) {
-  require is_permutation(sorted, parts) and parts.size <= 1 << 48
+  require is_permutation(sorted, parts) and parts.size <= max_list_size
   claim is_permutation(steps_of(sorted), steps_of(parts))
 
   block.count_in_parts(blocks_of(sorted))
