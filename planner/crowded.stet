@@ -1,11 +1,12 @@
 // Finds other blocks for a crowded stretch, which is one whose usual blocks are over the limit.
 
 import ./arrange { can_arrange, is_plan_of }
+import ./assembly { assemble }
 import ./block { Block, duration_of, longest_sequence, runs_before }
 import ./bounds { max_steps }
 import ./dependencies { Dependencies }
 import ./layout { Job, can_lay_out, lay_out }
-import ./narrow { assemble, narrow }
+import ./narrow { narrow }
 import ./slots { is_measurable, peak, widest }
 import ./step { Step, are_valid }
 import ./taking_turns { take_turns }

@@ -1,4 +1,4 @@
-// Makes blocks hold fewer slots, by having the parts of each :together take turns.
+// Fits a crowded stretch by having the parts of each :together in its usual blocks take turns.
 //
 // `narrow` takes slots away from every part, however short the others are. Here a part keeps all of
 // its own, so long parts that fill the limit still run together.
@@ -7,7 +7,9 @@ part proofs/taking_turns
 
 import ./block { Block, keeps_order_of, runs_all_before, steps_in, steps_of_all }
 import ./bounds { max_list_size, max_steps, max_weight }
-import ./narrow { is_narrowing, parts_are_measurable, parts_keep_their_steps, stages_keep_order }
+import ./proofs/refitting {
+  only_adds_order, parts_are_measurable, parts_keep_their_steps, stages_keep_order,
+}
 import ./slots { highest_peak, is_measurable, peak, total_peak, widest }
 import ./step { Step, are_valid, has_valid_slots }
 import ./weights { Weighing, weigh }
@@ -19,14 +21,14 @@ type Measured { block: Block, weight: i128, peak: Int }
 // Returns blocks that keep all of this one's order, and hold no more slots than the limit.
 pub fn take_turns(wide: Block, steps: [Step], limit: Int, weighing: Weighing) -> Block {
   proved require are_valid(steps) and is_measurable(wide, steps) and widest(steps) <= limit
-  claim is_narrowing(result, wide) and peak(result, steps) <= limit
+  claim only_adds_order(result, wide) and peak(result, steps) <= limit
 
   in_turns(wide, steps, limit, weighing).block
 }
 
 fn in_turns(wide: Block, steps: [Step], limit: Int, weighing: Weighing) -> Measured {
   proved require are_valid(steps) and is_measurable(wide, steps) and widest(steps) <= limit
-  claim is_narrowing(result.block, wide) and result.has_true_peak(steps) and result.peak <= limit
+  claim only_adds_order(result.block, wide) and result.has_true_peak(steps) and result.peak <= limit
   claim terminates
 
   match wide {
@@ -40,15 +42,15 @@ fn in_turns(wide: Block, steps: [Step], limit: Int, weighing: Weighing) -> Measu
       proof parts_are_measurable(wide, parts, steps)
       for at, part in parts {
         invariant measured.size == at
-          and every done, inner in measured { is_narrowing(inner.block, parts[done]) }
+          and every done, inner in measured { only_adds_order(inner.block, parts[done]) }
         invariant have_true_peaks(measured, steps) and are_within(measured, limit)
 
         // allow(deep-input): this goes as deep as the blocks nest. README.md says how deep fits.
         measured.push(in_turns(part, steps, limit, weighing))
       }
 
-      spec narrowed = blocks_of(measured)
-      proof parts_keep_their_steps(narrowed, parts)
+      spec refitted = blocks_of(measured)
+      proof parts_keep_their_steps(refitted, parts)
 
       // If `one_by_one` had just one call, it would be inlined here, and each level of a nest would
       // take more stack. test/depth.sh checks for that.
@@ -58,9 +60,9 @@ fn in_turns(wide: Block, steps: [Step], limit: Int, weighing: Weighing) -> Measu
         one_by_one(measured)
       }
 
-      prove every inner in narrowed { keeps_order_of(whole.block, inner) }
+      prove every inner in refitted { keeps_order_of(whole.block, inner) }
       prove if wide is :in_order(_) { keeps_order_of(whole.block, wide) } by {
-        stages_keep_order(whole.block, narrowed, parts)
+        stages_keep_order(whole.block, refitted, parts)
       }
 
       whole

@@ -1,9 +1,9 @@
-// The waves that people make by hand.
+// Fits a crowded stretch by running it in the waves that people make by hand.
 
 import ./arrange { can_arrange, is_plan_of }
 import ./block { Block }
 import ./dependencies { Dependencies }
-import ./narrow { pack }
+import ./packing { pack }
 import ./proofs/pieces { are_plans_of, pieces_in_order }
 import ./runs { count_in_joined, joined }
 import ./slots { peak, widest }
