@@ -16,7 +16,8 @@ import ./proofs/splits {
 import ./routes { leads_to }
 import ./runs { cut_at, joined, largest_size }
 import ./search { Search }
-import ./step { Step, has_valid_estimates }
+import ./slots { widest }
+import ./step { Step, are_valid, has_valid_estimates }
 
 // Arranges the steps between two barriers, for a runner that has no limit.
 pub fn arrange_stretch(
@@ -230,6 +231,14 @@ fn arrange_together(
 
 pub spec fn can_arrange(steps: [Step], dependencies: Dependencies, run: [Int]) -> Bool {
   dependencies.is_run(run) and dependencies.needs.size == steps.size and has_valid_estimates(steps)
+}
+
+// Whether a stretch can also be fitted to this limit.
+pub spec fn can_fit(steps: [Step], dependencies: Dependencies, stretch: [Int], limit: Int) -> Bool {
+  can_arrange(steps, dependencies, stretch)
+    and stretch.size <= max_steps
+    and are_valid(steps)
+    and widest(steps) <= limit
 }
 
 // Whether a block runs just the steps of a run, each once and after those that it needs.

@@ -3,8 +3,8 @@
 part proofs/block
 
 import ./bounds { max_micros, max_steps }
-import ./slots { highest_peak, peak, total_peak }
-import ./step { Step, has_valid_slots }
+import ./slots { highest_peak, is_measurable, peak, total_peak }
+import ./step { Step, are_valid, has_valid_slots }
 
 pub type Block =
   | step(Int)              // Run the step that has this index.
@@ -250,4 +250,18 @@ pub fn longest_sequence(block: Block) -> Int {
   }
 
   count
+}
+
+// Returns the quicker of two blocks. A tie goes to the one that runs fewer steps in a row, and then
+// to the first.
+pub fn quicker(take first: Block, take second: Block, steps: [Step]) -> Block {
+  proved require are_valid(steps) and is_measurable(first, steps) and is_measurable(second, steps)
+  claim result == old first or result == old second
+
+  if (duration_of(second, steps), longest_sequence(second))
+      < (duration_of(first, steps), longest_sequence(first)) {
+    return second
+  }
+
+  first
 }

@@ -1,4 +1,5 @@
-// Fits a crowded stretch by narrowing its usual blocks, so that each part holds fewer slots.
+// Fits a crowded stretch by narrowing its usual blocks, so that each part holds fewer slots. This
+// suits a limit near the usual peak.
 
 import ./block { Block }
 import ./packing { pack }
