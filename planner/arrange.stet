@@ -5,6 +5,7 @@ part proofs/arrange
 import ./block { Block, runs_before, steps_in }
 import ./bounds { max_steps }
 import ./dependencies { Dependencies }
+import ./effort { effort_for }
 import ./free_cuts { free_cuts }
 import ./groups { independent_groups }
 import ./orders { is_order_of, other_orders, search_in }
@@ -186,11 +187,12 @@ fn untangle(steps: [Step], dependencies: Dependencies, run: [Int]) -> Block {
   claim is_permutation(steps_in(result), run) and meets_needs(result, dependencies, run)
   decreases (run.size, 1)
 
-  var best_order = copy run, best = search_in(steps, dependencies, run)
-  for order in other_orders(steps, dependencies, run) {
+  effort = effort_for(steps, run)
+  var best_order = copy run, best = search_in(steps, dependencies, run, effort)
+  for order in other_orders(steps, dependencies, run, effort) {
     invariant is_order_of(best_order, run, dependencies) and best.can_cut(best_order)
 
-    search = search_in(steps, dependencies, order)
+    search = search_in(steps, dependencies, order, effort)
     if search.duration < best.duration {
       best_order = order
       best = search

@@ -29,7 +29,7 @@ fn expect_first_of_the_quickest(tangle: [Step]) {
   best = orders.min_by(order => model.best_by_cutting(longer, order)) else panic("no orders")
   dependencies = Dependencies.of(steps)
   expect untangle(steps, dependencies, orders[0])
-    == arrange(steps, dependencies, best, search_in(steps, dependencies, best))
+    == arrange(steps, dependencies, best, search_in(steps, dependencies, best, :thorough))
 }
 
 test "a tie that remains goes to the first order, as NOTES.md lists them" (seed: u64) {

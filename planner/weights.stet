@@ -3,11 +3,8 @@
 
 import ./block { estimate }
 import ./bounds { max_weight }
+import ./effort { max_thorough_size }
 import ./step { Step }
-
-// A tangle with more steps than this is slow to search, so it gets fewer orders. It only gets
-// moments if all its estimates are zero.
-pub const max_thorough_size = 1_000
 
 // Each step adds one moment. A key of an order is one chain of steps less another, so two keys can
 // differ by nearly twice a tangle's size in moments. That has to stay under a microsecond.
