@@ -2,14 +2,16 @@
 // the side of whoever runs the plan.
 
 import ./planner/block { Block, runs_before, time_taken }
-import ./planner/overlap { is_exact, is_self_contained }
+import ./planner/dependencies { Dependencies }
+import ./planner/overlap { is_exact, is_self_contained, overlaps_outside_tangles }
 import ./planner/proofs/holding { peak_ignores_durations, stays_within_its_peak }
 import ./planner/proofs/ordering { orders_its_own }
 import ./planner/proofs/tangles { is_exact_too, sides_stay_apart }
 import ./planner/proofs/times { finishes_first, no_wait_means_no_delay, takes_at_least_the_ideal }
 import ./planner/proofs/work { takes_at_least_the_busy_time }
-import ./planner/slots { is_within, peak, slots_of }
+import ./planner/slots { highest_peak, is_within, peak, slots_of }
 import ./planner/step { Step, Subset, barrier_between, conflict }
+import ./planner/stretches { usual_blocks }
 import ./planner/timing { finish_of, held_at, is_valid_plan, start_of }
 import ./regroup { Plan }
 
@@ -155,6 +157,18 @@ pub fn plan_twice(steps: [Step], barriers: [Int], limit: Int?, earlier: Block?) 
   first = regroup.plan(steps, barriers, limit, earlier)
   second = regroup.plan(steps, barriers, limit, first.root)
   (first, second)
+}
+
+// With no limit, no stretch is crowded. So two steps are only ordered if one depends on the other
+// or both are in a tangle, and the peak is that of the usual blocks.
+pub fn plan_without_limit(steps: [Step], barriers: [Int], earlier: Block?) -> Plan {
+  claim succeeds == regroup.is_valid_input(steps, barriers)
+  claim if succeeds and not result.is_kept {
+    overlaps_outside_tangles(result.root, steps, barriers)
+      and result.peak == highest_peak(usual_blocks(steps, Dependencies.of(steps), barriers), steps)
+  }
+
+  regroup.plan(steps, barriers, none, earlier)
 }
 
 // A limit that the plan would keep anyway doesn't change its blocks. So the next two, which have no

@@ -9,7 +9,7 @@ import ./planner/bounds { max_micros, max_slots }
 import ./planner/dependencies { Dependencies }
 import ./planner/earlier { should_keep }
 import ./planner/floor { busy_time, floor_of }
-import ./planner/overlap { overlaps_outside_tangles, overlaps_unless_crowded }
+import ./planner/overlap { overlaps_unless_crowded }
 import ./planner/proofs/ordering
 import ./planner/proofs/times { takes_at_least_the_ideal }
 import ./planner/proofs/work { takes_at_least_the_busy_time }
@@ -72,37 +72,22 @@ PlanError is Shown {
 // without it.
 pub fn plan(steps: [Step], barriers: [Int] = [], limit: Int? = none, earlier: Block? = none) -> Plan
     fails PlanError {
+  // Each group of claims is a promise that README.md makes. proved.stet has those that follow.
+  spec fresh = arrange_all(steps, Dependencies.of(steps), barriers, limit)
+  spec usual = usual_blocks(steps, Dependencies.of(steps), barriers)
+
+  // It ends, and fails just for the faults that PlanError lists. An error names a real one.
   claim terminates
   claim never panics except ["deep recursion"]
-
-  // It fails only for the faults that PlanError lists.
   claim succeeds == (is_valid_input(steps, barriers) and is_valid_limit(limit, steps))
-
-  // An error names something that really is wrong.
-  claim if fails :negative_duration(index) {
-    0 <= index < steps.size and steps[index].duration < 0s
-  }
-
-  claim if fails :misplaced_barrier(at) { barriers.has(at) and not 0 <= at <= steps.size }
-  claim if fails :too_long {
-    any count in 0..=steps.size { total_time(steps[..count]) > max_micros }
-  }
-
-  claim if fails :slots_out_of_range(index) {
-    0 <= index < steps.size and not 1 <= steps[index].slots <= max_slots
-  }
-
-  claim if fails :limit_too_low(slots) { limit == slots and slots < 1 }
-  claim if fails :too_many_slots(index) {
-    0 <= index < steps.size and not is_within(steps[index].slots, limit)
-  }
+  claim if fails refusal { is_fault_of(refusal, steps, barriers, limit) }
 
   // Every step is in the plan exactly once, and nothing else is.
   claim if succeeds {
     is_permutation(steps_in(result.root), range_list(0, steps.size))
   }
 
-  // Two steps that touch the same thing, with at least one writing, keep their written order.
+  // Nothing starts too soon: steps that conflict keep their order, and nothing crosses a barrier.
   claim if succeeds {
     every b in 0..steps.size {
       every a in 0..b {
@@ -111,7 +96,6 @@ pub fn plan(steps: [Step], barriers: [Int] = [], limit: Int? = none, earlier: Bl
     }
   }
 
-  // Nothing crosses a barrier.
   claim if succeeds {
     every at in barriers {
       every a in 0..at {
@@ -120,8 +104,30 @@ pub fn plan(steps: [Step], barriers: [Int] = [], limit: Int? = none, earlier: Bl
     }
   }
 
+  // The peak is the most slots that the blocks could hold, and is within the limit.
+  claim if succeeds {
+    result.peak == peak(result.root, steps) and is_within(result.peak, limit)
+  }
+
+  // The duration is what the blocks take, and is never more than the steps take in sequence.
+  claim if succeeds {
+    result.duration.micros() == time_taken(result.root, steps) <= total_time(steps)
+  }
+
+  // The critical path and the floor are exact, and the delay is never negative.
+  claim if succeeds {
+    result.critical_path.micros() == ideal_time(steps, barriers)
+      and result.floor.micros() == max(ideal_time(steps, barriers), busy_time(steps, limit))
+      and 0s <= result.critical_path <= result.floor <= result.duration
+  }
+
+  // The waits are just the steps that start later than they're ready, and each tells the truth.
+  claim if succeeds {
+    waiting.are_exact(result.waits, result.root, steps, barriers)
+      and every wait in result.waits { waiting.has_true_cause(wait, result.root, steps, limit) }
+  }
+
   // The earlier blocks are kept just if they're still valid, within the limit and nearly as quick.
-  spec fresh = arrange_all(steps, Dependencies.of(steps), barriers, limit)
   claim if succeeds {
     result.is_kept
       == (earlier is some(blocks)
@@ -134,58 +140,18 @@ pub fn plan(steps: [Step], barriers: [Int] = [], limit: Int? = none, earlier: Bl
     if result.is_kept { earlier == result.root } else { result.root == fresh }
   }
 
-  // With no limit, fresh blocks only order two steps if one depends on the other, or both are in a
-  // tangle.
-  claim if succeeds and not result.is_kept and limit is none {
-    overlaps_outside_tangles(result.root, steps, barriers)
-  }
-
-  // A limit only changes that within a stretch whose usual blocks are over it. All other steps are
-  // ordered just as they usually are, and if there's no such stretch, the blocks are the same.
-  spec usual = usual_blocks(steps, Dependencies.of(steps), barriers)
+  // Fresh blocks only order two steps if one depends on the other, or if both are in one tangle or
+  // crowded stretch.
   claim if succeeds and not result.is_kept {
     overlaps_unless_crowded(result.root, usual, steps, barriers, limit)
   }
 
-  claim if succeeds and not result.is_kept { keeps_usual_order(result.root, usual, steps, limit) }
-  claim if succeeds and not result.is_kept and limit is none {
-    result.peak == highest_peak(usual, steps)
-  }
-
-  claim if succeeds and not result.is_kept and is_within(highest_peak(usual, steps), limit) {
-    result.root == block.all_in_order(usual)
-  }
-
-  // The duration is what the blocks take, and is never more than the steps take in sequence.
-  claim if succeeds { result.duration.micros() == time_taken(result.root, steps) }
-  claim if succeeds {
-    result.duration.micros() <= steps.sum(each_step => each_step.duration.micros())
-  }
-
-  // The peak is the most slots that the blocks could hold, and is within the limit.
-  claim if succeeds {
-    result.peak == peak(result.root, steps) and is_within(result.peak, limit)
-  }
-
-  // The critical path is what the steps take if each starts as soon as it's ready.
-  claim if succeeds { result.critical_path.micros() == ideal_time(steps, barriers) }
-
-  // The floor is that, or the work divided by the limit if that's greater.
-  claim if succeeds {
-    result.floor.micros() == max(ideal_time(steps, barriers), busy_time(steps, limit))
-  }
-
-  claim if succeeds {
-    0s <= result.critical_path <= result.floor <= result.duration
-  }
-
-  // The waits are just the steps that start later than they're ready, and each tells the truth.
-  claim if succeeds {
-    waiting.are_exact(result.waits, result.root, steps, barriers)
-  }
-
-  claim if succeeds {
-    every wait in result.waits { waiting.has_true_cause(wait, result.root, steps, limit) }
+  // A limit only reorders steps within a crowded stretch. If there's none, the blocks are the same.
+  claim if succeeds and not result.is_kept {
+    keeps_usual_order(result.root, usual, steps, limit)
+      and if is_within(highest_peak(usual, steps), limit) {
+        result.root == block.all_in_order(usual)
+      }
   }
 
   check_input(steps, barriers, limit)
@@ -224,6 +190,19 @@ pub spec fn is_valid_input(steps: [Step], barriers: [Int]) -> Bool {
 
 pub spec fn is_valid_limit(limit: Int?, steps: [Step]) -> Bool {
   is_within(1, limit) and every each_step in steps { is_within(each_step.slots, limit) }
+}
+
+// Whether an error names something that really is wrong.
+spec fn is_fault_of(refusal: PlanError, steps: [Step], barriers: [Int], limit: Int?) -> Bool {
+  match refusal {
+    :negative_duration(index) => 0 <= index < steps.size and steps[index].duration < 0s
+    :too_long => any count in 0..=steps.size { total_time(steps[..count]) > max_micros }
+    :misplaced_barrier(at) => barriers.has(at) and not 0 <= at <= steps.size
+    :slots_out_of_range(index) =>
+      0 <= index < steps.size and not 1 <= steps[index].slots <= max_slots
+    :limit_too_low(slots) => limit == slots and slots < 1
+    :too_many_slots(index) => 0 <= index < steps.size and not is_within(steps[index].slots, limit)
+  }
 }
 
 fn check_input(steps: [Step], barriers: [Int], limit: Int?) fails PlanError {
