@@ -2,12 +2,13 @@
 // long the planning took.
 
 import random
-import regroup { Block, Step }
+import regroup { Step }
+import ../tests/support/measures { simulate_run }
 
 table Shape   | size: Int {
   independent | 200_000
   chain       | 200_000
-  pipeline    | 5_000  // Each fetch feeds one link of a chain, so the blocks nest 5,000 deep.
+  nest        | 5_000  // Each fetch feeds one link of a chain, so the blocks nest 5,000 deep.
   tangle      | 600    // Each step reads three of the thirty results before it.
 }
 
@@ -16,7 +17,7 @@ fn step_of(shape: Shape, index: Int, edit rng: random.Rng) -> Step {
   match shape {
     :independent => {}
     :chain => step.writes.push("chain")
-    :pipeline => if index % 2 == 1 {
+    :nest => if index % 2 == 1 {
       step.reads.push("{index - 1}")
       step.writes.push("chain")
     }
@@ -24,31 +25,6 @@ fn step_of(shape: Shape, index: Int, edit rng: random.Rng) -> Step {
   }
 
   step
-}
-
-// Notes when each step starts, and returns when the block finishes.
-fn simulate_run(
-  block: Block,
-  steps: [Step],
-  start: Duration,
-  edit starts: Map<Int, Duration>,
-) -> Duration {
-  var finish = start
-  match block {
-    :step(index) => {
-      if starts.has(index) { panic("step {index} runs twice") }
-      starts[index] = start
-      finish += steps[index].duration
-    }
-    :in_order(parts) => for part in parts {
-      finish = simulate_run(part, steps, finish, edit starts)
-    }
-    :together(parts) => for part in parts {
-      finish = max(finish, simulate_run(part, steps, start, edit starts))
-    }
-  }
-
-  finish
 }
 
 fn check(shape: Shape, steps: [Step], plan: regroup.Plan) {

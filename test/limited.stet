@@ -2,11 +2,12 @@
 
 import random
 import regroup { Block, Step }
+import ../tests/support/measures { simulate_run }
 
 table Shape | size: Int | limits: List<Int> {
   equal     | 100_000   | [2, 64, 99_999, 1_000_000_000_000]
   wide      | 100_000   | [1_000_000, 1_000_000_000]  // These hold up to 1,000,000 slots each.
-  pipeline  | 4_000     | [2, 1_999]                  // The usual blocks nest 4,000 deep.
+  nest      | 4_000     | [2, 1_999]                  // The usual blocks nest 4,000 deep.
   builds    | 4_000     | [8, 64]                     // These are ten tangles of 400 steps.
 }
 
@@ -15,37 +16,13 @@ fn step_of(shape: Shape, index: Int, edit rng: random.Rng) -> Step {
   match shape {
     :equal => step.duration = 1s
     :wide => step.slots = 1 + rng.below(1_000_000)
-    :pipeline => if index % 2 == 1 { step.reads = ["{index - 1}", "{index - 2}"] }
+    :nest => if index % 2 == 1 { step.reads = ["{index - 1}", "{index - 2}"] }
     :builds => if index >= 1_000 {
       step.reads = List.filled_by(2, _ => "{index - 10 * (1 + rng.below(100))}")
     }
   }
 
   step
-}
-
-// Notes when each step starts, and returns when the block finishes.
-fn simulate_run(
-  block: Block,
-  steps: [Step],
-  start: Duration,
-  edit starts: Map<Int, Duration>,
-) -> Duration {
-  var finish = start
-  match block {
-    :step(index) => {
-      if starts.put(index, start) is not none { panic("step {index} runs twice") }
-      finish += steps[index].duration
-    }
-    :in_order(parts) => for part in parts {
-      finish = simulate_run(part, steps, finish, edit starts)
-    }
-    :together(parts) => for part in parts {
-      finish = max(finish, simulate_run(part, steps, start, edit starts))
-    }
-  }
-
-  finish
 }
 
 // Runs the blocks with every estimate wrong.

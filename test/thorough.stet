@@ -1,7 +1,8 @@
 // Plans tangles of 1,000 steps, which are the largest to get every order and the moments. They're
 // too large for a test that isn't optimized.
 
-import regroup { Block, Step }
+import regroup { Step }
+import ../tests/support/measures { steps_in_a_row }
 
 // 333 jobs that share headers, as in samples.tests, and one more step that reads the last header.
 fn jobs(unit: Duration) -> List<Step> {
@@ -27,15 +28,6 @@ fn chains() -> List<Step> {
   steps
 }
 
-// The most steps that a block runs one after another.
-fn longest_sequence(block: Block) -> Int {
-  match block {
-    :step(_) => 1
-    :in_order(parts) => parts.sum(part => longest_sequence(part))
-    :together(parts) => parts.map(part => longest_sequence(part)).max() else 0
-  }
-}
-
 fn main() {
   // The larger unit brings the total to 35,000 years.
   for unit in [1ms, 10_000s] {
@@ -45,7 +37,7 @@ fn main() {
     }
   }
 
-  in_a_row = longest_sequence(regroup.plan(jobs(0s)).root)
+  in_a_row = steps_in_a_row(regroup.plan(jobs(0s)).root)
   if in_a_row != 2 { panic("estimates of zero run {in_a_row} steps in a row") }
   if regroup.plan(chains()).duration != 2us { panic("moments outweighed a microsecond") }
 

@@ -4,6 +4,7 @@
 import regroup { Step }
 import ./model
 import ./samples { Sample, all_lasting, five_steps, jobs, packages, services, step, tangled_sample }
+import ./support/measures { steps_in_a_row }
 
 test "short steps of both kinds need moving both ways" {
   steps = five_steps()
@@ -31,7 +32,7 @@ test "a tangle of over 1,000 steps hardly overlaps if just one has an estimate" 
   set_time_limit(120s)
   var steps = all_lasting(0s, packages(250))
   steps[0].duration = 10s
-  expect model.steps_in_a_row(regroup.plan(steps).root) == 751
+  expect steps_in_a_row(regroup.plan(steps).root) == 751
 }
 
 test "with a limit, six steps of one slot can take half as long again as they need to" {

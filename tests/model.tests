@@ -50,15 +50,6 @@ pub fn steps_in(block: Block) -> List<Int> {
   }
 }
 
-// The most steps that a runner does one after another.
-pub fn steps_in_a_row(block: Block) -> Int {
-  match block {
-    :step(_) => 1
-    :in_order(parts) => parts.sum(part => steps_in_a_row(part))
-    :together(parts) => parts.map(part => steps_in_a_row(part)).max() else 0
-  }
-}
-
 // Each pair of steps of which a runner finishes the first before it starts the second.
 pub fn ordered_pairs(block: Block) -> Set<(Int, Int)> {
   var pairs = Set<(Int, Int)>()
