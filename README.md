@@ -243,7 +243,7 @@ No size is refused, but running out of memory or stack is a panic.
   and 1.2 GB to plan.
 - **Each level of nesting uses some stack,** and more steps alone don't. The levels are those of the
   usual blocks. 300,000 did fit on a Stet program's stack, and took about 20 minutes. Other builds
-  have much less room, and a caller's own stack counts too. test/depth.sh checks the depths that
+  have much less room, and a caller's own stack counts too. test/readme_depths_fit.sh checks the depths that
   fit, with a limit and without. They go for earlier blocks too, whether or not those are kept.
 
   | Build | Fits | Overflows at about |

@@ -181,7 +181,7 @@ fn split(dependencies: Dependencies, take run: List<Int>, search: Search?) -> Sp
 // Searches a tangle in several orders, and arranges it in the first of the quickest.
 //
 // If this were much shorter, it would be inlined into `arrange`, and each level of any nest would
-// take twice the stack. test/depth.sh checks for that.
+// take twice the stack. test/readme_depths_fit.sh checks for that.
 fn untangle(steps: [Step], dependencies: Dependencies, run: [Int]) -> Block {
   proved require can_arrange(steps, dependencies, run) and run.size > 1
   claim is_permutation(steps_in(result), run) and meets_needs(result, dependencies, run)

@@ -13,7 +13,7 @@ import ./weights { Weighing, weigh }
 // Lays out the parts, longest first.
 //
 // If `narrow` were its only caller, this would be inlined there, and each level of a nest would
-// take half as much stack again. test/depth.sh checks for that.
+// take half as much stack again. test/readme_depths_fit.sh checks for that.
 pub fn pack(take parts: List<Block>, steps: [Step], limit: Int, weighing: Weighing) -> Block {
   proved require are_valid(steps)
     and limit >= 0

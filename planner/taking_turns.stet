@@ -53,7 +53,7 @@ fn in_turns(wide: Block, steps: [Step], limit: Int, weighing: Weighing) -> Measu
       proof parts_keep_their_steps(refitted, parts)
 
       // If `one_by_one` had just one call, it would be inlined here, and each level of a nest would
-      // take more stack. test/depth.sh checks for that.
+      // take more stack. test/readme_depths_fit.sh checks for that.
       whole = if wide is :together(_) {
         one_by_one(turns_for(measured, limit))
       } else {

@@ -1,7 +1,7 @@
 #!/bin/sh
-# Plans nests as deep as README.md says fit in each kind of build, with a limit and without, and then
-# again with those blocks as the earlier ones. That depends on what the compiler inlines into the
-# recursions, so only a real build shows it.
+# Plans nests as deep as README.md says fit in each kind of build, with a limit and without, and
+# then again with those blocks as the earlier ones. That depends on what the compiler inlines into
+# the recursions, so only a real build shows it.
 set -eu
 sh tests/support/build_host.sh tmp/depths
 
