@@ -14,7 +14,7 @@ fn main() {
   if not regroup.plan(steps).waits.is_empty() { panic("steps wait with no limit") }
   plan = regroup.plan(steps, limit: 8)
 END
-  sed -n '/^for wait in plan.waits {$/,/^}$/s/^/  /p' README.md
+  sed -n '/^### With a limit$/,/^### /p' README.md | sed -n '/^  for wait in/,/^  }$/p'
   echo '}'
 } > tmp/readme/main.stet
 

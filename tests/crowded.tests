@@ -92,7 +92,7 @@ test "a build of a hundred packages does clearly better than waves" {
   plan = regroup.plan(packages(100), limit: limit)
   expect plan.duration <= at_most and plan.peak <= limit
   expect plan.floor == floor and plan.critical_path == 305s
-  expect plan.duration == recorded  // README.md gives this.
+  expect plan.duration == recorded
   expect model.time_of_waves(packages(100), limit) == waves
 }
 
@@ -162,4 +162,17 @@ test "no blocks within the limit beat the floor, and the plan is one of those bl
   limit = sample.limit else panic("no limit")
   plan = regroup.plan(sample.steps, sample.barriers, limit)
   expect plan.floor <= model.best_within(sample, limit) <= plan.duration
+}
+
+test "most plans in one random draw are the best" {
+  var misses = 0, worst_percent = 0
+  for seed in 0..300 {
+    sample = tangled_sample(u64(seed), 7)
+    planned = regroup.plan(sample.steps, limit: 2).duration
+    best = model.best_within(sample, 2)
+    if planned > best { misses += 1 }
+    worst_percent = max(worst_percent, 100 * (planned - best).seconds() / best.seconds())
+  }
+
+  expect misses == 17 and worst_percent == 26
 }

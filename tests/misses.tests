@@ -3,7 +3,7 @@
 
 import regroup { Step }
 import ./model
-import ./samples { Sample, all_lasting, five_steps, jobs, packages, services, step, tangled_sample }
+import ./samples { Sample, all_lasting, five_steps, jobs, packages, services, step }
 import ./support/measures { steps_in_a_row }
 
 test "short steps of both kinds need moving both ways" {
@@ -80,17 +80,4 @@ test "with a limit, the miss can grow with the build" {
   expect steps.size == size
   expect regroup.plan(steps, limit: 2 * count).duration == planned
   expect regroup.plan(steps, [shards.size], 2 * count).duration == better
-}
-
-test "with a limit, most plans in one random draw are the best" {
-  var misses = 0, worst_percent = 0
-  for seed in 0..300 {
-    sample = tangled_sample(u64(seed), 7)
-    planned = regroup.plan(sample.steps, limit: 2).duration
-    best = model.best_within(sample, 2)
-    if planned > best { misses += 1 }
-    worst_percent = max(worst_percent, 100 * (planned - best).seconds() / best.seconds())
-  }
-
-  expect misses == 17 and worst_percent == 26
 }
