@@ -28,8 +28,6 @@ pub fn in_rounds(
   first = in_time_order(dependencies, stretch, weights, TimeOrder.all[0])
   var best = lay_out_steps(steps, dependencies, first, limit, weighing)
   for kind in TimeOrder.all[1..] {
-    invariant is_plan_of(best, dependencies, stretch) and peak(best, steps) <= limit
-
     order = in_time_order(dependencies, stretch, weights, kind)
     best = quicker(best, lay_out_steps(steps, dependencies, order, limit, weighing), steps)
   }

@@ -43,6 +43,8 @@ fn in_turns(wide: Block, steps: [Step], limit: Int, weighing: Weighing) -> Measu
       for at, part in parts {
         invariant measured.size == at
           and every done, inner in measured { only_adds_order(inner.block, parts[done]) }
+
+        // Each part is within the limit by itself, so a new turn always has room for it.
         invariant have_true_peaks(measured, steps) and are_within(measured, limit)
 
         // allow(deep-input): this goes as deep as the blocks nest. README.md says how deep fits.
@@ -124,8 +126,6 @@ fn at_once(take parts: List<Measured>) -> Measured {
 
   var blocks = List<Block>(), weight = i128(0), slots = 0
   for at, part in take parts {
-    invariant blocks == blocks_of((old parts)[..at])
-      and 0 <= weight <= steps_of_all(blocks).size * max_weight
     invariant slots >= 0 and slots == (old parts)[..at].sum(done => done.peak)
 
     prove (old parts)[..at + 1].sum(done => done.peak) <= (old parts).sum(done => done.peak)

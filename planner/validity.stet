@@ -49,7 +49,7 @@ fn add_steps(edit order: List<Int>, block: Block, is_mirrored: Bool) {
   match block {
     :step(index) => order.push(index)
     :together(parts) if is_mirrored => for at, part in reverse parts {
-      proof one_more_backward(parts, at)
+      proof one_more_backward(parts, at)  // This part comes after all the later ones.
       add_steps(edit order, part, is_mirrored)
     }
     :in_order(parts) | :together(parts) => for part in parts {

@@ -82,7 +82,7 @@ proof fn still_covers(needs: [List<Int>], steps: [Step], all: [Int], direct: Lis
       if leads_to(needs, a, b) { leads_to(needs + [direct], a, b) }
     }
   } by {
-    still_leads_to(needs, direct, a, b)
+    still_leads_to(needs, direct, a, b)  // One more step's needs take no route away.
   }
 
   // Each of this step's conflicts leads to one of all its needs, and from there to a direct one.

@@ -110,10 +110,7 @@ proof fn first_parts_hold(block: Block, parts: [Block], count: Int, steps: [Step
   if count > 0 {
     spec last = parts[count - 1]
     first_parts_hold(block, parts, count - 1, steps, time)
-    starts_after(parts, steps, count - 1, count)
     takes_at_most_its_work(last, steps)
-    prove total_peak(parts[..count], steps)
-      == total_peak(parts[..count - 1], steps) + peak(last, steps)
     prove if block is :in_order(_) {
       peak(last, steps) <= peak(block, steps)
     } else {

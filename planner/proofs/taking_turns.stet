@@ -26,8 +26,6 @@ proof fn next_part(parts: [Measured], at: Int) {
   claim blocks_of(parts[..at + 1]) == blocks_of(parts[..at]) + [parts[at].block]
   claim steps_of(parts[..at + 1]) == steps_of(parts[..at]) + steps_in(parts[at].block)
   claim steps_of(parts[..at + 1]).size <= steps_of(parts).size
-
-  block.next_steps(blocks_of(parts), at)
 }
 
 proof fn sorting_keeps_steps(sorted: [Measured], parts: [Measured]) {

@@ -164,6 +164,8 @@ proof fn joined_runs(
     == (is_inside or (first.has(a) and second.has(b)))
 
   prove not (first.has(a) and second.has(a)) and not (first.has(b) and second.has(b))
+
+  // Both runs of a part have the same steps.
   prove first_again.has(a) == first.has(a) and first_again.has(b) == first.has(b)
   prove second_again.has(a) == second.has(a) and second_again.has(b) == second.has(b)
 

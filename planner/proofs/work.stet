@@ -17,6 +17,8 @@ pub proof fn takes_at_least_the_busy_time(root: Block, steps: [Step], limit: Int
 
   works_within_its_peak(root, steps)
   prove work_of(range_list(0, steps.size), steps) == total_work(steps)
+
+  // So the work fits in the slots for as long as the blocks run.
   prove if limit is some(slots) { total_work(steps) <= slots * time_taken(root, steps) }
 }
 
